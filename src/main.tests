@@ -1,0 +1,77 @@
+// These tests run the real main on a simulated network, disk and clock.
+import tasks
+import server/scenarios { power_loss, set_disk_fault, start, wait, write_bytes }
+
+with scenarios
+
+fn with_server(scenario: fn()) { scenarios.run(main, settings: ["--port", "8090"], scenario) }
+
+// Sends lines on the named connection, which stays open, and returns all that comes back.
+fn send(client: Str, lines: Str) -> Text {
+  write_bytes(client, "{lines}\n", 10s).bytes().utf8_lossy().trim_end()
+}
+
+// ## Connections and seasons
+
+test "analysts share the seasons, which survive a power failure" {
+  with_server(() => {
+    expect send("ann", "NEW gulf 72") == "OK using season gulf, with 72-hour events"
+    expect send("bo", "new gulf 96") == "ERR exists: there's already a season gulf"
+    expect send("bo", "USE coast") == "ERR missing: there's no season coast"
+
+    power_loss()
+    start([])
+    expect send("cy", "use gulf") == "OK using season gulf, with 72-hour events"
+    expect send("cy", "SEASONS") == """
+        season  event hours
+        gulf             72
+      OK 1 season
+      """
+  })
+}
+
+test "of analysts who start the same season at once, one succeeds" {
+  with_server(() => {
+    replies = simulate(only: [], () => tasks.map_index(3, i => send("client-{i}", "NEW gulf 72")))
+    expect replies.count(reply => reply.starts_with("OK")) == 1
+  })
+}
+
+test "a typo is forgiven, unless it's the first thing sent" {
+  with_server(() => {
+    stranger = write_bytes("stranger", "\nEHLO there\nNEW gulf 72\n", 1s)
+    expect stranger.bytes() == "ERR unknown: HELP lists the commands\n"
+    expect stranger.is_closed()
+
+    expect send("ann", "SEASONS").ends_with("OK 0 seasons")
+    expect send("ann", "NWE gulf 72") == "ERR unknown: HELP lists the commands"
+    expect send("ann", "NEW gulf") == "ERR usage: NEW season hours"
+    expect send("ann", "NEW gulf 0") == "ERR usage: an event lasts from 1 to 8784 whole hours"
+    expect send("ann", "NEW a/b 72").starts_with("ERR usage: a name is")
+    expect send("ann", "HELP").contains("  USE season  ")
+
+    farewell = write_bytes("ann", "QUIT\r\nNEW gulf 72\r\n", 1s)
+    expect farewell.bytes() == "OK goodbye\n"
+    expect farewell.is_closed()
+  })
+}
+
+test "a client is told why its connection is closed" {
+  with_server(() => {
+    expect send("long", "x".repeat(70_000)) == "ERR closing: the line is too long"
+
+    expect send("quiet", "NEW gulf 72").starts_with("OK")
+    wait(61m, jumps: 10)
+    expect write_bytes("quiet", "", 1s).bytes()
+      == "ERR closing: the connection was idle for too long\n"
+  })
+}
+
+test "a change that can't be saved isn't seen" {
+  with_server(() => {
+    expect send("ann", "NEW gulf 72").starts_with("OK")
+    set_disk_fault(:full)
+    expect send("ann", "NEW coast 72") == "ERR down: the change wasn't saved"
+    expect send("bo", "SEASONS").ends_with("OK 1 season")
+  })
+}

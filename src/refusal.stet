@@ -1,0 +1,12 @@
+// Why a command was refused. The client gets "ERR", the reason's name and the message.
+
+pub type Reason =
+  | unknown  // There's no such command.
+  | usage    // The arguments are malformed or out of range.
+  | missing  // Something that the command names or needs isn't there.
+  | exists   // The name is taken.
+  | full     // A quota has been reached.
+
+pub data Refusal { reason: Reason, message: Text }
+
+pub fn Refusal.new(reason: Reason, take message: Text) -> Refusal { Refusal { reason, message } }

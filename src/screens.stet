@@ -1,0 +1,39 @@
+// What the console shows. A reply ends with one line that starts with OK or ERR. Any lines before
+// that are indented, so a name can't be mistaken for the end of a reply.
+import unicode
+import ./protocol { Verb }
+import ./refusal { Refusal }
+import ./state { Season }
+import ./units { Name }
+
+pub fn ok(summary: Str) -> Text { "OK {summary}\n" }
+
+pub fn refused(refusal: Refusal) -> Text { "ERR {refusal.reason.name}: {refusal.message}\n" }
+
+// Lines up the rows. The first `label_columns` are aligned left, and the figures after them right.
+fn grid(rows: [List<Text>], label_columns: Size = 1) -> Text {
+  alignments = List.filled_by(rows[0].size, column => {
+    if column < label_columns { unicode.Align.left } else { unicode.Align.right }
+  })
+
+  var text = ""
+  for line in unicode.format_table(rows, alignments).lines() { text.add("  {line}\n") }
+
+  text
+}
+
+pub fn help() -> Text {
+  rows: List<List<Text>> = Verb.all.map(verb => [verb.usage(), verb.purpose])
+  grid(rows, label_columns: 2) + ok("commands can be in either case")
+}
+
+pub fn season_in_use(name: Name, season: Season) -> Text {
+  ok("using season {name}, with {season.window_hours}-hour events")
+}
+
+pub fn seasons(listed: [(Name, Season)]) -> Text {
+  var rows: List<List<Text>> = [["season", "event hours"]]
+  for (name, season) in listed { rows.push([name, "{season.window_hours}"]) }
+
+  grid(rows) + ok(listed.size.with_noun("season", "seasons"))
+}

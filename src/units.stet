@@ -1,0 +1,15 @@
+// The values that an analyst types. Each one's range is part of its type, so it's checked where
+// it's read.
+
+pub const hours_in_season = 366 * 24
+
+pub type WindowHours = Int where 1 <= it <= hours_in_season
+
+pub const max_name_size = 40
+
+pub type Name = Text where is_name(it)
+
+fn is_name(text: Str) -> Bool {
+  1 <= text.size <= max_name_size
+    and text.bytes.all(c => c is 'a'..='z' | 'A'..='Z' | '0'..='9' | '-' | '_' | '.')
+}
