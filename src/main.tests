@@ -75,3 +75,35 @@ test "a change that can't be saved isn't seen" {
     expect send("bo", "SEASONS").ends_with("OK 1 season")
   })
 }
+
+// ## Layers
+
+test "layers are stacked by threshold, and can't overlap" {
+  with_server(() => {
+    expect send("ann", "COVER") == "ERR missing: choose a season first, with NEW or USE"
+    expect send("ann", "NEW gulf 72").starts_with("OK")
+    expect send("ann", "LAYER top 300 600 300") == "OK layer top pays up to 300.00 an event"
+    expect send("ann", "LAYER low 100 300.01 400")
+      == "ERR overlap: layer top already covers part of that range"
+    expect send("ann", "LAYER top 600 700 1") == "ERR exists: there's already a layer top"
+    expect send("ann", "LAYER flat 9 9 1")
+      == "ERR usage: a layer's ceiling must be above its threshold"
+    expect send("ann", "LAYER low 100 300 1.5k").starts_with("OK")
+    expect send("ann", "LAYER spare 0 50 50\nUNLAYER spare").ends_with("OK removed layer spare")
+    expect send("ann", "UNLAYER spare") == "ERR missing: there's no layer spare"
+    expect send("ann", "COVER") == """
+        layer  threshold  ceiling  event limit  yearly limit      left
+        low       100.00   300.00       200.00      1,500.00  1,500.00
+        top       300.00   600.00       300.00        300.00    300.00
+      OK 1,800.00 of cover is left
+      """
+  })
+}
+
+test "after a failed switch of season, later lines don't change the old one" {
+  with_server(() => {
+    expect send("ann", "NEW gulf 72").starts_with("OK")
+    switch = each("USE coast", "USE", "NEW coast never", "NEW gulf 96")
+    expect send("ann", "{switch}\nLAYER low 1 2 3").ends_with("with NEW or USE")
+  })
+}

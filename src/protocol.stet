@@ -1,14 +1,18 @@
 // Parses a line into a command.
+import ./cover { Layer }
 import ./refusal { Refusal }
-import ./units { Name, WindowHours, hours_in_season, max_name_size }
+import ./units { Amount, Money, Name, WindowHours, hours_in_season, max_amount, max_name_size }
 
 // The first word of a command. None may be an HTTP method, since a web page can send those.
-pub table Verb | arguments: Str | purpose: Str {
-  new          | "season hours" | "start a season whose events last this many hours"
-  use          | "season"       | "go back to a season"
-  seasons      | ""             | "list the seasons"
-  help         | ""             | "show this list"
-  quit         | ""             | "close the connection"
+pub table Verb | arguments: Str                        | purpose: Str {
+  new          | "season hours"                        | "start a season whose events last this many hours"
+  use          | "season"                              | "go back to a season"
+  seasons      | ""                                    | "list the seasons"
+  layer        | "name threshold ceiling yearly-limit" | "add a layer of cover"
+  unlayer      | "name"                                | "remove a layer"
+  cover        | ""                                    | "show the layers, and what each has left"
+  help         | ""                                    | "show this list"
+  quit         | ""                                    | "close the connection"
 }
 
 pub fn Verb.usage(self) -> Text { "{@name.upper_ascii()} {@arguments}".trim_end() }
@@ -17,6 +21,9 @@ pub type Command =
   | new_season(name: Name, window_hours: WindowHours)
   | use_season(Name)
   | list_seasons
+  | add_layer(Layer)
+  | remove_layer(Name)
+  | show_cover
   | help
   | quit
 
@@ -27,10 +34,24 @@ pub fn parse_command(verb: Verb, arguments: [Str]) -> Command {
     (:new, [name, hours]) => :new_season(parse_name(name), parse_window_hours(hours))
     (:use, [name]) => :use_season(parse_name(name))
     (:seasons, []) => :list_seasons
+    (:layer, [name, threshold, ceiling, yearly_limit]) =>
+      :add_layer(parse_layer(name, threshold, ceiling, yearly_limit))
+    (:unlayer, [name]) => :remove_layer(parse_name(name))
+    (:cover, []) => :show_cover
     (:help, []) => :help
     (:quit, []) => :quit
     else => fail Refusal(:usage, verb.usage())
   }
+}
+
+fn parse_layer(name: Str, threshold_word: Str, ceiling_word: Str, yearly_limit: Str) -> Layer {
+  threshold = parse_amount(threshold_word)
+  ceiling = parse_amount(ceiling_word)
+  if ceiling <= threshold {
+    fail Refusal(:usage, "a layer's ceiling must be above its threshold")
+  }
+
+  Layer { name: parse_name(name), threshold, ceiling, yearly_limit: parse_amount(yearly_limit) }
 }
 
 fn parse_name(word: Str) -> Name {
@@ -44,4 +65,35 @@ fn parse_window_hours(word: Str) -> WindowHours {
   }
 
   fail Refusal(:usage, "an event lasts from 1 to {hours_in_season} whole hours")
+}
+
+fn parse_amount(word: Str) -> Amount {
+  if read_cents(word) is some(cents) and Amount.of(Money.units(cents)) is some(amount) {
+    return amount
+  }
+
+  fail Refusal(
+    :usage,
+    "an amount looks like 1,250.50 or 2.5m, in whole cents up to {units.show(max_amount)}",
+  )
+}
+
+// Shifts the decimal point in the text, so that nothing is rounded.
+fn read_cents(word: Str) -> Int? {
+  (number, places) = match try word.bytes.last() {
+    'k' | 'K' => (word[..word.size - 1], 5)
+    'm' | 'M' => (word[..word.size - 1], 8)
+    'b' | 'B' => (word[..word.size - 1], 11)
+    else => (word, 2)
+  }
+
+  (whole, after_point) = number.cut('.')
+  digits = whole.replace(",", "")
+  fraction = after_point else ""
+
+  // Commas have to mark thousands, since "1,5" may have been meant as one and a half.
+  is_well_grouped = whole == digits or whole == digits.with_commas()
+  if digits.is_empty() or not is_well_grouped or fraction.size > places { return none }
+
+  "{digits}{fraction.pad_end(places, '0')}".parse_digits(10)
 }

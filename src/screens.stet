@@ -1,10 +1,11 @@
 // What the console shows. A reply ends with one line that starts with OK or ERR. Any lines before
 // that are indented, so a name can't be mistaken for the end of a reply.
 import unicode
+import ./cover { Cover, Layer }
 import ./protocol { Verb }
 import ./refusal { Refusal }
 import ./state { Season }
-import ./units { Name }
+import ./units { Name, show }
 
 pub fn ok(summary: Str) -> Text { "OK {summary}\n" }
 
@@ -36,4 +37,26 @@ pub fn seasons(listed: [(Name, Season)]) -> Text {
   for (name, season) in listed { rows.push([name, "{season.window_hours}"]) }
 
   grid(rows) + ok(listed.size.with_noun("season", "seasons"))
+}
+
+pub fn layer_added(layer: Layer) -> Text {
+  ok("layer {layer.name} pays up to {show(layer.event_limit())} an event")
+}
+
+pub fn cover(shown: Cover) -> Text {
+  var rows: List<List<Text>> = [
+    ["layer", "threshold", "ceiling", "event limit", "yearly limit", "left"],
+  ]
+  for layer in shown.layers {
+    rows.push([
+      layer.name,
+      show(layer.threshold),
+      show(layer.ceiling),
+      show(layer.event_limit()),
+      show(layer.yearly_limit),
+      show(layer.left()),
+    ])
+  }
+
+  grid(rows) + ok("{show(shown.layers.sum(layer => layer.left()))} of cover is left")
 }

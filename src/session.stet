@@ -26,12 +26,27 @@ fn Session.run(edit self, command: Command) -> Text {
     }
     :use_season(name) => @use_season(name)
     :list_seasons => screens.seasons(database.state().seasons.all().to_list())
+    :add_layer(layer) => {
+      season = @current_season()
+      change(state => state.add_layer(season, layer))
+      screens.layer_added(layer)
+    }
+    :remove_layer(name) => {
+      season = @current_season()
+      change(state => state.remove_layer(season, name))
+      screens.ok("removed layer {name}")
+    }
+    :show_cover => screens.cover(database.state().season(@current_season()).cover)
     :help => screens.help()
     :quit => {
       @has_quit = true
       screens.ok("goodbye")
     }
   }
+}
+
+fn Session.current_season(self) -> Name {
+  @season else fail Refusal(:missing, "choose a season first, with NEW or USE")
 }
 
 fn Session.use_season(edit self, name: Name) -> Text {

@@ -1,6 +1,15 @@
 // The values that an analyst types. Each one's range is part of its type, so it's checked where
 // it's read.
 
+pub type Money = Decimal(2)
+
+pub const max_amount: Money = 1_000_000_000_000
+
+// One loss, or one of a layer's terms.
+pub type Amount = Money where 0 <= it <= max_amount
+
+pub fn show(money: Money) -> Text { money.text().with_commas() }
+
 pub const hours_in_season = 366 * 24
 
 pub type WindowHours = Int where 1 <= it <= hours_in_season
