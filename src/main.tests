@@ -107,3 +107,46 @@ test "after a failed switch of season, later lines don't change the old one" {
     expect send("ann", "{switch}\nLAYER low 1 2 3").ends_with("with NEW or USE")
   })
 }
+
+// ## Losses
+
+test "losses are grouped by storm, and each season has its own" {
+  with_server(() => {
+    expect send("bo", "NEW gulf-2 72\nLOSS a ida 5 1m").ends_with("OK entered loss a")
+    expect send("ann", "NEW gulf 72\nLOSS a ida 90 10.25").ends_with("OK entered loss a")
+    expect not send("ann", "LOSS b ida 40 5\nLOSS c zoe 0 7\nLOSS d zoe 8783 1").contains("ERR")
+    expect send("ann", "LOSS e zoe 8784 1") == "ERR usage: an hour is a whole number from 0 to 8783"
+    expect send("ann", "STORMS") == """
+        storm   hours  losses   loss
+        zoe    0-8783       2   8.00
+        ida     40-90       2  15.25
+      OK 23.25 entered
+      """
+    expect send("ann", "LIST ida") == """
+        reference  hour  amount
+        b            40    5.00
+        a            90   10.25
+      OK 2 losses of 15.25 in all
+      """
+
+    expect send("ann", "UNLOSS c\nUNLOSS d") == "OK removed loss c\nOK removed loss d"
+    expect send("ann", "UNLOSS d") == "ERR missing: there's no loss d"
+    expect send("ann", "LIST zoe") == "ERR missing: there's no loss from a storm zoe"
+  })
+}
+
+test "a loss that's sent twice counts once, and can't be given to two storms" {
+  with_server(() => {
+    expect send("ann", "NEW gulf 72").starts_with("OK")
+    expect send("bo", "USE gulf").starts_with("OK")
+    replies =
+      simulate(only: [], () => tasks.map(["ann", "bo"], who => send(who, "LOSS a ida 5 10")))
+    expect replies.sorted() == ["OK already had loss a", "OK entered loss a"]
+
+    for other in ["zoe 5 10", "ida 6 10", "ida 5 11"] {
+      expect send("ann", "LOSS a {other}") == "ERR exists: there's already a different loss a"
+    }
+
+    expect send("ann", "STORMS").ends_with("OK 10.00 entered")
+  })
+}

@@ -1,7 +1,10 @@
 // Parses a line into a command.
 import ./cover { Layer }
 import ./refusal { Refusal }
-import ./units { Amount, Money, Name, WindowHours, hours_in_season, max_amount, max_name_size }
+import ./state { Entry }
+import ./units {
+  Amount, Hour, Loss, Money, Name, WindowHours, hours_in_season, max_amount, max_name_size,
+}
 
 // The first word of a command. None may be an HTTP method, since a web page can send those.
 pub table Verb | arguments: Str                        | purpose: Str {
@@ -11,6 +14,10 @@ pub table Verb | arguments: Str                        | purpose: Str {
   layer        | "name threshold ceiling yearly-limit" | "add a layer of cover"
   unlayer      | "name"                                | "remove a layer"
   cover        | ""                                    | "show the layers, and what each has left"
+  loss         | "reference storm hour amount"         | "enter a loss"
+  unloss       | "reference"                           | "remove a loss"
+  storms       | ""                                    | "list the season's storms"
+  list         | "storm"                               | "list a storm's losses"
   help         | ""                                    | "show this list"
   quit         | ""                                    | "close the connection"
 }
@@ -24,6 +31,10 @@ pub type Command =
   | add_layer(Layer)
   | remove_layer(Name)
   | show_cover
+  | add_loss(Entry)
+  | remove_loss(reference: Name)
+  | list_storms
+  | list_losses(storm: Name)
   | help
   | quit
 
@@ -38,6 +49,11 @@ pub fn parse_command(verb: Verb, arguments: [Str]) -> Command {
       :add_layer(parse_layer(name, threshold, ceiling, yearly_limit))
     (:unlayer, [name]) => :remove_layer(parse_name(name))
     (:cover, []) => :show_cover
+    (:loss, [reference, storm, hour, amount]) =>
+      :add_loss(parse_entry(reference, storm, hour, amount))
+    (:unloss, [reference]) => :remove_loss(parse_name(reference))
+    (:storms, []) => :list_storms
+    (:list, [storm]) => :list_losses(parse_name(storm))
     (:help, []) => :help
     (:quit, []) => :quit
     else => fail Refusal(:usage, verb.usage())
@@ -54,9 +70,23 @@ fn parse_layer(name: Str, threshold_word: Str, ceiling_word: Str, yearly_limit: 
   Layer { name: parse_name(name), threshold, ceiling, yearly_limit: parse_amount(yearly_limit) }
 }
 
+fn parse_entry(reference: Str, storm: Str, hour: Str, amount: Str) -> Entry {
+  Entry {
+    reference: parse_name(reference),
+    storm: parse_name(storm),
+    loss: Loss { hour: parse_hour(hour), amount: parse_amount(amount) },
+  }
+}
+
 fn parse_name(word: Str) -> Name {
   Name.of(word)
     else fail Refusal(:usage, "a name is up to {max_name_size} letters, digits, or any of - _ .")
+}
+
+fn parse_hour(word: Str) -> Hour {
+  if word.parse_digits(10) is some(number) and Hour.of(number) is some(hour) { return hour }
+
+  fail Refusal(:usage, "an hour is a whole number from 0 to {hours_in_season - 1}")
 }
 
 fn parse_window_hours(word: Str) -> WindowHours {

@@ -4,7 +4,7 @@ import unicode
 import ./cover { Cover, Layer }
 import ./protocol { Verb }
 import ./refusal { Refusal }
-import ./state { Season }
+import ./state { Entry, Season, StormSummary }
 import ./units { Name, show }
 
 pub fn ok(summary: Str) -> Text { "OK {summary}\n" }
@@ -59,4 +59,23 @@ pub fn cover(shown: Cover) -> Text {
   }
 
   grid(rows) + ok("{show(shown.layers.sum(layer => layer.left()))} of cover is left")
+}
+
+pub fn losses(entries: [Entry]) -> Text {
+  var rows: List<List<Text>> = [["reference", "hour", "amount"]]
+  for entry in entries {
+    rows.push([entry.reference, "{entry.loss.hour}", show(entry.loss.amount)])
+  }
+
+  total = entries.sum(entry => entry.loss.amount)
+  grid(rows) + ok("{entries.size.with_noun("loss", "losses")} of {show(total)} in all")
+}
+
+pub fn storms(summaries: [StormSummary]) -> Text {
+  var rows: List<List<Text>> = [["storm", "hours", "losses", "loss"]]
+  for storm in summaries {
+    rows.push([storm.name, "{storm.first}-{storm.last}", "{storm.losses}", show(storm.total)])
+  }
+
+  grid(rows) + ok("{show(summaries.sum(storm => storm.total))} entered")
 }

@@ -37,6 +37,18 @@ fn Session.run(edit self, command: Command) -> Text {
       screens.ok("removed layer {name}")
     }
     :show_cover => screens.cover(database.state().season(@current_season()).cover)
+    :add_loss(entry) => {
+      season = @current_season()
+      is_new = change(state => state.add_loss(season, entry))
+      screens.ok("{if is_new { "entered" } else { "already had" }} loss {entry.reference}")
+    }
+    :remove_loss(reference) => {
+      season = @current_season()
+      change(state => state.remove_loss(season, reference))
+      screens.ok("removed loss {reference}")
+    }
+    :list_storms => screens.storms(database.state().storms(@current_season()))
+    :list_losses(storm) => screens.losses(database.state().entries(@current_season(), storm))
     :help => screens.help()
     :quit => {
       @has_quit = true

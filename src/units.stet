@@ -12,7 +12,12 @@ pub fn show(money: Money) -> Text { money.text().with_commas() }
 
 pub const hours_in_season = 366 * 24
 
+// Counted from 0, the first hour of the season.
+pub type Hour = Int where 0 <= it < hours_in_season
+
 pub type WindowHours = Int where 1 <= it <= hours_in_season
+
+pub data Loss { hour: Hour, amount: Amount }
 
 pub const max_name_size = 40
 
