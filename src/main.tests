@@ -1,6 +1,6 @@
 // These tests run the real main on a simulated network, disk and clock.
 import tasks
-import server/scenarios { power_loss, set_disk_fault, start, wait, write_bytes }
+import server/scenarios { close, power_loss, set_disk_fault, start, wait, write_bytes }
 
 with scenarios
 
@@ -148,5 +148,43 @@ test "a loss that's sent twice counts once, and can't be given to two storms" {
     }
 
     expect send("ann", "STORMS").ends_with("OK 10.00 entered")
+  })
+}
+
+test "a batch gets one reply, and can be sent again" {
+  with_server(() => {
+    expect send("ann", "NEW gulf 72\nLOSS a ida 1 10").ends_with("loss a")
+    expect send("ann", "SUBMIT\na ida 1 10\n\nquit ida 2 20") == ""
+    expect send("ann", "end") == "OK entered 1 loss, and already had 1"
+    expect send("ann", "STORMS").ends_with("OK 30.00 entered")
+    expect send("ann", "END") == "ERR unknown: HELP lists the commands"
+  })
+}
+
+test "a batch with a fault enters nothing" {
+  with_server(() => {
+    expect send("ann", "NEW gulf 72").starts_with("OK")
+    expect send("ann", "SUBMIT\na ida 1 10\nb ida 2\nQUIT\nc ida 3 30\nEND")
+      == "ERR usage: row 2: reference storm hour amount"
+    expect send("ann", "SUBMIT\na ida 1 10\na zoe 1 10\nEND")
+      == "ERR exists: there's already a different loss a"
+
+    expect send("bo", "USE gulf\nSUBMIT\na ida 1 10").starts_with("OK using")
+    close("bo")
+    expect send("ann", "STORMS").ends_with("OK 0.00 entered")
+  })
+}
+
+test "whatever fails, a batch is saved whole or not at all, and a retry counts it once" {
+  with_server(() => {
+    expect send("ann", "NEW gulf 72").starts_with("OK")
+    submit = "SUBMIT\na ida 1 10\nb ida 2 20\nEND"
+    reply = simulate(() => send("ann", submit))
+
+    retry = send("bo", "USE gulf\n{submit}")
+    was_saved = retry.ends_with("OK entered 0 losses, and already had 2")
+    was_dropped = retry.ends_with("OK entered 2 losses, and already had 0")
+    expect was_saved or (was_dropped and not reply.starts_with("OK"))
+    expect send("bo", "STORMS").ends_with("OK 30.00 entered")
   })
 }

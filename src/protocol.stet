@@ -15,6 +15,7 @@ pub table Verb | arguments: Str                        | purpose: Str {
   unlayer      | "name"                                | "remove a layer"
   cover        | ""                                    | "show the layers, and what each has left"
   loss         | "reference storm hour amount"         | "enter a loss"
+  submit       | ""                                    | "enter many losses, one to a line, until END"
   unloss       | "reference"                           | "remove a loss"
   storms       | ""                                    | "list the season's storms"
   list         | "storm"                               | "list a storm's losses"
@@ -32,6 +33,7 @@ pub type Command =
   | remove_layer(Name)
   | show_cover
   | add_loss(Entry)
+  | submit
   | remove_loss(reference: Name)
   | list_storms
   | list_losses(storm: Name)
@@ -51,6 +53,7 @@ pub fn parse_command(verb: Verb, arguments: [Str]) -> Command {
     (:cover, []) => :show_cover
     (:loss, [reference, storm, hour, amount]) =>
       :add_loss(parse_entry(reference, storm, hour, amount))
+    (:submit, []) => :submit
     (:unloss, [reference]) => :remove_loss(parse_name(reference))
     (:storms, []) => :list_storms
     (:list, [storm]) => :list_losses(parse_name(storm))
@@ -70,7 +73,7 @@ fn parse_layer(name: Str, threshold_word: Str, ceiling_word: Str, yearly_limit: 
   Layer { name: parse_name(name), threshold, ceiling, yearly_limit: parse_amount(yearly_limit) }
 }
 
-fn parse_entry(reference: Str, storm: Str, hour: Str, amount: Str) -> Entry {
+pub fn parse_entry(reference: Str, storm: Str, hour: Str, amount: Str) -> Entry {
   Entry {
     reference: parse_name(reference),
     storm: parse_name(storm),

@@ -1,21 +1,44 @@
 // Carries out one analyst's commands. A change is answered only once it's on disk.
 import server/rules
-import ./protocol { Command, Verb }
+import ./batch { Batch }
+import ./protocol { Command }
 import ./refusal { Refusal }
 import ./screens
 import ./state { State, database }
 import ./units { Name }
 
-pub type Session { season: Name? = none, pub readonly has_quit: Bool = false }
+pub type Session {
+  season: Name? = none,
+  batch: Batch? = none,  // between SUBMIT and END
+  has_sent_command: Bool = false,
+  pub readonly is_over: Bool = false,
+}
 
 pub fn Session.new() -> Session { Session {} }
 
-// Returns the reply.
-pub fn Session.respond(edit self, verb: Verb, arguments: [Str]) -> Text {
+// Returns the reply to a line, which is empty if the line gets none.
+pub fn Session.respond(edit self, line: Str) -> Text {
+  words = line.words().list()
+  if words.is_empty() { return "" }
+  if batch.is_end(words) and @batch.take() is some(finished) { return @submit(finished) }
+  if edit @batch is some(open) {
+    open.add_row(words)
+    return ""
+  }
+
+  verb = protocol.parse_verb(words[0]) else {
+    // An analyst's typo is forgiven. But a client that begins this way may be speaking another
+    // protocol, so its later lines mustn't run.
+    @is_over = not @has_sent_command
+    fail Refusal(:unknown, "HELP lists the commands")
+  }
+
+  @has_sent_command = true
+
   // This comes first, so that if a script fails to switch seasons, its later lines don't change
   // the one that it meant to leave.
   if verb is :new | :use { @season = none }
-  @run(protocol.parse_command(verb, arguments))
+  @run(protocol.parse_command(verb, words[1..]))
 }
 
 fn Session.run(edit self, command: Command) -> Text {
@@ -42,6 +65,10 @@ fn Session.run(edit self, command: Command) -> Text {
       is_new = change(state => state.add_loss(season, entry))
       screens.ok("{if is_new { "entered" } else { "already had" }} loss {entry.reference}")
     }
+    :submit => {
+      @batch = Batch()
+      ""
+    }
     :remove_loss(reference) => {
       season = @current_season()
       change(state => state.remove_loss(season, reference))
@@ -51,7 +78,7 @@ fn Session.run(edit self, command: Command) -> Text {
     :list_losses(storm) => screens.losses(database.state().entries(@current_season(), storm))
     :help => screens.help()
     :quit => {
-      @has_quit = true
+      @is_over = true
       screens.ok("goodbye")
     }
   }
@@ -65,6 +92,13 @@ fn Session.use_season(edit self, name: Name) -> Text {
   season = database.state().season(name)
   @season = name
   screens.season_in_use(name, season)
+}
+
+fn Session.submit(self, take finished: Batch) -> Text {
+  season = @current_season()
+  entries = finished.finish()
+  added = change(state => state.add_losses(season, entries))
+  screens.ok("entered {added.with_noun("loss", "losses")}, and already had {entries.size - added}")
 }
 
 // Runs `apply` on a draft of the state, and saves all of its edits or none.

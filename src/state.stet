@@ -84,6 +84,16 @@ pub fn State.add_loss(edit self, season: Name, entry: Entry) -> Bool {
   true
 }
 
+// Returns how many of them were new.
+pub fn State.add_losses(edit self, season: Name, entries: [Entry]) -> Int {
+  var added = 0
+  for entry in entries {
+    if @add_loss(season, entry) { added += 1 }
+  }
+
+  added
+}
+
 pub fn State.remove_loss(edit self, season: Name, reference: Name) {
   if not @losses.has((season, reference)) { fail Refusal(:missing, "there's no loss {reference}") }
   @losses.remove((season, reference))

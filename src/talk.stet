@@ -3,7 +3,6 @@ import error
 import net
 import tasks
 import server/listener
-import ./protocol
 import ./refusal { Refusal }
 import ./screens
 import ./session { Session }
@@ -15,35 +14,23 @@ pub const options: listener.Options = listener.Options {
   request_read_timeout: 5m,
   shutdown_timeout: 4s,
   files_per_connection: 0,
+  memory_per_connection: 8 << 20,  // A full batch of losses takes about this much.
   limits: tasks.Limits { cpu: :per_slice(10s), memory: 256 << 20 },
 }
 
 pub fn handle_connection(edit connection: listener.Connection) {
-  var session = Session(), has_sent_command = false
-  while not session.has_quit {
+  var session = Session()
+  while not session.is_over {
     connection.mark_idle()  // A shutdown doesn't wait for a connection that is between commands.
     line = connection.read_line(max_line_size).utf8_lossy()
-    words = line.words().list()
-    if words.is_empty() { continue }
-
-    verb = protocol.parse_verb(words[0]) else {
-      connection.send(screens.refused(Refusal(:unknown, "HELP lists the commands")))
-
-      // An analyst's typo is forgiven. But a client that begins this way may be speaking another
-      // protocol, so its later lines mustn't run.
-      if has_sent_command { continue }
-      return
-    }
-
-    has_sent_command = true
-    reply = session.respond(verb, words[1..]) catch e {
+    reply = session.respond(line) catch e {
       match e {
         Refusal(refusal) => screens.refused(refusal)
         error.Error(failure) => return connection.send(report_failed_save(failure))
       }
     }
 
-    connection.send(reply)
+    if not reply.is_empty() { connection.send(reply) }
   }
 }
 
