@@ -5,7 +5,7 @@ pub type Reason =
   | usage    // The arguments are malformed or out of range.
   | missing  // Something that the command names or needs isn't there.
   | exists   // The name is taken.
-  | overlap  // Two layers would overlap.
+  | overlap  // Two layers, or two windows, would overlap.
   | full     // A quota has been reached.
 
 pub data Refusal { reason: Reason, message: Text }
