@@ -18,6 +18,13 @@ pub fn Layer.event_limit(self) -> Money { @ceiling - @threshold }
 
 pub fn Layer.left(self) -> Money { @yearly_limit - @paid }
 
+// What the layer owes for an event, if it has enough left for the year.
+pub fn Layer.share_of(self, loss: Money) -> Money {
+  claim result == max(0, min(loss, @ceiling) - @threshold)
+
+  if loss <= @threshold { 0 } else { min(loss - @threshold, @event_limit()) }
+}
+
 pub type Cover { pub readonly layers: List<Layer> = [] }
   // The layers are stacked from the lowest up, so no part of a loss is covered twice.
   claim every i in 1..@layers.size { @layers[i - 1].ceiling <= @layers[i].threshold }
@@ -45,4 +52,39 @@ pub fn Cover.remove_layer(edit self, name: Name) {
   at = @layers.find_where(layer => layer.name == name)
     else fail Refusal(:missing, "there's no layer {name}")
   _ = @layers.remove(at)
+}
+
+// Whether two covers differ in nothing but what their layers have paid.
+pub spec fn Cover.has_terms_of(self, other: Cover) -> Bool {
+  @layers.size == other.layers.size and every i in 0..@layers.size {
+    @layers[i].name == other.layers[i].name
+      and @layers[i].threshold == other.layers[i].threshold
+      and @layers[i].ceiling == other.layers[i].ceiling
+      and @layers[i].yearly_limit == other.layers[i].yearly_limit
+  }
+}
+
+// Pays for one event, and returns each layer's payout.
+pub fn Cover.pay(edit self, loss: Money) -> List<Money> {
+  require loss >= 0
+  claim @has_terms_of(old self) and result.size == @layers.size
+  claim every i, layer in old @layers {
+    result[i] == min(layer.share_of(loss), layer.yearly_limit - layer.paid)
+      and @layers[i].paid == layer.paid + result[i]
+  }
+
+  // Nobody profits from a loss.
+  claim result.sum() <= loss
+
+  var payouts = List<Money>()
+  for i in 0..@layers.size {
+    invariant payouts.sum() <= loss
+    invariant payouts.sum() <= if i == 0 { 0 } else { @layers[i - 1].ceiling }
+
+    payout = min(@layers[i].share_of(loss), @layers[i].left())
+    @layers[i].paid += payout
+    payouts.push(payout)
+  }
+
+  payouts
 }

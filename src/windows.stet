@@ -15,6 +15,9 @@ pub fn Windows.new(hours: WindowHours, starts: [Hour]) -> Windows {
     result.hours == hours and is_permutation(result.starts, starts)
   }
 
+  claim succeeds
+    == every i in 1..starts.size { starts.sorted()[i - 1] + hours <= starts.sorted()[i] }
+
   sorted = starts.sorted()
   for i in 1..sorted.size {
     if sorted[i] < sorted[i - 1] + hours {

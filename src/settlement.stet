@@ -1,0 +1,80 @@
+// Passes a storm's losses through the layers, for one choice of windows.
+import ./cover { Cover }
+import ./units { Hour, Loss, Money }
+import ./windows { Windows }
+
+// The losses in one window. There's a payout for each layer, from the lowest up.
+pub data Event { start: Hour, loss: Money, payouts: List<Money>, retained: Money }
+
+// `outside` is the loss that's in no window, all of which is retained.
+pub data Settlement { events: List<Event>, outside: Money }
+
+pub fn Settlement.recovered(self) -> Money { @events.sum(event => event.payouts.sum()) }
+
+pub fn Settlement.retained(self) -> Money { @events.sum(event => event.retained) + @outside }
+
+pub spec fn total_payout(events: [Event], layer: Int) -> Money {
+  events.sum(event => event.payouts.get(layer) else 0)
+}
+
+// Pays the events in the order in which they happen, and takes the payouts from the cover.
+pub fn settle(edit cover: Cover, windows: Windows, losses: [Loss]) -> Settlement {
+  // There's an event for each window, with just the losses that fall in it.
+  claim result.events.size == windows.starts.size
+  claim every i, event in result.events {
+    event.start == windows.starts[i] and event.loss.units == windows.loss_in(i, losses)
+  }
+
+  // Every cent is either recovered or retained.
+  claim result.recovered() + result.retained() == losses.sum(loss => loss.amount)
+  claim result.outside >= 0
+  claim every event in result.events {
+    event.retained >= 0 and event.payouts.sum() + event.retained == event.loss
+  }
+
+  // No layer pays beyond its event limit, or what it had left, and it has that much less afterward.
+  claim cover.has_terms_of(old cover)
+  claim every event in result.events { event.payouts.size == cover.layers.size }
+  claim every i, layer in (old cover).layers {
+    every event in result.events { 0 <= event.payouts[i] <= layer.ceiling - layer.threshold }
+  }
+
+  claim every i, layer in (old cover).layers {
+    total_payout(result.events, i) <= layer.yearly_limit - layer.paid
+      and cover.layers[i].paid == layer.paid + total_payout(result.events, i)
+  }
+
+  // And none pays less than it owes.
+  claim every i, layer in (old cover).layers {
+    total_payout(result.events, i) == min(
+      result.events.sum(event => layer.share_of(event.loss)),
+      layer.yearly_limit - layer.paid,
+    )
+  }
+
+  grouped = windows.group(losses)
+  var events = List<Event>()
+  for i, loss in grouped.inside {
+    invariant events.size == i and cover.has_terms_of(old cover)
+    invariant every event in events { event.payouts.size == cover.layers.size }
+    invariant every at, layer in (old cover).layers {
+      every event in events { 0 <= event.payouts[at] <= layer.ceiling - layer.threshold }
+    }
+
+    invariant events.sum(event => event.payouts.sum()) + events.sum(event => event.retained)
+      == grouped.inside[..i].sum()
+    invariant every at, layer in (old cover).layers {
+      cover.layers[at].paid == layer.paid + total_payout(events, at)
+    }
+
+    invariant every at, layer in (old cover).layers {
+      cover.layers[at].paid
+        == min(layer.paid + events.sum(event => layer.share_of(event.loss)), layer.yearly_limit)
+    }
+
+    payouts = cover.pay(loss)
+    events.push(Event { start: windows.starts[i], loss, retained: loss - payouts.sum(), payouts })
+  }
+
+  Settlement { events, outside: grouped.outside }
+}
