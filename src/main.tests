@@ -188,3 +188,68 @@ test "whatever fails, a batch is saved whole or not at all, and a retry counts i
     expect send("bo", "STORMS").ends_with("OK 30.00 entered")
   })
 }
+
+// ## Event mode
+
+// Ida strikes twice. One window can take in either strike, or the two losses in the middle.
+const gulf = """
+  NEW gulf 72
+  LAYER low 100 300 400
+  LAYER top 300 600 300
+  SUBMIT
+  a ida 100 150
+  b ida 150 200
+  c ida 200 250
+  d ida 260 80
+  e zoe 900 500
+  END
+  """
+
+fn with_gulf(scenario: fn()) {
+  with_server(() => {
+    expect not send("ann", gulf).contains("ERR")
+    scenario()
+  })
+}
+
+test "an analyst tries windows and compares them, which changes nothing" {
+  with_gulf(() => {
+    cover = send("ann", "COVER")
+    expect send("ann", "EVENT ida\nTRY 200 100").contains("OK choice 1 recovers 480.00")
+    expect send("ann", "TRY 150") == """
+        hours         loss     low     top  recovered  retained
+        150-221     450.00  200.00  150.00     350.00    100.00
+        outside     230.00    0.00    0.00       0.00    230.00
+        total       680.00  200.00  150.00     350.00    330.00
+        cover left          200.00  150.00
+      OK choice 2 recovers 350.00 and retains 330.00 (-130.00 recovered against choice 1)
+      """
+    expect send("ann", "TRY").contains("OK choice 3 recovers 0.00 and retains 680.00")
+    expect send("ann", "CHOICES") == """
+        choice  starts   recovered  retained  against 1
+        1       100 200     480.00    200.00       0.00
+        2       150         350.00    330.00    -130.00
+        3       none          0.00    680.00    -480.00
+      OK 3 choices for ida
+      """
+    expect send("ann", "LEAVE") == "OK left ida as it was"
+    expect send("ann", "COVER") == cover
+  })
+}
+
+test "windows that overlap or hold no loss are refused" {
+  with_gulf(() => {
+    expect send("ann", "TRY 100") == "ERR missing: choose a storm first, with EVENT"
+    expect send("ann", "EVENT ida\nTRY 171 100")
+      .ends_with("ERR overlap: 72-hour windows at 100 and 171 overlap")
+    expect send("ann", "TRY 100 900") == "ERR missing: the window at 900 holds no loss from ida"
+    expect send("ann", "TRY -1") == "ERR usage: an hour is a whole number from 0 to 8783"
+  })
+}
+
+test "switching season or storm ends event mode, even if the switch fails" {
+  with_gulf(() => {
+    switch = each("EVENT nobody", "EVENT", "USE gulf", "NEW coast 24")
+    expect send("ann", "EVENT ida\n{switch}\nCHOICES").ends_with("with EVENT")
+  })
+}

@@ -19,6 +19,10 @@ pub table Verb | arguments: Str                        | purpose: Str {
   unloss       | "reference"                           | "remove a loss"
   storms       | ""                                    | "list the season's storms"
   list         | "storm"                               | "list a storm's losses"
+  event        | "storm"                               | "enter event mode for a storm"
+  try          | "start..."                            | "in event mode, try windows that start at these hours"
+  choices      | ""                                    | "in event mode, compare the choices so far"
+  leave        | ""                                    | "leave event mode"
   help         | ""                                    | "show this list"
   quit         | ""                                    | "close the connection"
 }
@@ -37,6 +41,10 @@ pub type Command =
   | remove_loss(reference: Name)
   | list_storms
   | list_losses(storm: Name)
+  | enter_event(storm: Name)
+  | try_starts(List<Hour>)
+  | list_choices
+  | leave_event
   | help
   | quit
 
@@ -57,6 +65,10 @@ pub fn parse_command(verb: Verb, arguments: [Str]) -> Command {
     (:unloss, [reference]) => :remove_loss(parse_name(reference))
     (:storms, []) => :list_storms
     (:list, [storm]) => :list_losses(parse_name(storm))
+    (:event, [storm]) => :enter_event(parse_name(storm))
+    (:try, starts) => :try_starts(starts.map(start => parse_hour(start)))
+    (:choices, []) => :list_choices
+    (:leave, []) => :leave_event
     (:help, []) => :help
     (:quit, []) => :quit
     else => fail Refusal(:usage, verb.usage())

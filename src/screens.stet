@@ -4,8 +4,10 @@ import unicode
 import ./cover { Cover, Layer }
 import ./protocol { Verb }
 import ./refusal { Refusal }
+import ./settlement { Settlement }
 import ./state { Entry, Season, StormSummary }
-import ./units { Name, show }
+import ./study { Choice, Study }
+import ./units { Money, Name, WindowHours, show }
 
 pub fn ok(summary: Str) -> Text { "OK {summary}\n" }
 
@@ -78,4 +80,77 @@ pub fn storms(summaries: [StormSummary]) -> Text {
   }
 
   grid(rows) + ok("{show(summaries.sum(storm => storm.total))} entered")
+}
+
+// ## Event mode
+
+// A row for each event and a column for each layer. The last row is what `cover_after` has left.
+fn events(settled: Settlement, window_hours: WindowHours, cover_after: Cover) -> Text {
+  layers = cover_after.layers
+  var heading: List<Text> = ["hours", "loss"]
+  for layer in layers { heading.push(layer.name) }
+
+  var rows: List<List<Text>> = [heading + ["recovered", "retained"]]
+  for event in settled.events {
+    hours = "{event.start}-{event.start + window_hours - 1}"
+    rows.push(money_row(hours, event.loss, event.payouts, event.retained))
+  }
+
+  nothing = List.filled(layers.size, Money(0))
+  rows.push(money_row("outside", settled.outside, nothing, settled.outside))
+
+  loss = settled.events.sum(event => event.loss) + settled.outside
+  payouts = List.filled_by(layers.size, i => settled.events.sum(event => event.payouts[i]))
+  rows.push(money_row("total", loss, payouts, settled.retained()))
+
+  var left: List<Text> = ["cover left", ""]
+  rows.push(left + layers.map(layer => show(layer.left())))
+  grid(rows)
+}
+
+fn money_row(label: Str, loss: Money, payouts: [Money], retained: Money) -> List<Text> {
+  var row: List<Text> = [label, show(loss)]
+  row + payouts.map(payout => show(payout)) + [show(payouts.sum()), show(retained)]
+}
+
+fn breakdown(study: Study, choice: Choice) -> Text {
+  preview = study.basis.preview(choice.windows)
+  events(preview.settlement, choice.windows.hours, preview.cover_after)
+}
+
+fn outcome(choice: Choice) -> Text {
+  "choice {choice.number} recovers {show(choice.recovered)} and retains {show(choice.retained)}"
+}
+
+fn against_first(study: Study, choice: Choice) -> Text {
+  difference = choice.recovered - study.choices[0].recovered
+  "{if difference > 0 { "+" } else { "" }}{show(difference)}"
+}
+
+pub fn tried(study: Study, choice: Choice) -> Text {
+  comparison = "{against_first(study, choice)} recovered against choice 1"
+  breakdown(study, choice) + ok("{outcome(choice)} ({comparison})")
+}
+
+// A longer list of starts would push the figures off the screen.
+const max_starts_listed = 8
+
+pub fn choices(study: Study) -> Text {
+  var rows: List<List<Text>> = [["choice", "starts", "recovered", "retained", "against 1"]]
+  for choice in study.choices {
+    starts = choice.windows.starts
+    var listed = starts.first_items(max_starts_listed).map(start => "{start}").join(" ")
+    if starts.is_empty() { listed = "none" }
+    if starts.size > max_starts_listed { listed.add(" and {starts.size - max_starts_listed} more") }
+    rows.push([
+      "{choice.number}",
+      listed,
+      show(choice.recovered),
+      show(choice.retained),
+      against_first(study, choice),
+    ])
+  }
+
+  grid(rows, label_columns: 2)
+    + ok("{study.choices.size.with_noun("choice", "choices")} for {study.storm}")
 }

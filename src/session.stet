@@ -5,11 +5,13 @@ import ./protocol { Command }
 import ./refusal { Refusal }
 import ./screens
 import ./state { State, database }
+import ./study { Study }
 import ./units { Name }
 
 pub type Session {
   season: Name? = none,
   batch: Batch? = none,  // between SUBMIT and END
+  study: Study? = none,  // in event mode
   has_sent_command: Bool = false,
   pub readonly is_over: Bool = false,
 }
@@ -35,9 +37,10 @@ pub fn Session.respond(edit self, line: Str) -> Text {
 
   @has_sent_command = true
 
-  // This comes first, so that if a script fails to switch seasons, its later lines don't change
-  // the one that it meant to leave.
+  // This comes first, so that if a script fails to switch seasons or storms, its later lines don't
+  // change the one that it meant to leave.
   if verb is :new | :use { @season = none }
+  if verb is :new | :use | :event { @study = none }
   @run(protocol.parse_command(verb, words[1..]))
 }
 
@@ -76,6 +79,20 @@ fn Session.run(edit self, command: Command) -> Text {
     }
     :list_storms => screens.storms(database.state().storms(@current_season()))
     :list_losses(storm) => screens.losses(database.state().entries(@current_season(), storm))
+    :enter_event(storm) => {
+      @study = Study(storm, database.state().basis(@current_season(), storm))
+      screens.ok("studying {storm}")
+    }
+    :try_starts(starts) => {
+      edit study = @study else fail not_in_event_mode()
+      choice = study.try_starts(starts)
+      screens.tried(study, choice)
+    }
+    :list_choices => screens.choices(@current_study())
+    :leave_event => {
+      left = @study.take() else fail not_in_event_mode()
+      screens.ok("left {left.storm} as it was")
+    }
     :help => screens.help()
     :quit => {
       @is_over = true
@@ -87,6 +104,10 @@ fn Session.run(edit self, command: Command) -> Text {
 fn Session.current_season(self) -> Name {
   @season else fail Refusal(:missing, "choose a season first, with NEW or USE")
 }
+
+fn Session.current_study(self) -> read Study { @study else fail not_in_event_mode() }
+
+fn not_in_event_mode() -> Refusal { Refusal(:missing, "choose a storm first, with EVENT") }
 
 fn Session.use_season(edit self, name: Name) -> Text {
   season = database.state().season(name)

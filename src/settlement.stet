@@ -1,6 +1,6 @@
 // Passes a storm's losses through the layers, for one choice of windows.
 import ./cover { Cover }
-import ./units { Hour, Loss, Money }
+import ./units { Hour, Loss, Money, WindowHours }
 import ./windows { Windows }
 
 // The losses in one window. There's a payout for each layer, from the lowest up.
@@ -77,4 +77,15 @@ pub fn settle(edit cover: Cover, windows: Windows, losses: [Loss]) -> Settlement
   }
 
   Settlement { events, outside: grouped.outside }
+}
+
+// All that a storm's settlement depends on, apart from its windows.
+pub data Basis { window_hours: WindowHours, cover: Cover, losses: List<Loss> }
+
+pub data Preview { settlement: Settlement, cover_after: Cover }
+
+pub fn Basis.preview(self, windows: Windows) -> Preview {
+  var cover_after = @cover
+  settlement = settle(edit cover_after, windows, @losses)
+  Preview { settlement, cover_after }
 }

@@ -4,6 +4,7 @@ import server/saved_state
 import server/store
 import ./cover { Cover, Layer }
 import ./refusal { Refusal }
+import ./settlement { Basis }
 import ./units { Loss, Money, Name, WindowHours }
 
 const max_seasons = 1_000
@@ -111,6 +112,11 @@ pub fn State.entries(self, season: Name, storm: Name) -> List<Entry> {
 
   found.sort_by_int(entry => entry.loss.hour)
   found
+}
+
+pub fn State.basis(self, season: Name, storm: Name) -> Basis {
+  Season { window_hours, cover } = @season(season)
+  Basis { window_hours, cover, losses: @entries(season, storm).map(entry => entry.loss) }
 }
 
 pub data StormSummary { name: Name, losses: Int = 0, first: Int, last: Int, total: Money = 0 }
