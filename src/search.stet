@@ -1,0 +1,115 @@
+// Finds the windows that recover the most for one storm.
+//
+// Yearly limits make this harder than picking the richest windows, since a payout is only worth
+// something while its layer has cover left. So a sweep goes through the starts in order, and keeps
+// every partial plan that no other beats in all the layers, unless its outlook shows that it can't
+// overtake the best plan so far. There can be very many of those, so a sweep keeps only its
+// `width` most promising, and wider sweeps follow until nothing that was left out could have won.
+import ./cover { max_layers }
+import ./outlook { Outlook, PerLayer }
+import ./settlement { Basis }
+import ./units { Hour, Money }
+
+// The search's quota, in comparisons of two plans. It isn't a time, so that answers repeat.
+const usual_effort = 300_000_000
+
+// No choice of windows recovers more than `at_most`. That's more than `starts` recover only if the
+// search used up its effort.
+pub data Found { starts: List<Hour>, at_most: Money }
+
+// A plan's windows are a chain of links, from the last back to the first.
+data Link { position: Size, previous: Size? }
+
+data Plan {
+  paid: PerLayer = [0; max_layers],
+  total: Int = 0,
+  last_link: Size? = none,
+  free_from: Size = 0,  // the first position at which another window could start
+  at_most: Int = 0,
+}
+
+fn Plan.matches_or_beats(self, other: Plan) -> Bool {
+  @total >= other.total and every i in 0..max_layers { @paid[i] >= other.paid[i] }
+}
+
+type Search { outlook: Outlook, effort_left: Int, best: Plan = Plan {}, links: List<Link> = [] }
+
+pub fn find_best(basis: Basis, effort: Int = usual_effort) -> Found {
+  var search = Search { outlook: Outlook(basis), effort_left: effort }
+  var at_most = search.outlook.at_most(search.best.paid, 0), width = 1
+  while search.best.total < at_most {
+    most_left_out = search.sweep(width) else break
+    at_most = min(at_most, max(most_left_out, search.best.total))
+    search.outlook.learn_from(search.best.paid)
+    width *= 4
+  }
+
+  Found { starts: search.best_starts(), at_most: Money.units(at_most) }
+}
+
+// Improves on the best plan if it can. Returns the most that a plan that it had no room for could
+// recover, or none if the effort ran out.
+fn Search.sweep(edit self, width: Int) -> Int? {
+  var ready: List<Plan> = [Plan {}]
+  var waiting = Deque<Plan>(), most_left_out = 0
+  for at in 0..@outlook.size() {
+    while waiting.first()?.free_from == at and waiting.pop_front() is some(plan) {
+      admit(edit ready, plan)
+    }
+
+    for edit plan in ready { plan.at_most = @outlook.at_most(plan.paid, at) }
+    ready.retain(plan => plan.at_most > @best.total)
+    if ready.size > width {
+      ready.sort_by(plan => (-plan.at_most, -plan.total))
+      most_left_out = max(most_left_out, ready[width].at_most)
+      ready.truncate(width)
+    }
+
+    // A window is no use to a plan that could have had one as good an hour sooner.
+    has_risen = at == 0 or @outlook.window_loss[at] > @outlook.window_loss[at - 1]
+    for plan in ready {
+      if not has_risen and plan.free_from < at { continue }
+      @effort_left -= ready.size
+      if @extend(plan, at) is some(longer) { waiting.push_back(longer) }
+    }
+
+    @effort_left -= ready.size * max_layers
+    if @effort_left < 0 { return none }
+  }
+
+  most_left_out
+}
+
+fn admit(edit plans: List<Plan>, plan: Plan) {
+  if plans.any(other => other.matches_or_beats(plan)) { return }
+  plans.retain(other => not plan.matches_or_beats(other))
+  plans.push(plan)
+}
+
+// Adds a window to a plan. Returns the longer plan, unless there's no point in going on with it.
+fn Search.extend(edit self, plan: Plan, position: Size) -> Plan? {
+  var paid = plan.paid
+  for i in 0..max_layers {
+    paid[i] = min(paid[i] + @outlook.shares[position][i], @outlook.left[i])
+  }
+
+  total = paid.sum()
+  free_from = min(position + @outlook.window_hours, @outlook.size())
+  at_most = @outlook.at_most(paid, free_from)
+  if total == plan.total or at_most <= @best.total { return none }
+
+  longer = Plan { paid, total, last_link: @links.size, free_from, at_most }
+  @links.push(Link { position, previous: plan.last_link })
+  if total > @best.total { @best = longer }
+  if free_from < @outlook.size() { longer } else { none }
+}
+
+fn Search.best_starts(self) -> List<Hour> {
+  var starts = List<Hour>(), link = @best.last_link
+  while link is some(at) {
+    starts.push(@outlook.first_start + @links[at].position)
+    link = @links[at].previous
+  }
+
+  starts.reversed()
+}

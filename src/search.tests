@@ -1,0 +1,96 @@
+import random
+import ./cover { Cover, Layer }
+import ./units { Loss }
+import ./windows { Windows }
+
+// ## A plain version, written from the spec
+
+fn plain_recovery(basis: Basis, starts: [Int]) -> Money {
+  basis.cover.layers.sum(layer => {
+    owed = starts.sum(start => {
+      in_window = basis.losses.filter(loss => start <= loss.hour < start + basis.window_hours)
+      loss = in_window.sum(each => each.amount)
+      max(min(loss, layer.ceiling) - layer.threshold, 0)
+    })
+
+    min(owed, layer.yearly_limit - layer.paid)
+  })
+}
+
+const small_season = 14
+
+// Tries every way to add windows to `starts`, from the hour `from` on.
+fn plain_best(basis: Basis, starts: List<Int>, from: Int) -> Money {
+  if from >= small_season { return plain_recovery(basis, starts) }
+  max(
+    plain_best(basis, starts, from + 1),
+    plain_best(basis, starts + [from], from + basis.window_hours),
+  )
+}
+
+// ## Storms
+
+// The yearly limits are near the event limits, so that they often decide which windows are best.
+fn random_storm(edit rng: random.Rng, hours: Int, losses: Int) -> Basis {
+  var layers = Cover(), height = 0
+  for i in 0..rng.below(5) {
+    threshold = height + rng.below(3) * rng.below(8)
+    height = threshold + 1 + rng.below(20)
+    paid = rng.below(3)
+    layers.add_layer(Layer {
+      name: "l{i}",
+      threshold: Money.units(threshold),
+      ceiling: Money.units(height),
+      yearly_limit: Money.units(paid + rng.below(4 * (height - threshold))),
+      paid: Money.units(paid),
+    })
+  }
+
+  Basis {
+    window_hours: 2 + rng.below(4) - Int(rng.below(20) == 0),
+    cover: layers,
+    losses: List.filled_by(losses, _ => {
+      Loss { hour: rng.below(hours), amount: Money.units(rng.below(25)) }
+    }),
+  }
+}
+
+fn recovery(basis: Basis, found: Found) -> Money {
+  basis.preview(Windows(basis.window_hours, found.starts)).settlement.recovered()
+}
+
+// ## Tests
+
+test "the search recovers as much as the best of all choices" {
+  var rng = random.new(2027)
+  for round in 0..2_000 {
+    basis = random_storm(edit rng, small_season, round % 16)
+    found = find_best(basis)
+    most = plain_best(basis, [], 0)
+    expect (recovery(basis, found), found.at_most) == (most, most)
+  }
+}
+
+test "a search that's cut short still gives valid windows and a true limit" {
+  var rng = random.new(1), cut_short = 0
+  for _ in 0..1_000 {
+    basis = random_storm(edit rng, small_season, 12)
+    found = find_best(basis, effort: rng.below(800))
+    expect recovery(basis, found) <= plain_best(basis, [], 0) <= found.at_most
+    if recovery(basis, found) < found.at_most { cut_short += 1 }
+  }
+
+  expect cut_short > 100
+}
+
+test "a used-up layer changes which windows are best" {
+  losses = [Loss { hour: 10, amount: 100 }, Loss { hour: 12, amount: 100 }]
+  for (paid, windows, recovered) in [(Money(0), 2, Money(200)), (200, 1, 50)] {
+    var layers = Cover()
+    layers.add_layer(Layer { name: "low", threshold: 0, ceiling: 100, yearly_limit: 200, paid })
+    layers.add_layer(Layer { name: "top", threshold: 150, ceiling: 500, yearly_limit: 350 })
+    basis = Basis { window_hours: 5, cover: layers, losses }
+    found = find_best(basis)
+    expect (found.starts.size, recovery(basis, found)) == (windows, recovered)
+  }
+}
