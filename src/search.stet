@@ -105,11 +105,50 @@ fn Search.extend(edit self, plan: Plan, position: Size) -> Plan? {
 }
 
 fn Search.best_starts(self) -> List<Hour> {
-  var starts = List<Hour>(), link = @best.last_link
+  var positions = List<Size>(), link = @best.last_link
   while link is some(at) {
-    starts.push(@outlook.first_start + @links[at].position)
+    positions.push(@links[at].position)
     link = @links[at].previous
   }
 
-  starts.reversed()
+  positions.reverse()
+
+  // Sliding one window can leave another idle, and dropping that one makes room to slide.
+  loop {
+    count = positions.size
+    slide_to_losses(@outlook, edit positions)
+    drop_idle_windows(@outlook, edit positions)
+    if positions.size == count { break }
+  }
+
+  positions.map(position => Hour(@outlook.first_start + position))
+}
+
+// A sweep starts each window as early as it can, but an analyst expects one to start with a loss.
+// So this moves each window later, for as long as it holds no less and has room.
+fn slide_to_losses(outlook: Outlook, edit positions: List<Size>) {
+  var latest = outlook.size() - 1
+  for i in reverse 0..positions.size {
+    var at = positions[i]
+    while at < latest and outlook.window_loss[at + 1] >= outlook.window_loss[at] { at += 1 }
+
+    positions[i] = at
+    latest = at - outlook.window_hours
+  }
+}
+
+// Removes each window whose payouts the others would make up, as they can once a layer runs out.
+fn drop_idle_windows(outlook: Outlook, edit positions: List<Size>) {
+  var spare = List.filled_by(max_layers, layer => {
+    max(positions.sum(at => outlook.shares[at][layer]) - outlook.left[layer], 0)
+  })
+
+  for i in reverse 0..positions.size {
+    shares = outlook.shares[positions[i]]
+    if every layer in 0..max_layers { shares[layer] <= spare[layer] } {
+      for layer in 0..max_layers { spare[layer] -= shares[layer] }
+
+      _ = positions.remove(i)
+    }
+  }
 }

@@ -94,3 +94,27 @@ test "a used-up layer changes which windows are best" {
     expect (found.starts.size, recovery(basis, found)) == (windows, recovered)
   }
 }
+
+test "a window starts with a loss, unless the next one is in the way" {
+  var rng = random.new(2)
+  for _ in 0..2_000 {
+    basis = random_storm(edit rng, 40, 12)
+    starts = find_best(basis).starts
+    for start in starts {
+      expect basis.losses.any(loss => loss.hour == start)
+        or starts.any(next => next == start + basis.window_hours)
+    }
+  }
+}
+
+test "no window is offered that adds nothing" {
+  var rng = random.new(3)
+  for _ in 0..2_000 {
+    basis = random_storm(edit rng, 40, 20)
+    starts: List<Int> = find_best(basis).starts.map(start => Int(start))
+    for start in starts {
+      others = starts.filter(other => other != start)
+      expect plain_recovery(basis, others) < plain_recovery(basis, starts)
+    }
+  }
+}
