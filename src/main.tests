@@ -212,10 +212,26 @@ fn with_gulf(scenario: fn()) {
   })
 }
 
+test "event mode begins with the best windows" {
+  with_gulf(() => {
+    expect send("ann", "EVENT ida") == """
+        hours         loss     low     top  recovered  retained
+        100-171     350.00  200.00   50.00     250.00    100.00
+        200-271     330.00  200.00   30.00     230.00    100.00
+        outside       0.00    0.00    0.00       0.00      0.00
+        total       680.00  400.00   80.00     480.00    200.00
+        cover left            0.00  220.00
+      OK choice 1 recovers 480.00 and retains 200.00 (the best)
+      """
+    expect send("ann", "LOSS f tiny 0 100\nEVENT tiny")
+      .ends_with("OK choice 1 recovers 0.00 and retains 100.00 (the best)")
+  })
+}
+
 test "an analyst tries windows and compares them, which changes nothing" {
   with_gulf(() => {
     cover = send("ann", "COVER")
-    expect send("ann", "EVENT ida\nTRY 200 100").contains("OK choice 1 recovers 480.00")
+    expect send("ann", "EVENT ida").contains("OK choice 1 recovers 480.00")
     expect send("ann", "TRY 150") == """
         hours         loss     low     top  recovered  retained
         150-221     450.00  200.00  150.00     350.00    100.00

@@ -19,7 +19,7 @@ pub table Verb | arguments: Str                        | purpose: Str {
   unloss       | "reference"                           | "remove a loss"
   storms       | ""                                    | "list the season's storms"
   list         | "storm"                               | "list a storm's losses"
-  event        | "storm"                               | "enter event mode for a storm"
+  event        | "storm"                               | "enter event mode, and find the storm's best windows"
   try          | "start..."                            | "in event mode, try windows that start at these hours"
   choices      | ""                                    | "in event mode, compare the choices so far"
   leave        | ""                                    | "leave event mode"

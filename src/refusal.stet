@@ -6,6 +6,7 @@ pub type Reason =
   | missing  // Something that the command names or needs isn't there.
   | exists   // The name is taken.
   | overlap  // Two layers, or two windows, would overlap.
+  | busy     // The search was canceled, or the server had no time for it.
   | full     // A quota has been reached.
 
 pub data Refusal { reason: Reason, message: Text }

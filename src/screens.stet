@@ -127,6 +127,17 @@ fn against_first(study: Study, choice: Choice) -> Text {
   "{if difference > 0 { "+" } else { "" }}{show(difference)}"
 }
 
+pub fn best(study: Study) -> Text {
+  choice = study.choices[0]
+  verdict = if choice.recovered == study.at_most {
+    "the best"
+  } else {
+    "the best found; the search was cut short, and none can recover over {show(study.at_most)}"
+  }
+
+  breakdown(study, choice) + ok("{outcome(choice)} ({verdict})")
+}
+
 pub fn tried(study: Study, choice: Choice) -> Text {
   comparison = "{against_first(study, choice)} recovered against choice 1"
   breakdown(study, choice) + ok("{outcome(choice)} ({comparison})")

@@ -1,9 +1,11 @@
 // Carries out one analyst's commands. A change is answered only once it's on disk.
+import cores
 import server/rules
 import ./batch { Batch }
 import ./protocol { Command }
 import ./refusal { Refusal }
 import ./screens
+import ./search
 import ./state { State, database }
 import ./study { Study }
 import ./units { Name }
@@ -79,10 +81,7 @@ fn Session.run(edit self, command: Command) -> Text {
     }
     :list_storms => screens.storms(database.state().storms(@current_season()))
     :list_losses(storm) => screens.losses(database.state().entries(@current_season(), storm))
-    :enter_event(storm) => {
-      @study = Study(storm, database.state().basis(@current_season(), storm))
-      screens.ok("studying {storm}")
-    }
+    :enter_event(storm) => @enter_event(storm)
     :try_starts(starts) => {
       edit study = @study else fail not_in_event_mode()
       choice = study.try_starts(starts)
@@ -120,6 +119,14 @@ fn Session.submit(self, take finished: Batch) -> Text {
   entries = finished.finish()
   added = change(state => state.add_losses(season, entries))
   screens.ok("entered {added.with_noun("loss", "losses")}, and already had {entries.size - added}")
+}
+
+fn Session.enter_event(edit self, storm: Name) -> Text {
+  basis = database.state().basis(@current_season(), storm)
+  found = cores.compute(() => search.find_best(basis))
+    else fail Refusal(:busy, "the search couldn't run, so try again")
+  @study = Study(storm, basis, found)
+  screens.best(@current_study())
 }
 
 // Runs `apply` on a draft of the state, and saves all of its edits or none.

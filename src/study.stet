@@ -1,5 +1,6 @@
 // Event mode, in which an analyst compares choices of windows for one storm. Nothing here is saved.
 import ./refusal { Refusal }
+import ./search
 import ./settlement { Basis }
 import ./units { Hour, Money, Name }
 import ./windows { Windows }
@@ -12,10 +13,16 @@ pub data Choice { number: Int, windows: Windows, recovered: Money, retained: Mon
 pub type Study {
   pub readonly storm: Name,
   pub readonly basis: Basis,
+  pub readonly at_most: Money,  // No choice recovers more.
   pub readonly choices: List<Choice> = [],
 }
 
-pub fn Study.new(storm: Name, take basis: Basis) -> Study { Study { storm, basis } }
+// The first choice is the one that the search found.
+pub fn Study.new(storm: Name, take basis: Basis, found: search.Found) -> Study {
+  var study = Study { storm, basis, at_most: found.at_most }
+  _ = study.try_starts(found.starts) catch _ { panic("the search gave unusable windows") }
+  study
+}
 
 pub fn Study.try_starts(edit self, starts: [Hour]) -> Choice {
   windows = Windows(@basis.window_hours, starts)
