@@ -269,3 +269,76 @@ test "switching season or storm ends event mode, even if the switch fails" {
     expect send("ann", "EVENT ida\n{switch}\nCHOICES").ends_with("with EVENT")
   })
 }
+
+// ## Confirming
+
+test "confirming a storm leaves less cover for the next" {
+  with_gulf(() => {
+    expect send("ann", "EVENT zoe").ends_with("recovers 400.00 and retains 100.00 (the best)")
+    expect send("ann", "EVENT ida\nCONFIRM 2").ends_with("ERR missing: there's no choice 2")
+    expect send("ann", "CONFIRM") == "ERR usage: CONFIRM choice"
+    expect send("ann", "TRY 150\nCONFIRM 2")
+      .ends_with("OK confirmed ida: choice 2 recovers 350.00 and retains 330.00")
+    expect send("ann", "CONFIRM 2") == "ERR missing: choose a storm first, with EVENT"
+
+    power_loss()
+    start([])
+    expect send("bo", "USE gulf\nCOVER").ends_with("OK 350.00 of cover is left")
+    expect send("bo", "EVENT zoe").ends_with("recovers 350.00 and retains 150.00 (the best)")
+    expect send("bo", "CONFIRM 1\nCOVER").ends_with("OK 0.00 of cover is left")
+  })
+}
+
+test "a confirmed storm is final, and so are the layers that paid for it" {
+  with_gulf(() => {
+    expect send("ann", "EVENT ida\nCONFIRM 1").contains("OK confirmed")
+    for line in ["EVENT ida", "LOSS f ida 1 1", "UNLOSS a", "LAYER new 600 700 1", "UNLAYER top"] {
+      expect send("ann", line).starts_with("ERR final")
+    }
+
+    expect send("ann", "LOSS a ida 100 150") == "OK already had loss a"
+    expect send("ann", "LOSS f zoe 901 1") == "OK entered loss f"
+  })
+}
+
+test "figures that are out of date can't be confirmed" {
+  with_gulf(() => {
+    expect send("ann", "EVENT ida").ends_with("(the best)")
+    meanwhile = each("LOSS f ida 101 0.01", "UNLOSS d", "UNLAYER top", "EVENT zoe\nCONFIRM 1")
+    expect not send("bo", "USE gulf\n{meanwhile}").contains("ERR")
+    expect send("ann", "CONFIRM 1").starts_with("ERR stale")
+    expect send("ann", "EVENT ida\nCONFIRM 1").contains("OK confirmed")
+  })
+}
+
+test "another storm's losses don't put figures out of date" {
+  with_gulf(() => {
+    expect send("ann", "EVENT ida\nLOSS f zoe 901 1\nCONFIRM 1").contains("OK confirmed")
+  })
+}
+
+test "analysts who confirm at once can't both use the same cover" {
+  with_gulf(() => {
+    for client, storm in ["ida", "ida", "zoe"] {
+      expect send("client-{client}", "USE gulf\nEVENT {storm}").ends_with("(the best)")
+    }
+
+    replies = simulate(only: [], () => tasks.map_index(3, i => send("client-{i}", "CONFIRM 1")))
+    expect replies.count(reply => reply.starts_with("OK")) == 1
+    left = if replies[2].starts_with("OK") { "300.00" } else { "220.00" }
+    expect send("ann", "COVER").ends_with("OK {left} of cover is left")
+  })
+}
+
+test "whatever fails, a storm is confirmed and paid for together, and only once" {
+  with_gulf(() => {
+    expect send("ann", "EVENT ida").ends_with("(the best)")
+    reply = simulate(() => send("ann", "CONFIRM 1"))
+
+    retry = send("bo", "USE gulf\nEVENT ida\nCONFIRM 1")
+    was_saved = retry.contains("ERR final")
+    was_dropped = retry.contains("OK confirmed ida: choice 1 recovers 480.00")
+    expect was_saved or (was_dropped and not reply.starts_with("OK"))
+    expect send("bo", "COVER").ends_with("OK 220.00 of cover is left")
+  })
+}

@@ -22,6 +22,7 @@ pub table Verb | arguments: Str                        | purpose: Str {
   event        | "storm"                               | "enter event mode, and find the storm's best windows"
   try          | "start..."                            | "in event mode, try windows that start at these hours"
   choices      | ""                                    | "in event mode, compare the choices so far"
+  confirm      | "choice"                              | "in event mode, book a choice for good"
   leave        | ""                                    | "leave event mode"
   help         | ""                                    | "show this list"
   quit         | ""                                    | "close the connection"
@@ -44,6 +45,7 @@ pub type Command =
   | enter_event(storm: Name)
   | try_starts(List<Hour>)
   | list_choices
+  | confirm(choice: Int)
   | leave_event
   | help
   | quit
@@ -68,6 +70,7 @@ pub fn parse_command(verb: Verb, arguments: [Str]) -> Command {
     (:event, [storm]) => :enter_event(parse_name(storm))
     (:try, starts) => :try_starts(starts.map(start => parse_hour(start)))
     (:choices, []) => :list_choices
+    (:confirm, [choice]) if choice.parse_digits(10) is some(number) => :confirm(number)
     (:leave, []) => :leave_event
     (:help, []) => :help
     (:quit, []) => :quit

@@ -143,6 +143,8 @@ pub fn tried(study: Study, choice: Choice) -> Text {
   breakdown(study, choice) + ok("{outcome(choice)} ({comparison})")
 }
 
+pub fn confirmed(storm: Name, choice: Choice) -> Text { ok("confirmed {storm}: {outcome(choice)}") }
+
 // A longer list of starts would push the figures off the screen.
 const max_starts_listed = 8
 

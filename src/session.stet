@@ -88,6 +88,7 @@ fn Session.run(edit self, command: Command) -> Text {
       screens.tried(study, choice)
     }
     :list_choices => screens.choices(@current_study())
+    :confirm(number) => @confirm(number)
     :leave_event => {
       left = @study.take() else fail not_in_event_mode()
       screens.ok("left {left.storm} as it was")
@@ -127,6 +128,16 @@ fn Session.enter_event(edit self, storm: Name) -> Text {
     else fail Refusal(:busy, "the search couldn't run, so try again")
   @study = Study(storm, basis, found)
   screens.best(@current_study())
+}
+
+fn Session.confirm(edit self, number: Int) -> Text {
+  season = @current_season()
+  study = @current_study()
+  choice = study.choice(number)
+  change(state => state.confirm(season, study.storm, study.basis, choice.windows))
+  reply = screens.confirmed(study.storm, choice)
+  @study = none
+  reply
 }
 
 // Runs `apply` on a draft of the state, and saves all of its edits or none.

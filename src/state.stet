@@ -4,8 +4,9 @@ import server/saved_state
 import server/store
 import ./cover { Cover, Layer }
 import ./refusal { Refusal }
-import ./settlement { Basis }
+import ./settlement { Basis, Preview, Settlement }
 import ./units { Loss, Money, Name, WindowHours }
+import ./windows { Windows }
 
 const max_seasons = 1_000
 
@@ -26,9 +27,13 @@ LossIndexes is store.Indexes<LossKey, Entry> {
   fn add_keys(edit self, key: LossKey, entry: Entry) { @storm.add((key.0, entry.storm)) }
 }
 
+// The season is repeated from the key for State.rules, whose totals only see a row.
+data Confirmed { season: Name, settlement: Settlement }
+
 pub type State {
   pub readonly seasons: store.Table<Name, Season> = store.Table(),
   losses: store.Table<LossKey, Entry, store.InMemory, LossIndexes> = store.Table(),
+  confirmed: store.Table<(Name, Name), Confirmed> = store.Table(),  // by season and storm
 }
 
 pub State is store.Tables
@@ -36,7 +41,28 @@ pub State is store.Tables
 pub const database = saved_state.Database<State>.new()
 
 pub State is saved_state.Stored {
-  fn rules(_before: State, _after: State, edit _tx: saved_state.Tx) {}
+  // This runs after every change, and nothing is saved if a rule is broken.
+  fn rules(before: State, after: State, edit tx: saved_state.Tx) {
+    settlements_are_fixed = after.confirmed.all_old_rows(before.confirmed, _ => false)
+    tx.guard_rule("a confirmed storm's settlement never changes", settlements_are_fixed)
+
+    losses_are_fixed = after.losses.all_changes(before.losses, (key, old_entry, new_entry) => {
+      not (old_entry is some(entry) and after.is_confirmed(key.0, entry.storm))
+        and not (new_entry is some(entry) and after.is_confirmed(key.0, entry.storm))
+    })
+
+    tx.guard_rule("a confirmed storm's losses never change", losses_are_fixed)
+
+    payments_match = after.confirmed.totals_match(
+      before.confirmed,
+      key: row => row.season,
+      amount: row => row.settlement.recovered().units,
+      totals: after.seasons,
+      totals_before: before.seasons,
+      total: season => season.cover.layers.sum(layer => layer.paid.units),
+    )
+    tx.guard_rule("the layers have paid what the confirmed storms recovered", payments_match)
+  }
 }
 
 // ## Seasons
@@ -55,14 +81,22 @@ pub fn State.add_season(edit self, name: Name, window_hours: WindowHours) {
 
 // ## Layers
 
+fn State.check_layers_can_change(self, season: Name) {
+  if @confirmed.count_under(season) > 0 {
+    fail Refusal(:final, "the layers can't change once a storm has been confirmed")
+  }
+}
+
 pub fn State.add_layer(edit self, season_name: Name, layer: Layer) {
   var season = @season(season_name)
+  @check_layers_can_change(season_name)
   season.cover.add_layer(layer)
   @seasons.put(season_name, season)
 }
 
 pub fn State.remove_layer(edit self, season_name: Name, name: Name) {
   var season = @season(season_name)
+  @check_layers_can_change(season_name)
   season.cover.remove_layer(name)
   @seasons.put(season_name, season)
 }
@@ -77,6 +111,7 @@ pub fn State.add_loss(edit self, season: Name, entry: Entry) -> Bool {
     fail Refusal(:exists, "there's already a different loss {entry.reference}")
   }
 
+  @check_unconfirmed(season, entry.storm)
   if @losses.count_under(season) >= max_losses_per_season {
     fail Refusal(:full, "a season can have {max_losses_per_season} losses")
   }
@@ -96,7 +131,9 @@ pub fn State.add_losses(edit self, season: Name, entries: [Entry]) -> Int {
 }
 
 pub fn State.remove_loss(edit self, season: Name, reference: Name) {
-  if not @losses.has((season, reference)) { fail Refusal(:missing, "there's no loss {reference}") }
+  entry =
+    @losses.get((season, reference)) else fail Refusal(:missing, "there's no loss {reference}")
+  @check_unconfirmed(season, entry.storm)
   @losses.remove((season, reference))
 }
 
@@ -114,9 +151,27 @@ pub fn State.entries(self, season: Name, storm: Name) -> List<Entry> {
   found
 }
 
+fn State.is_confirmed(self, season: Name, storm: Name) -> Bool { @confirmed.has((season, storm)) }
+
+fn State.check_unconfirmed(self, season: Name, storm: Name) {
+  if @is_confirmed(season, storm) { fail Refusal(:final, "storm {storm} has been confirmed") }
+}
+
 pub fn State.basis(self, season: Name, storm: Name) -> Basis {
+  @check_unconfirmed(season, storm)
   Season { window_hours, cover } = @season(season)
   Basis { window_hours, cover, losses: @entries(season, storm).map(entry => entry.loss) }
+}
+
+// Books a choice of windows, as long as the storm still has the basis that the analyst was shown.
+pub fn State.confirm(edit self, season: Name, storm: Name, shown: Basis, windows: Windows) {
+  if @basis(season, storm) != shown {
+    fail Refusal(:stale, "the cover or the losses have changed, so begin again with EVENT {storm}")
+  }
+
+  Preview { settlement, cover_after } = shown.preview(windows)
+  @seasons.put(season, Season { ..@season(season), cover: cover_after })
+  @confirmed.insert((season, storm), Confirmed { season, settlement })
 }
 
 pub data StormSummary { name: Name, losses: Int = 0, first: Int, last: Int, total: Money = 0 }
