@@ -117,10 +117,10 @@ test "losses are grouped by storm, and each season has its own" {
     expect not send("ann", "LOSS b ida 40 5\nLOSS c zoe 0 7\nLOSS d zoe 8783 1").contains("ERR")
     expect send("ann", "LOSS e zoe 8784 1") == "ERR usage: an hour is a whole number from 0 to 8783"
     expect send("ann", "STORMS") == """
-        storm   hours  losses   loss
-        zoe    0-8783       2   8.00
-        ida     40-90       2  15.25
-      OK 23.25 entered
+        storm   hours  losses   loss  recovered  retained
+        zoe    0-8783       2   8.00       open      open
+        ida     40-90       2  15.25       open      open
+      OK 0.00 recovered, 0.00 retained and 23.25 open, of 23.25 entered
       """
     expect send("ann", "LIST ida") == """
         reference  hour  amount
@@ -147,7 +147,7 @@ test "a loss that's sent twice counts once, and can't be given to two storms" {
       expect send("ann", "LOSS a {other}") == "ERR exists: there's already a different loss a"
     }
 
-    expect send("ann", "STORMS").ends_with("OK 10.00 entered")
+    expect send("ann", "STORMS").ends_with(" of 10.00 entered")
   })
 }
 
@@ -156,7 +156,7 @@ test "a batch gets one reply, and can be sent again" {
     expect send("ann", "NEW gulf 72\nLOSS a ida 1 10").ends_with("loss a")
     expect send("ann", "SUBMIT\na ida 1 10\n\nquit ida 2 20") == ""
     expect send("ann", "end") == "OK entered 1 loss, and already had 1"
-    expect send("ann", "STORMS").ends_with("OK 30.00 entered")
+    expect send("ann", "STORMS").ends_with(" of 30.00 entered")
     expect send("ann", "END") == "ERR unknown: HELP lists the commands"
   })
 }
@@ -171,7 +171,7 @@ test "a batch with a fault enters nothing" {
 
     expect send("bo", "USE gulf\nSUBMIT\na ida 1 10").starts_with("OK using")
     close("bo")
-    expect send("ann", "STORMS").ends_with("OK 0.00 entered")
+    expect send("ann", "STORMS").ends_with(" of 0.00 entered")
   })
 }
 
@@ -185,7 +185,7 @@ test "whatever fails, a batch is saved whole or not at all, and a retry counts i
     was_saved = retry.ends_with("OK entered 0 losses, and already had 2")
     was_dropped = retry.ends_with("OK entered 2 losses, and already had 0")
     expect was_saved or (was_dropped and not reply.starts_with("OK"))
-    expect send("bo", "STORMS").ends_with("OK 30.00 entered")
+    expect send("bo", "STORMS").ends_with(" of 30.00 entered")
   })
 }
 
@@ -340,5 +340,25 @@ test "whatever fails, a storm is confirmed and paid for together, and only once"
     was_dropped = retry.contains("OK confirmed ida: choice 1 recovers 480.00")
     expect was_saved or (was_dropped and not reply.starts_with("OK"))
     expect send("bo", "COVER").ends_with("OK 220.00 of cover is left")
+  })
+}
+
+test "the season's totals, and a confirmed storm's report" {
+  with_gulf(() => {
+    expect send("ann", "REPORT ida") == "ERR missing: no storm ida has been confirmed"
+    expect send("ann", "EVENT ida\nTRY 150\nCONFIRM 2").contains("OK confirmed")
+    expect send("ann", "STORMS") == """
+        storm    hours  losses    loss  recovered  retained
+        ida    100-260       4  680.00     350.00    330.00
+        zoe    900-900       1  500.00       open      open
+      OK 350.00 recovered, 330.00 retained and 500.00 open, of 1,180.00 entered
+      """
+    expect send("ann", "REPORT ida") == """
+        hours      loss     low     top  recovered  retained
+        150-221  450.00  200.00  150.00     350.00    100.00
+        outside  230.00    0.00    0.00       0.00    230.00
+        total    680.00  200.00  150.00     350.00    330.00
+      OK ida recovered 350.00 and retained 330.00
+      """
   })
 }

@@ -17,13 +17,14 @@ pub table Verb | arguments: Str                        | purpose: Str {
   loss         | "reference storm hour amount"         | "enter a loss"
   submit       | ""                                    | "enter many losses, one to a line, until END"
   unloss       | "reference"                           | "remove a loss"
-  storms       | ""                                    | "list the season's storms"
+  storms       | ""                                    | "list the storms, with the season's totals"
   list         | "storm"                               | "list a storm's losses"
   event        | "storm"                               | "enter event mode, and find the storm's best windows"
   try          | "start..."                            | "in event mode, try windows that start at these hours"
   choices      | ""                                    | "in event mode, compare the choices so far"
   confirm      | "choice"                              | "in event mode, book a choice for good"
   leave        | ""                                    | "leave event mode"
+  report       | "storm"                               | "show how a confirmed storm was settled"
   help         | ""                                    | "show this list"
   quit         | ""                                    | "close the connection"
 }
@@ -47,6 +48,7 @@ pub type Command =
   | list_choices
   | confirm(choice: Int)
   | leave_event
+  | report(storm: Name)
   | help
   | quit
 
@@ -72,6 +74,7 @@ pub fn parse_command(verb: Verb, arguments: [Str]) -> Command {
     (:choices, []) => :list_choices
     (:confirm, [choice]) if choice.parse_digits(10) is some(number) => :confirm(number)
     (:leave, []) => :leave_event
+    (:report, [storm]) => :report(parse_name(storm))
     (:help, []) => :help
     (:quit, []) => :quit
     else => fail Refusal(:usage, verb.usage())

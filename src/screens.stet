@@ -74,19 +74,39 @@ pub fn losses(entries: [Entry]) -> Text {
 }
 
 pub fn storms(summaries: [StormSummary]) -> Text {
-  var rows: List<List<Text>> = [["storm", "hours", "losses", "loss"]]
+  var rows: List<List<Text>> = [["storm", "hours", "losses", "loss", "recovered", "retained"]]
+  var recovered = Money(0), retained = Money(0), open = Money(0)
   for storm in summaries {
-    rows.push([storm.name, "{storm.first}-{storm.last}", "{storm.losses}", show(storm.total)])
+    var row: List<Text> = [
+      storm.name,
+      "{storm.first}-{storm.last}",
+      "{storm.losses}",
+      show(storm.total),
+    ]
+    if storm.split is some(split) {
+      row.append([show(split.recovered), show(split.retained)])
+      recovered += split.recovered
+      retained += split.retained
+    } else {
+      row.append(["open", "open"])
+      open += storm.total
+    }
+
+    rows.push(row)
   }
 
-  grid(rows) + ok("{show(summaries.sum(storm => storm.total))} entered")
+  entered = summaries.sum(storm => storm.total)
+  totals = "{show(recovered)} recovered, {show(retained)} retained and {show(open)} open"
+  grid(rows) + ok("{totals}, of {show(entered)} entered")
 }
 
-// ## Event mode
+pub fn report(storm: Name, season: Season, settled: Settlement) -> Text {
+  grid(event_rows(settled, season.window_hours, season.cover.layers))
+    + ok("{storm} recovered {show(settled.recovered())} and retained {show(settled.retained())}")
+}
 
-// A row for each event and a column for each layer. The last row is what `cover_after` has left.
-fn events(settled: Settlement, window_hours: WindowHours, cover_after: Cover) -> Text {
-  layers = cover_after.layers
+// A row for each event and a column for each layer.
+fn event_rows(settled: Settlement, window_hours: WindowHours, layers: [Layer]) -> List<List<Text>> {
   var heading: List<Text> = ["hours", "loss"]
   for layer in layers { heading.push(layer.name) }
 
@@ -102,10 +122,7 @@ fn events(settled: Settlement, window_hours: WindowHours, cover_after: Cover) ->
   loss = settled.events.sum(event => event.loss) + settled.outside
   payouts = List.filled_by(layers.size, i => settled.events.sum(event => event.payouts[i]))
   rows.push(money_row("total", loss, payouts, settled.retained()))
-
-  var left: List<Text> = ["cover left", ""]
-  rows.push(left + layers.map(layer => show(layer.left())))
-  grid(rows)
+  rows
 }
 
 fn money_row(label: Str, loss: Money, payouts: [Money], retained: Money) -> List<Text> {
@@ -113,9 +130,15 @@ fn money_row(label: Str, loss: Money, payouts: [Money], retained: Money) -> List
   row + payouts.map(payout => show(payout)) + [show(payouts.sum()), show(retained)]
 }
 
+// ## Event mode
+
 fn breakdown(study: Study, choice: Choice) -> Text {
   preview = study.basis.preview(choice.windows)
-  events(preview.settlement, choice.windows.hours, preview.cover_after)
+  layers = preview.cover_after.layers
+  var rows = event_rows(preview.settlement, choice.windows.hours, layers)
+  label: List<Text> = ["cover left", ""]
+  rows.push(label + layers.map(layer => show(layer.left())))
+  grid(rows)
 }
 
 fn outcome(choice: Choice) -> Text {

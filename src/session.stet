@@ -93,6 +93,11 @@ fn Session.run(edit self, command: Command) -> Text {
       left = @study.take() else fail not_in_event_mode()
       screens.ok("left {left.storm} as it was")
     }
+    :report(storm) => {
+      state = database.state()
+      season = @current_season()
+      screens.report(storm, state.season(season), state.settlement(season, storm))
+    }
     :help => screens.help()
     :quit => {
       @is_over = true

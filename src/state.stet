@@ -174,7 +174,22 @@ pub fn State.confirm(edit self, season: Name, storm: Name, shown: Basis, windows
   @confirmed.insert((season, storm), Confirmed { season, settlement })
 }
 
-pub data StormSummary { name: Name, losses: Int = 0, first: Int, last: Int, total: Money = 0 }
+pub fn State.settlement(self, season: Name, storm: Name) -> Settlement {
+  row = @confirmed.get((season, storm))
+    else fail Refusal(:missing, "no storm {storm} has been confirmed")
+  row.settlement
+}
+
+pub data Split { recovered: Money, retained: Money }
+
+pub data StormSummary {
+  name: Name,
+  losses: Int = 0,
+  first: Int,
+  last: Int,
+  total: Money = 0,
+  split: Split? = none,  // once it's confirmed
+}
 
 // Returns the season's storms, in the order in which they strike.
 pub fn State.storms(self, season: Name) -> List<StormSummary> {
@@ -188,6 +203,12 @@ pub fn State.storms(self, season: Name) -> List<StormSummary> {
     storm.first = min(storm.first, loss.hour)
     storm.last = max(storm.last, loss.hour)
     storm.total += loss.amount
+  }
+
+  for row in @confirmed.all().under(season) {
+    edit storm = storms.get(row.key().1) else panic("a confirmed storm keeps its losses")
+    settled = row.value().settlement
+    storm.split = Split { recovered: settled.recovered(), retained: settled.retained() }
   }
 
   storms.values().sorted_by(storm => (storm.first, storm.name[..]))
