@@ -253,6 +253,30 @@ test "an analyst tries windows and compares them, which changes nothing" {
   })
 }
 
+test "a scan charts one window's recovery at each start" {
+  with_gulf(() => {
+    expect send("ann", "EVENT ida").ends_with("(the best)")
+    expect send("ann", "SCAN") == """
+        start      loss  recovered
+        29-78    150.00      50.00  #####
+        79-100   350.00     250.00  ######################
+        101-128  200.00     100.00  #########
+        129-150  450.00     350.00  ##############################
+        151-188  250.00     150.00  #############
+        189-200  330.00     230.00  ####################
+        201-260   80.00       0.00
+      OK one window alone recovers up to 350.00
+      """
+    expect send("ann", "LOSS f tiny 0 0\nEVENT tiny\nSCAN").ends_with("recovers up to 0.00")
+  })
+}
+
+test "a scan allows for the cover that has been used" {
+  with_gulf(() => {
+    expect send("ann", "EVENT ida\nCONFIRM 1\nEVENT zoe\nSCAN").ends_with("recovers up to 200.00")
+  })
+}
+
 test "windows that overlap or hold no loss are refused" {
   with_gulf(() => {
     expect send("ann", "TRY 100") == "ERR missing: choose a storm first, with EVENT"

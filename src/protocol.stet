@@ -21,6 +21,7 @@ pub table Verb | arguments: Str                        | purpose: Str {
   list         | "storm"                               | "list a storm's losses"
   event        | "storm"                               | "enter event mode, and find the storm's best windows"
   try          | "start..."                            | "in event mode, try windows that start at these hours"
+  scan         | ""                                    | "in event mode, chart one window's recovery at each start"
   choices      | ""                                    | "in event mode, compare the choices so far"
   confirm      | "choice"                              | "in event mode, book a choice for good"
   leave        | ""                                    | "leave event mode"
@@ -45,6 +46,7 @@ pub type Command =
   | list_losses(storm: Name)
   | enter_event(storm: Name)
   | try_starts(List<Hour>)
+  | scan
   | list_choices
   | confirm(choice: Int)
   | leave_event
@@ -71,6 +73,7 @@ pub fn parse_command(verb: Verb, arguments: [Str]) -> Command {
     (:list, [storm]) => :list_losses(parse_name(storm))
     (:event, [storm]) => :enter_event(parse_name(storm))
     (:try, starts) => :try_starts(starts.map(start => parse_hour(start)))
+    (:scan, []) => :scan
     (:choices, []) => :list_choices
     (:confirm, [choice]) if choice.parse_digits(10) is some(number) => :confirm(number)
     (:leave, []) => :leave_event

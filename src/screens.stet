@@ -4,6 +4,7 @@ import unicode
 import ./cover { Cover, Layer }
 import ./protocol { Verb }
 import ./refusal { Refusal }
+import ./scan { Stretch }
 import ./settlement { Settlement }
 import ./state { Entry, Season, StormSummary }
 import ./study { Choice, Study }
@@ -189,4 +190,28 @@ pub fn choices(study: Study) -> Text {
 
   grid(rows, label_columns: 2)
     + ok("{study.choices.size.with_noun("choice", "choices")} for {study.storm}")
+}
+
+const bar_width = 30
+
+pub fn chart(stretches: [Stretch]) -> Text {
+  most = stretches.map(stretch => stretch.recovered).max() else panic("a storm has a loss")
+  var rows: List<List<Text>> = [["start", "loss", "recovered"]]
+  for stretch in stretches {
+    starts = if stretch.first == stretch.last {
+      "{stretch.first}"
+    } else {
+      "{stretch.first}-{stretch.last}"
+    }
+
+    rows.push([starts, show(stretch.loss), show(stretch.recovered), bar(stretch.recovered, most)])
+  }
+
+  grid(rows) + ok("one window alone recovers up to {show(most)}")
+}
+
+// This rounds up, so that any recovery at all can be seen.
+fn bar(value: Money, most: Money) -> Text {
+  if value == 0 { return "" }
+  "#".repeat((value.units * bar_width).ceil_div(most.units))
 }

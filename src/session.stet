@@ -4,6 +4,7 @@ import server/rules
 import ./batch { Batch }
 import ./protocol { Command }
 import ./refusal { Refusal }
+import ./scan
 import ./screens
 import ./search
 import ./state { State, database }
@@ -87,6 +88,7 @@ fn Session.run(edit self, command: Command) -> Text {
       choice = study.try_starts(starts)
       screens.tried(study, choice)
     }
+    :scan => screens.chart(scan.stretches(@current_study().basis))
     :list_choices => screens.choices(@current_study())
     :confirm(number) => @confirm(number)
     :leave_event => {
