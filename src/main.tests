@@ -386,3 +386,20 @@ test "the season's totals, and a confirmed storm's report" {
       """
   })
 }
+
+// ## Dropping a season
+
+test "a dropped season leaves nothing behind, and takes nothing else with it" {
+  with_gulf(() => {
+    expect send("ann", "EVENT ida\nCONFIRM 1\nEVENT zoe").ends_with("(the best)")
+    expect send("bo", "NEW gulf-2 72\nLOSS a ida 1 5\nDROP gulf")
+      .ends_with("OK dropped season gulf")
+    expect send("bo", "STORMS").ends_with(" of 5.00 entered")
+    for line in ["DROP gulf", "CONFIRM 1", "LOSS f ida 1 1", "STORMS"] {
+      expect send("ann", line) == "ERR missing: there's no season gulf"
+    }
+
+    expect send("bo", "NEW gulf 72\nLOSS a ida 1 7\nSTORMS").ends_with("7.00 open, of 7.00 entered")
+    expect send("bo", "DROP gulf\nCOVER").ends_with("with NEW or USE")
+  })
+}

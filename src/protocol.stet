@@ -11,6 +11,7 @@ pub table Verb | arguments: Str                        | purpose: Str {
   new          | "season hours"                        | "start a season whose events last this many hours"
   use          | "season"                              | "go back to a season"
   seasons      | ""                                    | "list the seasons"
+  drop         | "season"                              | "delete a season, with all that's in it"
   layer        | "name threshold ceiling yearly-limit" | "add a layer of cover"
   unlayer      | "name"                                | "remove a layer"
   cover        | ""                                    | "show the layers, and what each has left"
@@ -36,6 +37,7 @@ pub type Command =
   | new_season(name: Name, window_hours: WindowHours)
   | use_season(Name)
   | list_seasons
+  | drop_season(Name)
   | add_layer(Layer)
   | remove_layer(Name)
   | show_cover
@@ -61,6 +63,7 @@ pub fn parse_command(verb: Verb, arguments: [Str]) -> Command {
     (:new, [name, hours]) => :new_season(parse_name(name), parse_window_hours(hours))
     (:use, [name]) => :use_season(parse_name(name))
     (:seasons, []) => :list_seasons
+    (:drop, [name]) => :drop_season(parse_name(name))
     (:layer, [name, threshold, ceiling, yearly_limit]) =>
       :add_layer(parse_layer(name, threshold, ceiling, yearly_limit))
     (:unlayer, [name]) => :remove_layer(parse_name(name))

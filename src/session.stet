@@ -55,6 +55,15 @@ fn Session.run(edit self, command: Command) -> Text {
     }
     :use_season(name) => @use_season(name)
     :list_seasons => screens.seasons(database.state().seasons.all().to_list())
+    :drop_season(name) => {
+      change(state => state.drop_season(name))
+      if @season == name {
+        @season = none
+        @study = none
+      }
+
+      screens.ok("dropped season {name}")
+    }
     :add_layer(layer) => {
       season = @current_season()
       change(state => state.add_layer(season, layer))

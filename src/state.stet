@@ -43,8 +43,9 @@ pub const database = saved_state.Database<State>.new()
 pub State is saved_state.Stored {
   // This runs after every change, and nothing is saved if a rule is broken.
   fn rules(before: State, after: State, edit tx: saved_state.Tx) {
-    settlements_are_fixed = after.confirmed.all_old_rows(before.confirmed, _ => false)
-    tx.guard_rule("a confirmed storm's settlement never changes", settlements_are_fixed)
+    settlements_are_fixed =
+      after.confirmed.all_old_rows(before.confirmed, row => not after.seasons.has(row.season))
+    tx.guard_rule("a settlement never changes, until its season is dropped", settlements_are_fixed)
 
     losses_are_fixed = after.losses.all_changes(before.losses, (key, old_entry, new_entry) => {
       not (old_entry is some(entry) and after.is_confirmed(key.0, entry.storm))
@@ -77,6 +78,13 @@ pub fn State.add_season(edit self, name: Name, window_hours: WindowHours) {
   if @seasons.has(name) { fail Refusal(:exists, "there's already a season {name}") }
   if @seasons.size() >= max_seasons { fail Refusal(:full, "there can be {max_seasons} seasons") }
   @seasons.insert(name, Season { window_hours, cover: Cover() })
+}
+
+pub fn State.drop_season(edit self, name: Name) {
+  @check_season_exists(name)
+  @seasons.remove(name)
+  _ = @losses.remove_range(:under(name))
+  _ = @confirmed.remove_range(:under(name))
 }
 
 // ## Layers
