@@ -1,11 +1,17 @@
 #!/usr/bin/env python3
 """Runs the built server on real sockets. The test runner sets PROGRAM and PORT."""
 import os
+import random
 import socket
 import subprocess
-from contextlib import contextmanager
+import time
+from concurrent.futures import ThreadPoolExecutor
+from contextlib import contextmanager, suppress
 
 PORT = int(os.environ["PORT"])
+HOURS = 8784
+MAX_LOSSES = 50_000
+TRILLION = 10**12
 
 
 @contextmanager
@@ -37,15 +43,106 @@ class Analyst:
         assert lines[-1].startswith("OK"), (command[:80], lines[-1])
         return lines
 
-
-def check_restart():
-    with running_server():
-        Analyst().do("NEW gulf 72")
-
-    with running_server() as server:
-        Analyst().do("USE gulf")
-        server.terminate()
-        assert server.wait(10) == 0
+    def submit(self, losses):
+        """Each loss is a storm, an hour and an amount."""
+        rows = "".join(f"{i:040} {storm} {hour} {amount}\n" for i, (storm, hour, amount) in enumerate(losses))
+        self.do(f"SUBMIT\n{rows}END")
 
 
-check_restart()
+def check_largest_storm():
+    """The most losses, of the largest amount, through the most layers and windows."""
+    analyst = Analyst()
+    analyst.do("NEW largest 1")
+    for i in range(16):
+        analyst.do(f"LAYER {i:040} {i * 60}b {(i + 1) * 60}b {TRILLION}")
+    assert analyst.send("LAYER extra 990b 999b 1")[-1].startswith("ERR full")
+
+    analyst.submit(("ida", i % HOURS, TRILLION) for i in range(MAX_LOSSES))
+    assert analyst.send("LOSS extra ida 0 1")[-1].startswith("ERR full")
+    assert len(analyst.do("LIST ida")) == MAX_LOSSES + 2
+
+    outcome = f"recovers {16 * TRILLION:,}.00 and retains {(MAX_LOSSES - 16) * TRILLION:,}.00"
+    assert analyst.do("EVENT ida")[-1] == f"OK choice 1 {outcome} (the best)"
+    analyst.do("SCAN")
+    every_hour = " ".join(map(str, range(HOURS)))
+    assert len(analyst.do(f"TRY {every_hour}")) == HOURS + 5
+    assert analyst.do("CONFIRM 2") == [f"OK confirmed ida: choice 2 {outcome}"]
+
+
+def check_most_storms():
+    analyst = Analyst()
+    analyst.do("NEW scattered 72")
+    too_many = "".join(f"r{i} ida 0 1\n" for i in range(MAX_LOSSES + 1))
+    assert analyst.send(f"SUBMIT\n{too_many}END")[-1].startswith("ERR full")
+
+    analyst.submit((f"{i:040}", i % HOURS, 1) for i in range(MAX_LOSSES))
+    assert len(analyst.do("STORMS")) == MAX_LOSSES + 2
+    analyst.do("DROP scattered")
+
+
+def check_hard_search():
+    """Year-long storms whose layers all run out at about the same rate can use up the search."""
+    analyst, rng, cut_short = Analyst(), random.Random(1), 0
+    for hours in [24, 168, 1500]:
+        analyst.do(f"NEW hard {hours}")
+        losses = [("ida", rng.randrange(HOURS), int(rng.lognormvariate(10, 1.2))) for _ in range(5_000)]
+        analyst.submit(losses)
+        step = sum(amount for _, _, amount in losses) * hours // HOURS // 8
+        for i in range(16):
+            yearly_limit = int(step * HOURS / hours * 0.85 * (1 - i / 16))
+            analyst.do(f"LAYER l{i} {i * step} {(i + 1) * step} {yearly_limit}")
+        cut_short += "cut short" in analyst.do("EVENT ida")[-1]
+        analyst.do("DROP hard")
+    assert cut_short > 0
+
+
+def check_crowd():
+    """Forty analysts each confirm a storm that's owed 10, against cover of 95."""
+    owner = Analyst()
+    owner.do("NEW crowd 72")
+    owner.do("LAYER only 0 10 95")
+    owner.submit((f"storm-{i}", i, 12) for i in range(40))
+
+    def confirm(i):
+        analyst = Analyst()
+        analyst.do("USE crowd")
+        while True:
+            analyst.do(f"EVENT storm-{i}")
+            if not analyst.send("CONFIRM 1")[-1].startswith("ERR stale"):
+                return
+
+    with ThreadPoolExecutor(40) as pool:
+        list(pool.map(confirm, range(40)))
+    totals = "OK 95.00 recovered, 385.00 retained and 0.00 open, of 480.00 entered"
+    assert owner.do("STORMS")[-1] == totals
+
+
+def check_web_page_runs_nothing():
+    page = Analyst()
+    page.socket.sendall(b"POST / HTTP/1.1\r\nHost: a\r\n\r\nDROP crowd\n")
+    with suppress(ConnectionResetError):
+        page.replies.read()
+    Analyst().do("USE crowd")
+
+
+def check_after_kill():
+    analyst = Analyst()
+    analyst.do("USE largest")
+    assert len(analyst.do("REPORT ida")) == HOURS + 4
+    assert analyst.do("COVER")[-1] == "OK 0.00 of cover is left"
+
+
+def run(*checks):
+    for check in checks:
+        began = time.monotonic()
+        check()
+        print(f"{check.__name__}: {time.monotonic() - began:.1f} s", flush=True)
+
+
+with running_server():
+    run(check_largest_storm, check_most_storms, check_hard_search, check_crowd, check_web_page_runs_nothing)
+
+with running_server() as restarted:
+    run(check_after_kill)
+    restarted.terminate()
+    assert restarted.wait(10) == 0
