@@ -13,3 +13,18 @@
 5. When the server calls a choice of windows the best, no other choice recovers more for that storm.
 6. Confirming a storm books exactly the figures that I was shown, once, and takes them from the cover for later storms. Trying windows changes nothing.
 7. Whatever the server has answered OK to is still there after a crash.
+
+## Other rules
+- A season is one contract year, and all its storms have the same length of window.
+- Layers can't overlap, but may have gaps between them. They can't change once a storm has been confirmed.
+- Within a storm, earlier events use up a layer's cover first.
+- Windows of different storms may overlap, since each loss belongs to one storm.
+- The best windows are the best for that storm alone, and save no cover for later ones. Of choices that tie, the server offers one with no window that adds nothing, and starts each window at a loss unless the next is in the way.
+- A window that's tried has to hold some loss. TRY with no starts retains everything, and can be confirmed too.
+- Event mode works on the storm's losses and the cover as they were at EVENT. If either has changed since, CONFIRM is refused as `stale`. Event mode keeps choice 1 and the latest 99 others, until it's left or the connection ends.
+- Confirming is final. A confirmed storm can't gain or lose a loss, and only DROP removes it.
+- A loss's reference is unique in its season. Sending exactly the same loss again is accepted and changes nothing.
+- Names are case-sensitive, and have up to 40 letters, digits, or any of `- _ .`.
+- A NEW or USE that fails leaves no season in use, and an EVENT that fails leaves event mode, so that a script's later lines can't change the wrong one.
+- The connection is closed if its first line isn't a command, if a line is over 64 KB, after an hour of silence, and after `ERR down`, which says whether the change may have been saved.
+- The quotas are 1,000 seasons, each with up to 16 layers and 50,000 losses. No single amount can be over a trillion.
