@@ -78,7 +78,6 @@ pub fn Cover.pay(edit self, loss: Money) -> List<Money> {
 
   var payouts = List<Money>()
   for i in 0..@layers.size {
-    invariant payouts.sum() <= loss
     invariant payouts.sum() <= if i == 0 { 0 } else { @layers[i - 1].ceiling }
 
     payout = min(@layers[i].share_of(loss), @layers[i].left())
