@@ -52,6 +52,14 @@ pub fn settle(edit cover: Cover, windows: Windows, losses: [Loss]) -> Settlement
     )
   }
 
+  // Earlier events use up the cover first. Each gets what it's owed, out of what those left.
+  claim every i, layer in (old cover).layers {
+    every at, event in result.events {
+      event.payouts[i]
+        == min(layer.share_of(event.loss), layer.left() - total_payout(result.events[..at], i))
+    }
+  }
+
   grouped = windows.group(losses)
   var events = List<Event>()
   for i, loss in grouped.inside {
@@ -70,6 +78,13 @@ pub fn settle(edit cover: Cover, windows: Windows, losses: [Loss]) -> Settlement
     invariant every at, layer in (old cover).layers {
       cover.layers[at].paid
         == min(layer.paid + events.sum(event => layer.share_of(event.loss)), layer.yearly_limit)
+    }
+
+    invariant every at, layer in (old cover).layers {
+      every done, event in events {
+        event.payouts[at]
+          == min(layer.share_of(event.loss), layer.left() - total_payout(events[..done], at))
+      }
     }
 
     payouts = cover.pay(loss)
