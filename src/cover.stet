@@ -64,6 +64,8 @@ pub spec fn Cover.has_terms_of(self, other: Cover) -> Bool {
   }
 }
 
+pub spec fn Cover.total_paid(self) -> Money { @layers.sum(layer => layer.paid) }
+
 // Pays for one event, and returns each layer's payout.
 pub fn Cover.pay(edit self, loss: Money) -> List<Money> {
   require loss >= 0
@@ -72,6 +74,8 @@ pub fn Cover.pay(edit self, loss: Money) -> List<Money> {
     result[i] == min(layer.share_of(loss), layer.yearly_limit - layer.paid)
       and @layers[i].paid == layer.paid + result[i]
   }
+
+  claim @total_paid() == (old self).total_paid() + result.sum()
 
   // Nobody profits from a loss.
   claim result.sum() <= loss

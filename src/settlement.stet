@@ -1,4 +1,5 @@
 // Passes a storm's losses through the layers, for one choice of windows.
+import ./contract
 import ./cover { Cover }
 import ./units { Hour, Loss, Money, WindowHours }
 import ./windows { Windows }
@@ -27,6 +28,7 @@ pub fn settle(edit cover: Cover, windows: Windows, losses: [Loss]) -> Settlement
 
   // Every cent is either recovered or retained.
   claim result.recovered() + result.retained() == losses.sum(loss => loss.amount)
+  claim result.events.sum(event => event.loss) + result.outside == losses.sum(loss => loss.amount)
   claim result.outside >= 0
   claim every event in result.events {
     event.retained >= 0 and event.payouts.sum() + event.retained == event.loss
@@ -43,6 +45,8 @@ pub fn settle(edit cover: Cover, windows: Windows, losses: [Loss]) -> Settlement
     total_payout(result.events, i) <= layer.yearly_limit - layer.paid
       and cover.layers[i].paid == layer.paid + total_payout(result.events, i)
   }
+
+  claim cover.total_paid() == (old cover).total_paid() + result.recovered()
 
   // And none pays less than it owes.
   claim every i, layer in (old cover).layers {
@@ -71,6 +75,9 @@ pub fn settle(edit cover: Cover, windows: Windows, losses: [Loss]) -> Settlement
 
     invariant events.sum(event => event.payouts.sum()) + events.sum(event => event.retained)
       == grouped.inside[..i].sum()
+    invariant events.sum(event => event.loss) == grouped.inside[..i].sum()
+    invariant cover.total_paid()
+      == (old cover).total_paid() + events.sum(event => event.payouts.sum())
     invariant every at, layer in (old cover).layers {
       cover.layers[at].paid == layer.paid + total_payout(events, at)
     }
@@ -100,7 +107,18 @@ pub data Basis { window_hours: WindowHours, cover: Cover, losses: List<Loss> }
 pub data Preview { settlement: Settlement, cover_after: Cover }
 
 pub fn Basis.preview(self, windows: Windows) -> Preview {
+  require windows.hours == @window_hours
+  claim contract.is_settlement(self, windows.starts, result.settlement)
+  claim contract.is_cover_after(self, windows.starts, result.cover_after)
+
+  // The two totals that an analyst is shown.
+  claim result.settlement.recovered().units == contract.recovery(self, windows.starts)
+  claim (result.settlement.recovered() + result.settlement.retained()).units
+    == contract.total_loss(self)
+
   var cover_after = @cover
   settlement = settle(edit cover_after, windows, @losses)
+  prove contract.is_cover_after(self, windows.starts, cover_after)
+  proof contract.payments_add_up(self, windows.starts, cover_after)
   Preview { settlement, cover_after }
 }
