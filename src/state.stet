@@ -2,6 +2,7 @@
 // draft, which the store then discards.
 import server/saved_state
 import server/store
+import ./contract
 import ./cover { Cover, Layer }
 import ./refusal { Refusal }
 import ./settlement { Basis, Preview, Settlement }
@@ -148,9 +149,33 @@ pub fn State.remove_loss(edit self, season: Name, reference: Name) {
 // ## Storms
 // A storm exists for as long as a loss names it.
 
+// The storm's saved losses, found without the index.
+pub spec fn State.saved_entries(self, season: Name, storm: Name) -> [Entry] {
+  @losses.entries().filter(row => row.0.0 == season and row.1.storm == storm).map(row => row.1)
+}
+
 // Returns the storm's losses, earliest first.
 pub fn State.entries(self, season: Name, storm: Name) -> List<Entry> {
-  var found = @losses.all_with_key(it => it.storm, (season, storm)).values()
+  claim if succeeds { is_permutation(result, @saved_entries(season, storm)) }
+  claim fails == @saved_entries(season, storm).is_empty()
+
+  rows = @losses.all_with_key(it => it.storm, (season, storm)).to_list()
+  spec wanted = @losses.entries().filter(row => row.0.0 == season and row.1.storm == storm)
+  prove every row in rows { @losses.row(row.0) == some(row.1) }
+  prove every row in rows { row.0.0 == season and row.1.storm == storm }
+  prove every row in rows { @losses.entries().has(row) }
+  prove every row in rows { wanted.has(row) }
+  prove every row in wanted {
+    @losses.rows_with(it => it.storm, (season, storm)).get(row.0) == some(row.1)
+  }
+
+  prove every row in wanted { rows.has(row) }
+  prove rows.strictly_sorted((a, b) => a.0 < b.0)
+  prove @losses.entries().strictly_sorted((a, b) => a.0 < b.0)
+  prove wanted.strictly_sorted((a, b) => a.0 < b.0)
+  proof same_members_sorted(rows, wanted, (a, b) => a.0 < b.0)
+
+  var found = rows.map(row => row.1)
   if found.is_empty() {
     fail Refusal(:missing, "there's no loss from a storm {storm}")
   }
@@ -165,7 +190,21 @@ fn State.check_unconfirmed(self, season: Name, storm: Name) {
   if @is_confirmed(season, storm) { fail Refusal(:final, "storm {storm} has been confirmed") }
 }
 
+// Whether this has the season's length of window, the cover that's left, and the storm's losses.
+pub spec fn State.has_basis(self, season: Name, storm: Name, basis: Basis) -> Bool {
+  @seasons.row(season) is some(saved)
+    and basis.window_hours == saved.window_hours
+    and basis.cover == saved.cover
+    and is_permutation(basis.losses, @saved_entries(season, storm).map(entry => entry.loss))
+}
+
 pub fn State.basis(self, season: Name, storm: Name) -> Basis {
+  claim if succeeds { @has_basis(season, storm, result) }
+  claim succeeds
+    == (@seasons.row(season) is not none
+      and @confirmed.row((season, storm)) is none
+      and not @saved_entries(season, storm).is_empty())
+
   @check_unconfirmed(season, storm)
   Season { window_hours, cover } = @season(season)
   Basis { window_hours, cover, losses: @entries(season, storm).map(entry => entry.loss) }
@@ -173,6 +212,35 @@ pub fn State.basis(self, season: Name, storm: Name) -> Basis {
 
 // Books a choice of windows, as long as the storm still has the basis that the analyst was shown.
 pub fn State.confirm(edit self, season: Name, storm: Name, shown: Basis, windows: Windows) {
+  require windows.hours == shown.window_hours
+  claim succeeds == ((old self).basis(season, storm) returns current and current == shown)
+  claim if fails { identical(self, old self) }
+
+  // A storm is booked only once, for its saved losses and the cover that was left.
+  claim if succeeds {
+    (old @confirmed).row((season, storm)) is none and (old self).has_basis(season, storm, shown)
+  }
+
+  // What's booked is what was shown, and what the contract gives.
+  claim if succeeds {
+    @confirmed.row((season, storm)) is some(booked)
+      and booked.settlement == shown.preview(windows).settlement
+      and contract.is_settlement(shown, windows.starts, booked.settlement)
+  }
+
+  claim if succeeds {
+    @seasons.row(season) is some(after)
+      and after.window_hours == shown.window_hours
+      and contract.is_cover_after(shown, windows.starts, after.cover)
+  }
+
+  // Nothing else changes.
+  claim identical(@losses, old @losses)
+  claim if succeeds {
+    @seasons.differs_only_at(old @seasons, season)
+      and @confirmed.differs_only_at(old @confirmed, (season, storm))
+  }
+
   if @basis(season, storm) != shown {
     fail Refusal(:stale, "the cover or the losses have changed, so begin again with EVENT {storm}")
   }

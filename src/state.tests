@@ -1,4 +1,6 @@
 import random
+import sim
+import tasks
 import ./units { Hour }
 
 fn entry(reference: Name, storm: Name) -> Entry {
@@ -17,6 +19,20 @@ fn gulf() -> State {
   _ = state.add_losses("gulf", [entry("a", "ida"), entry("b", "zoe")])
   confirm_at_5(edit state, "ida")
   state
+}
+
+test "windows of another length than the season's can't be booked" {
+  hours: WindowHours = each(71, 72, 73)
+  if hours != 72 { sim.allow_panics(1) }
+  was_booked = tasks.isolated(() => {
+    var state = gulf()
+    state.confirm("gulf", "zoe", state.basis("gulf", "zoe"), Windows(hours, [5]))
+    true
+  }) catch tasks.StopReport(_) {
+    false
+  }
+
+  expect was_booked == (hours == 72)
 }
 
 // ## The rules on every change

@@ -1,4 +1,5 @@
 // Event mode, in which an analyst compares choices of windows for one storm. Nothing here is saved.
+import ./contract
 import ./refusal { Refusal }
 import ./search
 import ./settlement { Basis }
@@ -9,6 +10,14 @@ const max_choices = 100
 
 pub data Choice { number: Int, windows: Windows, recovered: Money, retained: Money }
 
+// Whether the windows have the season's length, and the totals are what the contract gives for
+// them.
+pub spec fn Choice.is_right_for(self, basis: Basis) -> Bool {
+  @windows.hours == basis.window_hours
+    and @recovered.units == contract.recovery(basis, @windows.starts)
+    and (@recovered + @retained).units == contract.total_loss(basis)
+}
+
 // The basis is copied as event mode begins, so that all the choices can be compared.
 pub type Study {
   pub readonly storm: Name,
@@ -16,15 +25,39 @@ pub type Study {
   pub readonly at_most: Money,  // No choice recovers more.
   pub readonly choices: List<Choice> = [],
 }
+  claim every choice in @choices { choice.is_right_for(@basis) }
+  // No two choices have the same number.
+  claim every later in 0..@choices.size {
+    every earlier in 0..later { @choices[earlier].number < @choices[later].number }
+  }
 
 // The first choice is the one that the search found.
 pub fn Study.new(storm: Name, take basis: Basis, found: search.Found) -> Study {
+  claim result.storm == storm and result.basis == old basis and result.at_most == found.at_most
+
   var study = Study { storm, basis, at_most: found.at_most }
   _ = study.try_starts(found.starts) catch _ { panic("the search gave unusable windows") }
   study
 }
 
 pub fn Study.try_starts(edit self, starts: [Hour]) -> Choice {
+  claim @storm == old @storm and @basis == old @basis and @at_most == old @at_most
+  claim if fails { @choices == old @choices }
+  claim if succeeds {
+    is_permutation(result.windows.starts, starts) and @choices.last() == result
+  }
+
+  // A number that has been shown never comes to mean other windows.
+  claim if succeeds {
+    (every choice in old @choices { choice.number < result.number })
+      and every choice in @choices { choice == result or (old @choices).has(choice) }
+  }
+
+  // Any windows can be tried, if they don't overlap and each holds some loss.
+  claim succeeds
+    == (contract.are_apart(@basis, starts.sorted())
+      and every start in starts { contract.loss_from(@basis, start) != 0 })
+
   windows = Windows(@basis.window_hours, starts)
   settled = @basis.preview(windows).settlement
   if settled.events.first_where(event => event.loss == 0) is some(event) {
@@ -41,6 +74,9 @@ pub fn Study.try_starts(edit self, starts: [Hour]) -> Choice {
 }
 
 pub fn Study.choice(self, number: Int) -> Choice {
+  claim succeeds == @choices.any(choice => choice.number == number)
+  claim if succeeds { result.number == number and @choices.has(result) }
+
   @choices.first_where(choice => choice.number == number)
     else fail Refusal(:missing, "there's no choice {number}")
 }
