@@ -1,6 +1,7 @@
 // Carries out one analyst's commands. A change is answered only once it's on disk.
 import cores
 import server/rules
+import server/saved_state
 import ./batch { Batch }
 import ./protocol { Command }
 import ./refusal { Refusal }
@@ -23,6 +24,9 @@ pub fn Session.new() -> Session { Session {} }
 
 // Returns the reply to a line, which is empty if the line gets none.
 pub fn Session.respond(edit self, line: Str) -> Text {
+  // A change that failed, or that may not have been saved, is never answered with OK.
+  claim if succeeds { saved_state.Database.change never failed }
+
   words = line.words().list()
   if words.is_empty() { return "" }
   if batch.is_end(words) and @batch.take() is some(finished) { return @submit(finished) }
@@ -47,7 +51,22 @@ pub fn Session.respond(edit self, line: Str) -> Text {
   @run(protocol.parse_command(verb, words[1..]))
 }
 
+// The commands that change what's saved. SUBMIT does that later, at END.
+spec fn is_change(command: Command) -> Bool {
+  command is :new_season(_, _)
+    | :drop_season(_)
+    | :add_layer(_)
+    | :remove_layer(_)
+    | :add_loss(_)
+    | :remove_loss(_)
+    | :confirm(_)
+}
+
 fn Session.run(edit self, command: Command) -> Text {
+  // Trying windows changes nothing, and nor does any other look at a season.
+  claim if not is_change(command) { saved_state.Database.change never called }
+  claim if succeeds and is_change(command) { saved_state.Database.change returned _ }
+
   match command {
     :new_season(name, window_hours) => {
       change(state => state.add_season(name, window_hours))
@@ -132,6 +151,8 @@ fn Session.use_season(edit self, name: Name) -> Text {
 }
 
 fn Session.submit(self, take finished: Batch) -> Text {
+  claim if succeeds { saved_state.Database.change returned _ }
+
   season = @current_season()
   entries = finished.finish()
   added = change(state => state.add_losses(season, entries))
@@ -139,6 +160,14 @@ fn Session.submit(self, take finished: Batch) -> Text {
 }
 
 fn Session.enter_event(edit self, storm: Name) -> Text {
+  claim if succeeds {
+    @study is some(study)
+      and study.storm == storm
+      and any State.basis(_, season, named) returned basis {
+        season == @season and named == storm and basis == study.basis
+      }
+  }
+
   basis = database.state().basis(@current_season(), storm)
   found = cores.compute(() => search.find_best(basis))
     else fail Refusal(:busy, "the search couldn't run, so try again")
@@ -147,6 +176,17 @@ fn Session.enter_event(edit self, storm: Name) -> Text {
 }
 
 fn Session.confirm(edit self, number: Int) -> Text {
+  // It's the choice with that number that's booked, on the basis that event mode began with.
+  claim before State.confirm(_, season, storm, shown, windows) {
+    season == old @season
+      and old @study is some(study)
+      and storm == study.storm
+      and shown == study.basis
+      and study.choices.any(choice => choice.number == number and choice.windows == windows)
+  }
+
+  claim if succeeds { State.confirm returned _ }
+
   season = @current_season()
   study = @current_study()
   choice = study.choice(number)
