@@ -55,7 +55,7 @@ pub fn Cover.remove_layer(edit self, name: Name) {
 }
 
 // Whether two covers differ in nothing but what their layers have paid.
-pub spec fn Cover.has_terms_of(self, other: Cover) -> Bool {
+pub fn Cover.has_terms_of(self, other: Cover) -> Bool {
   @layers.size == other.layers.size and every i in 0..@layers.size {
     @layers[i].name == other.layers[i].name
       and @layers[i].threshold == other.layers[i].threshold

@@ -17,6 +17,10 @@ pub const max_losses_per_season = 50_000
 // One contract year.
 pub data Season { window_hours: WindowHours, cover: Cover }
 
+fn Season.has_terms_of(self, other: Season) -> Bool {
+  @window_hours == other.window_hours and @cover.has_terms_of(other.cover)
+}
+
 // A loss as the analyst entered it.
 pub data Entry { reference: Name, storm: Name, loss: Loss }
 
@@ -44,16 +48,34 @@ pub const database = saved_state.Database<State>.new()
 pub State is saved_state.Stored {
   // This runs after every change, and nothing is saved if a rule is broken.
   fn rules(before: State, after: State, edit tx: saved_state.Tx) {
-    settlements_are_fixed =
-      after.confirmed.all_old_rows(before.confirmed, row => not after.seasons.has(row.season))
-    tx.guard_rule("a settlement never changes, until its season is dropped", settlements_are_fixed)
+    settlements_are_fixed = after.confirmed.all_changes(before.confirmed, (key, old_row, _) => {
+      old_row is none or not after.seasons.has(key.0)
+    })
+
+    kept_settlements = tx.keeps_rule(
+      "a settlement never changes, until its season is dropped",
+      settlements_are_fixed,
+    )
+    proved require kept_settlements
 
     losses_are_fixed = after.losses.all_changes(before.losses, (key, old_entry, new_entry) => {
       not (old_entry is some(entry) and after.is_confirmed(key.0, entry.storm))
         and not (new_entry is some(entry) and after.is_confirmed(key.0, entry.storm))
     })
 
-    tx.guard_rule("a confirmed storm's losses never change", losses_are_fixed)
+    kept_losses = tx.keeps_rule("a confirmed storm's losses never change", losses_are_fixed)
+    proved require kept_losses
+
+    terms_are_fixed = after.seasons.all_changes(before.seasons, (name, old_season, new_season) => {
+      match (old_season, new_season) {
+        (some(was), some(now)) => before.confirmed.count_under(name) == 0 or now.has_terms_of(was)
+        else => true
+      }
+    })
+
+    kept_terms =
+      tx.keeps_rule("a season's terms never change once a storm is confirmed", terms_are_fixed)
+    proved require kept_terms
 
     payments_match = after.confirmed.totals_match(
       before.confirmed,
@@ -114,6 +136,17 @@ pub fn State.remove_layer(edit self, season_name: Name, name: Name) {
 
 // Returns false if exactly this loss was there already, so that it's safe to send one again.
 pub fn State.add_loss(edit self, season: Name, entry: Entry) -> Bool {
+  // The loss is saved under its reference, where there was nothing or just the same loss.
+  spec key = (season, entry.reference)
+  claim if succeeds {
+    @losses.row(key) == some(entry)
+      and (old @losses).row(key) == if result { none } else { some(entry) }
+  }
+
+  claim if succeeds and result { @confirmed.row((season, entry.storm)) is none }
+  claim @losses.differs_only_at(old @losses, key)
+  claim identical(@seasons, old @seasons) and identical(@confirmed, old @confirmed)
+
   @check_season_exists(season)
   if @losses.get((season, entry.reference)) is some(earlier) {
     if earlier == entry { return false }
@@ -131,8 +164,19 @@ pub fn State.add_loss(edit self, season: Name, entry: Entry) -> Bool {
 
 // Returns how many of them were new.
 pub fn State.add_losses(edit self, season: Name, entries: [Entry]) -> Int {
+  claim if succeeds {
+    every entry in entries { @losses.row((season, entry.reference)) == some(entry) }
+  }
+
   var added = 0
   for entry in entries {
+    invariant every key: LossKey {
+      @losses.row(key) == (old @losses).row(key)
+        or ((old @losses).row(key) is none
+          and @losses.row(key) is some(new_entry)
+          and @confirmed.row((key.0, new_entry.storm)) is none)
+    }
+
     if @add_loss(season, entry) { added += 1 }
   }
 

@@ -59,6 +59,18 @@ test "a confirmed storm can't gain or lose a loss" {
   expect not is_allowed(state => state.losses.remove(("gulf", "a")))
 }
 
+test "a season's terms can't change once a storm is confirmed" {
+  expect not is_allowed(state => {
+    _ = state.seasons.update("gulf", season => { season.window_hours = 96 })
+  })
+
+  expect not is_allowed(state => {
+    var season = state.season("gulf")
+    season.cover.add_layer(Layer { name: "new", threshold: 900, ceiling: 999, yearly_limit: 1 })
+    state.seasons.put("gulf", season)
+  })
+}
+
 test "a storm can't be confirmed without using up cover" {
   expect is_allowed(state => confirm_at_5(edit state, "zoe"))
   expect not is_allowed(state => {
