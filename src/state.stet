@@ -3,7 +3,7 @@
 import server/saved_state
 import server/store
 import ./contract
-import ./cover { Cover, Layer }
+import ./cover { Cover, Layer, max_layers }
 import ./refusal { Refusal }
 import ./settlement { Basis, Preview, Settlement }
 import ./units { Loss, Money, Name, WindowHours }
@@ -86,6 +86,55 @@ pub State is saved_state.Stored {
       total: season => season.cover.layers.sum(layer => layer.paid.units),
     )
     tx.guard_rule("the layers have paid what the confirmed storms recovered", payments_match)
+
+    each_layer_matches = every i in 0..max_layers {
+      after.confirmed.totals_match(
+        before.confirmed,
+        key: row => row.season,
+        amount: row => row.settlement.events.sum(event => event.payouts.get(i) else 0).units,
+        totals: after.seasons,
+        totals_before: before.seasons,
+        total: season => (season.cover.layers.get(i)?.paid else 0).units,
+      )
+    }
+
+    tx.guard_rule("each layer has paid its own payouts", each_layer_matches)
+
+    settlements_add_up = after.confirmed.all_changes(before.confirmed, (key, _, new_row) => {
+      row = new_row else return true
+      lost = after.losses.all_with_key(it => it.storm, key).values().sum(entry => entry.loss.amount)
+      row.season == key.0 and row.settlement.recovered() + row.settlement.retained() == lost
+    })
+
+    tx.guard_rule("a settlement adds up to its storm's saved losses", settlements_add_up)
+
+    // Working each figure out again would be slow, so this is only proved.
+    if not tx.skips_proof {
+      proved require every season: Name {
+        every storm: Name {
+          if is_booked(before, after, season, storm) {
+            is_right_booking(before, after, season, storm)
+          }
+        }
+      }
+    }
+  }
+}
+
+spec fn is_booked(before: State, after: State, season: Name, storm: Name) -> Bool {
+  before.confirmed.row((season, storm)) is none and after.confirmed.row((season, storm)) is not none
+}
+
+// A new settlement is what the contract gives for the storm's saved losses and the cover that was
+// left. Each layer has that much less afterward, and no other storm is paid from the same cover.
+spec fn is_right_booking(before: State, after: State, season: Name, storm: Name) -> Bool {
+  booked = after.confirmed.row((season, storm)) else return false
+  saved = after.seasons.row(season) else return false
+  starts = booked.settlement.events.map(event => event.start)
+  after.confirmed.differs_only_at(before.confirmed, (season, storm)) and any basis: Basis {
+    before.has_basis(season, storm, basis)
+      and contract.is_settlement(basis, starts, booked.settlement)
+      and contract.is_cover_after(basis, starts, saved.cover)
   }
 }
 

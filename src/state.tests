@@ -16,6 +16,7 @@ fn gulf() -> State {
   var state = State {}
   state.add_season("gulf", 72)
   state.add_layer("gulf", Layer { name: "low", threshold: 100, ceiling: 300, yearly_limit: 400 })
+  state.add_layer("gulf", Layer { name: "top", threshold: 300, ceiling: 600, yearly_limit: 300 })
   _ = state.add_losses("gulf", [entry("a", "ida"), entry("b", "zoe")])
   confirm_at_5(edit state, "ida")
   state
@@ -78,6 +79,26 @@ test "a storm can't be confirmed without using up cover" {
     confirm_at_5(edit state, "zoe")
     state.seasons.put("gulf", unspent)
   })
+}
+
+// Confirms Zoe, whose loss of 150 recovers 50 from the low layer, and then alters what's booked.
+fn is_allowed_for_zoe(alter: fn(edit Settlement)) -> Bool {
+  is_allowed(state => {
+    confirm_at_5(edit state, "zoe")
+    _ = state.confirmed.update(("gulf", "zoe"), row => alter(edit row.settlement))
+  })
+}
+
+test "a payment can't be charged to the wrong layer" {
+  expect is_allowed_for_zoe(settled => { settled.events[0].payouts = [50, 0] })
+  expect not is_allowed_for_zoe(settled => { settled.events[0].payouts = [0, 50] })
+  expect not is_allowed_for_zoe(settled => { settled.events[0].payouts = [49.99, 0.01] })
+}
+
+test "a settlement has to add up to its storm's saved losses" {
+  expect is_allowed_for_zoe(settled => { settled.events[0].retained = 100 })
+  expect not is_allowed_for_zoe(settled => { settled.events[0].retained = 99.99 })
+  expect not is_allowed_for_zoe(settled => { settled.outside = 0.01 })
 }
 
 // ## A whole season
