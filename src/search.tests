@@ -1,6 +1,6 @@
 import random
 import ./cover { Cover, Layer }
-import ./units { Loss }
+import ./units { Loss, WindowHours, hours_in_season }
 import ./windows { Windows }
 
 // ## A plain version, written from the spec
@@ -26,6 +26,32 @@ fn plain_best(basis: Basis, starts: List<Int>, from: Int) -> Money {
     plain_best(basis, starts, from + 1),
     plain_best(basis, starts + [from], from + basis.window_hours),
   )
+}
+
+// Tries every choice too, for storms that are too long to list them. It goes through the whole
+// season, and notes each way in which the layers could have paid, with the earliest hour at which
+// another window could then start.
+fn best_of_all_payments(basis: Basis) -> Money {
+  layers = basis.cover.layers
+  var free_from = Map.of_pairs([(List.filled(layers.size, Money(0)), 0)])
+  for start in 0..hours_in_season {
+    end = start + basis.window_hours
+    loss = basis.losses.sum(each => if start <= each.hour < end { each.amount } else { 0 })
+    if loss == 0 { continue }
+
+    for paid in free_from.keys() {
+      if free_from[paid] > start { continue }
+
+      more = List.filled_by(layers.size, i => {
+        owed = max(min(loss, layers[i].ceiling) - layers[i].threshold, 0)
+        min(paid[i] + owed, layers[i].yearly_limit - layers[i].paid)
+      })
+
+      if not free_from.has(more) { free_from[more] = end }
+    }
+  }
+
+  free_from.keys().map(paid => paid.sum()).max() else panic("no windows is a choice")
 }
 
 // ## Storms
@@ -55,6 +81,43 @@ fn random_storm(edit rng: random.Rng, hours: Int, losses: Int) -> Basis {
   }
 }
 
+// The losses strike in the `hours` from `first` on, and a window lasts for up to `window`.
+table Shape    | first: Int | hours: Int | window: Int | losses: Int | layers: Int | rounds: Int {
+  long         | 100        | 500        | 24          | 40          | 2           | 150
+  many_layers  | 100        | 80         | 24          | 10          | 16          | 600
+  season_start | 0          | 100        | 72          | 10          | 5           | 400
+  season_end   | 8684       | 100        | 72          | 10          | 5           | 400
+  whole_season | 0          | 8784       | 8784        | 5           | 4           | 30
+}
+
+// The layers reach as high as a busy window's loss, and each runs out after a share of the windows.
+fn shaped_storm(edit rng: random.Rng, shape: Shape) -> Basis {
+  window_hours: WindowHours = 1 + rng.below(shape.window)
+  windows = min(shape.hours / window_hours + 1, shape.losses)
+  band = 1 + 40 * shape.losses / windows / shape.layers
+  var layers = Cover(), height = 0
+  for i in 0..shape.layers {
+    threshold = height + rng.below(2) * rng.below(band)
+    height = threshold + 1 + rng.below(band)
+    paid = rng.below(3)
+    layers.add_layer(Layer {
+      name: "l{i}",
+      threshold: Money.units(threshold),
+      ceiling: Money.units(height),
+      yearly_limit: Money.units(paid + rng.below(1 + windows * (height - threshold))),
+      paid: Money.units(paid),
+    })
+  }
+
+  // A third of the losses are in the first or the last hour.
+  losses = List.filled_by(shape.losses, _ => {
+    hour = (rng.below(shape.hours * 3 / 2) - shape.hours / 4).clamp(0, shape.hours - 1)
+    Loss { hour: shape.first + hour, amount: Money.units(rng.below(25)) }
+  })
+
+  Basis { window_hours, cover: layers, losses }
+}
+
 fn recovery(basis: Basis, found: Found) -> Money {
   basis.preview(Windows(basis.window_hours, found.starts)).settlement.recovered()
 }
@@ -69,6 +132,35 @@ test "the search recovers as much as the best of all choices" {
     most = plain_best(basis, [], 0)
     expect (recovery(basis, found), found.at_most) == (most, most)
   }
+}
+
+test "the two plain versions agree" {
+  var rng = random.new(4)
+  for round in 0..48 {
+    basis = random_storm(edit rng, small_season, round % 16)
+    expect best_of_all_payments(basis) == plain_best(basis, [], 0)
+  }
+}
+
+test "the search finds the best on long storms, with many layers, and at the season's ends" {
+  set_time_limit(120s)
+  shape = each(Shape.all)
+  var rng = random.new(5), cut_short = 0
+  for _ in 0..shape.rounds {
+    basis = shaped_storm(edit rng, shape)
+    most = best_of_all_payments(basis)
+    found = find_best(basis)
+    expect (recovery(basis, found), found.at_most) == (most, most)
+
+    // With little effort, it may stop at any sweep.
+    for effort in [0, 1_000, 4_000, 16_000, 64_000] {
+      hurried = find_best(basis, effort)
+      expect recovery(basis, hurried) <= most <= hurried.at_most
+      if recovery(basis, hurried) < hurried.at_most { cut_short += 1 }
+    }
+  }
+
+  expect cut_short >= shape.rounds / 2
 }
 
 test "a search that's cut short still gives valid windows and a true limit" {
