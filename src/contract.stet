@@ -71,3 +71,8 @@ pub proof fn payments_add_up(basis: Basis, starts: [Hour], after: Cover) {
         + basis.cover.layers[..n].sum(layer => payment(basis, layer, starts))
   }
 }
+
+pub proof fn same_loss_recovers_the_same(basis: Basis, one: Hour, other: Hour) {
+  require loss_from(basis, one) == loss_from(basis, other)
+  claim recovery(basis, [one]) == recovery(basis, [other])
+}

@@ -277,6 +277,30 @@ test "a scan allows for the cover that has been used" {
   })
 }
 
+test "each row of a scan is what TRY gives at both of its ends" {
+  with_gulf(() => {
+    expect not send("ann", "EVENT ida\nTRY 150\nCONFIRM 2").contains("ERR")
+    expect not send("ann", "LOSS f zoe 0 120\nLOSS g zoe 71 260\nLOSS h zoe 8783 700")
+      .contains("ERR")
+    expect send("ann", "EVENT zoe").ends_with("(the best)")
+    chart = send("ann", "SCAN")
+    rows = chart.lines()
+    expect rows.size == 8
+    for row in rows[1..7] {
+      [starts, loss, recovered, ..] = row.words().list() else panic("a row has three figures")
+      for start in starts.split('-') {
+        reply = send("ann", "TRY {start}")
+        if loss == "0.00" {
+          expect reply.starts_with("ERR missing") and recovered == "0.00"
+        } else {
+          expect reply.lines()[1].words().get(1) == loss
+          expect reply.contains(" recovers {recovered} and ")
+        }
+      }
+    }
+  })
+}
+
 test "windows that overlap or hold no loss are refused" {
   with_gulf(() => {
     expect send("ann", "TRY 100") == "ERR missing: choose a storm first, with EVENT"

@@ -1,8 +1,9 @@
 // What each start would be worth to a storm, and limits on what all the later starts could add.
 // The search works in cents, and numbers the useful starts from 0, as positions.
+import ./contract
 import ./cover { max_layers }
 import ./settlement { Basis }
-import ./units { Money, WindowHours }
+import ./units { Hour, Loss, Money, WindowHours, hours_in_season }
 
 // An amount for each layer. The slots past the last layer hold 0.
 pub type PerLayer = [Int; max_layers]
@@ -22,7 +23,60 @@ pub type Outlook {
   together: List<Forecast> = [],
 }
 
+// Whether these are the losses at each start from `first` on, and no other start holds any.
+pub spec fn are_losses_by_start(basis: Basis, first: Int, losses: [Money]) -> Bool {
+  0 <= first
+    and first + losses.size <= hours_in_season
+    and (every at, loss in losses { loss.units == contract.loss_from(basis, first + at) })
+    and every start in 0..hours_in_season {
+      first <= start < first + losses.size or contract.loss_from(basis, start) == 0
+    }
+}
+
+// What the layer in this slot would pay for one event, or 0 if the slot has no layer.
+pub spec fn share_in(basis: Basis, slot: Int, loss: Int) -> Int {
+  layer = basis.cover.layers.get(slot) else return 0
+  min(contract.owed(layer, loss), contract.left(layer))
+}
+
+pub spec fn left_in(basis: Basis, slot: Int) -> Int {
+  layer = basis.cover.layers.get(slot) else return 0
+  contract.left(layer)
+}
+
+pub spec fn payment_in(basis: Basis, slot: Int, starts: [Hour]) -> Int {
+  layer = basis.cover.layers.get(slot) else return 0
+  contract.payment(basis, layer, starts)
+}
+
+pub proof fn slots_add_up(basis: Basis, starts: [Hour], paid: [Int]) {
+  require basis.cover.layers.size <= paid.size
+  require every slot, amount in paid { amount == payment_in(basis, slot, starts) }
+  claim paid.sum() == contract.recovery(basis, starts)
+
+  layers = basis.cover.layers
+  prove every n in 0..=paid.size {
+    paid[..n].sum()
+      == layers[..min(n, layers.size)].sum(layer => contract.payment(basis, layer, starts))
+  }
+}
+
+pub spec fn Outlook.describes(self, basis: Basis) -> Bool {
+  @window_hours == basis.window_hours
+    and @layer_count == basis.cover.layers.size
+    and @layer_count <= max_layers
+    and are_losses_by_start(basis, @first_start, @window_loss)
+    and @shares.size == @window_loss.size
+    and every slot in 0..max_layers {
+      @left[slot] == left_in(basis, slot) and every at, loss in @window_loss {
+        @shares[at][slot] == share_in(basis, slot, loss.units)
+      }
+    }
+}
+
 pub fn Outlook.new(basis: Basis) -> Outlook {
+  claim result.describes(basis)
+
   layers = basis.cover.layers
   (first_start, window_loss) = loss_by_start(basis)
   var left: PerLayer = [0; max_layers], shares = List.filled(window_loss.size, left)
@@ -52,6 +106,8 @@ pub fn Outlook.new(basis: Basis) -> Outlook {
 // Returns the earliest start whose window holds a loss, and the loss in the window at each start
 // from there to the last loss.
 fn loss_by_start(basis: Basis) -> (Int, List<Money>) {
+  claim are_losses_by_start(basis, result.0, result.1)
+
   hours = basis.losses.map(loss => loss.hour)
   first_loss = hours.min() else return (0, [])
   last_loss = hours.max() else return (0, [])
@@ -59,13 +115,51 @@ fn loss_by_start(basis: Basis) -> (Int, List<Money>) {
   starts = last_loss - first_start + 1
 
   var before = List.filled(starts + 1, Money(0))
-  for loss in basis.losses { before[loss.hour - first_start + 1] += loss.amount }
-  for at in 1..=starts { before[at] += before[at - 1] }
+  for done, loss in basis.losses {
+    invariant before.size == starts + 1
+    invariant every at, total in before {
+      total.units == loss_between(basis.losses[..done], first_start + at - 1, first_start + at)
+    }
+
+    before[loss.hour - first_start + 1] += loss.amount
+  }
+
+  prove every loss in basis.losses { first_start <= loss.hour <= last_loss }
+  for at in 1..starts + 1 {
+    invariant before.size == starts + 1
+    invariant every i in 0..at {
+      before[i].units == loss_between(basis.losses, 0, first_start + i)
+    }
+
+    invariant every i in at..starts + 1 {
+      before[i].units == loss_between(basis.losses, first_start + i - 1, first_start + i)
+    }
+
+    proof hours_add_up(basis.losses, first_start + at - 1, first_start + at)
+    before[at] += before[at - 1]
+  }
+
+  prove every at in 0..starts {
+    before[min(at + basis.window_hours, starts)].units - before[at].units
+      == contract.loss_from(basis, first_start + at)
+  } by {
+    hours_add_up(basis.losses, first_start + at, first_start + min(at + basis.window_hours, starts))
+  }
 
   (
     first_start,
     List.filled_by(starts, at => before[min(at + basis.window_hours, starts)] - before[at]),
   )
+}
+
+spec fn loss_between(losses: [Loss], from: Int, to: Int) -> Int {
+  losses.sum(loss => if from <= loss.hour < to { loss.amount.units } else { 0 })
+}
+
+proof fn hours_add_up(losses: [Loss], from: Int, to: Int) {
+  require from <= to
+  claim loss_between(losses, 0, from) + loss_between(losses, from, to)
+    == loss_between(losses, 0, to)
 }
 
 pub fn Outlook.size(self) -> Size { @window_loss.size }
