@@ -1,7 +1,10 @@
 // What each start would be worth to a storm, and limits on what all the later starts could add.
 // The search works in cents, and numbers the useful starts from 0, as positions.
+part limit_proof
+
 import ./contract
 import ./cover { max_layers }
+import ./gains { Gains }
 import ./settlement { Basis }
 import ./units { Hour, Loss, Money, WindowHours, hours_in_season }
 
@@ -19,8 +22,19 @@ pub type Outlook {
   pub readonly shares: List<PerLayer>,    // the same, ignoring the yearly limits
   pub readonly left: PerLayer,
   layer_count: Size,
-  alone: List<Forecast> = [],  // one for each layer
-  together: List<Forecast> = [],
+  alone: List<Forecast>,  // one for each layer
+  together: List<Forecast>,
+}
+  claim @shares.size == @window_loss.size and @gains().is_valid()
+  claim @layer_count <= max_layers and every slot in @layer_count..max_layers { @left[slot] == 0 }
+  claim @alone.size == @layer_count and every i, forecast in @alone {
+    forecast.holds_for(@gains(), @layer_count) and forecast.counted[i]
+  }
+  claim not @together.is_empty()
+  claim every forecast in @together { forecast.holds_for(@gains(), @layer_count) }
+
+pub spec fn Outlook.gains(self) -> Gains {
+  Gains { shares: @shares, left: @left, window_hours: @window_hours }
 }
 
 // Whether these are the losses at each start from `first` on, and no other start holds any.
@@ -85,20 +99,22 @@ pub fn Outlook.new(basis: Basis) -> Outlook {
     for at, loss in window_loss { shares[at][i] = min(layer.share_of(loss).units, left[i]) }
   }
 
-  var outlook = Outlook {
-    window_hours: basis.window_hours,
-    first_start,
-    window_loss,
-    shares,
-    left,
-    layer_count: layers.size,
-  }
-
-  outlook.alone = List.filled_by(layers.size, i => {
-    outlook.forecast(List.filled_by(layers.size, other => other == i))
+  window_hours = basis.window_hours
+  alone = List.filled_by(layers.size, i => {
+    Forecast(shares, window_hours, List.filled_by(layers.size, other => other == i))
   })
 
-  outlook.consider(List.filled(layers.size, false))
+  var outlook = Outlook {
+    window_hours,
+    first_start,
+    window_loss,
+    left,
+    layer_count: layers.size,
+    alone,
+    together: [Forecast(shares, window_hours, List.filled(layers.size, false))],
+    shares,
+  }
+
   outlook.consider(List.filled(layers.size, true))
   outlook
 }
@@ -164,12 +180,23 @@ proof fn hours_add_up(losses: [Loss], from: Int, to: Int) {
 
 pub fn Outlook.size(self) -> Size { @window_loss.size }
 
-fn Outlook.forecast(self, counted: List<Bool>) -> Forecast {
-  var most_from = List.filled(@size() + 1, 0)
-  for at in reverse 0..@size() {
-    var with_window = most_from[min(at + @window_hours, @size())]
+fn Forecast.new(shares: [PerLayer], window_hours: WindowHours, counted: List<Bool>) -> Forecast {
+  require counted.size <= max_layers
+  claim result.counted == counted and is_forecast(shares, window_hours, counted, result.most_from)
+
+  var most_from = List.filled(shares.size + 1, 0)
+  for at in reverse 0..shares.size {
+    invariant most_from.size == shares.size + 1 and most_from[shares.size] == 0
+    invariant every later in at..shares.size {
+      is_forecast_at(shares, window_hours, counted, most_from, later)
+    }
+
+    var with_window = most_from[min(at + window_hours, shares.size)]
     for i, is_counted in counted {
-      if is_counted { with_window += @shares[at][i] }
+      invariant with_window
+        == most_from[min(at + window_hours, shares.size)] + counted_total(counted[..i], shares[at])
+
+      if is_counted { with_window += shares[at][i] }
     }
 
     most_from[at] = max(with_window, most_from[at + 1])
@@ -179,7 +206,11 @@ fn Outlook.forecast(self, counted: List<Bool>) -> Forecast {
 }
 
 fn Outlook.consider(edit self, counted: List<Bool>) {
-  if not @together.any(known => known.counted == counted) { @together.push(@forecast(counted)) }
+  require counted.size == @layer_count
+
+  if not @together.any(known => known.counted == counted) {
+    @together.push(Forecast(@shares, @window_hours, counted))
+  }
 }
 
 // Tightens `at_most` around a good plan, by forecasting just the layers that it doesn't exhaust.
@@ -191,11 +222,24 @@ pub fn Outlook.learn_from(edit self, paid: PerLayer) {
 // start at position `from` or later. Every forecast gives such a limit, since its counted layers
 // can't beat it together, and none of the others can beat its own forecast or what it has left.
 pub fn Outlook.at_most(self, paid: PerLayer, from: Size) -> Int {
+  require from <= @size()
+  claim if @gains().allows(paid) { result >= @gains().most(paid, from) }
+
   var least = Int.max_value()
-  for forecast in @together {
+  for done, forecast in @together {
+    invariant if @gains().allows(paid) {
+      least >= @gains().most(paid, from) or (done == 0 and least == Int.max_value())
+    }
+
     var limit = forecast.most_from[from]
     for i, is_counted in forecast.counted {
+      invariant limit == forecast.most_from[from] + @layer_limits(forecast, paid, from, i)
+
       limit += if is_counted { paid[i] } else { min(paid[i] + @alone[i].most_from[from], @left[i]) }
+    }
+
+    prove if @gains().allows(paid) { limit >= @gains().most(paid, from) } by {
+      forecast_is_a_limit(self, forecast, paid, from)
     }
 
     least = min(least, limit)
