@@ -34,6 +34,12 @@ pub spec fn recovery(basis: Basis, starts: [Hour]) -> Int {
   basis.cover.layers.sum(layer => payment(basis, layer, starts))
 }
 
+pub spec fn none_recovers_over(basis: Basis, total: Int) -> Bool {
+  every starts: List<Hour> {
+    if are_apart(basis, starts) { recovery(basis, starts) <= total }
+  }
+}
+
 // Whether this is the storm's settlement for these windows. It fixes every figure.
 pub spec fn is_settlement(basis: Basis, starts: [Hour], settled: Settlement) -> Bool {
   events = settled.events

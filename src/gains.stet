@@ -39,3 +39,44 @@ pub spec fn Gains.most(self, paid: [Int], from: Int) -> Int {
   if from >= @shares.size { return paid.sum() }
   max(@most(paid, from + 1), @most(@add(paid, from), @next(from)))
 }
+
+pub spec fn Gains.best(self) -> Int {
+  require @window_hours >= 1
+
+  @most([0; max_layers], 0)
+}
+
+pub proof fn sooner_is_no_worse(gains: Gains, paid: [Int], sooner: Int, later: Int) {
+  require gains.window_hours >= 1,
+    paid.size == max_layers,
+    0 <= sooner <= later <= gains.shares.size
+  decreases later - sooner
+  claim gains.most(paid, sooner) >= gains.most(paid, later)
+
+  if sooner < later { sooner_is_no_worse(gains, paid, sooner + 1, later) }
+}
+
+pub proof fn more_is_no_worse(gains: Gains, more: [Int], less: [Int], from: Int) {
+  require gains.window_hours >= 1, more.size == max_layers, less.size == max_layers, from >= 0
+  require every slot in 0..max_layers { more[slot] >= less[slot] }
+  decreases gains.shares.size - from
+  claim gains.most(more, from) >= gains.most(less, from)
+
+  if from < gains.shares.size {
+    more_is_no_worse(gains, more, less, from + 1)
+    more_is_no_worse(gains, gains.add(more, from), gains.add(less, from), gains.next(from))
+  } else {
+    totals_compare(more, less)
+  }
+}
+
+pub proof fn totals_compare(more: [Int], less: [Int]) {
+  require more.size == less.size, every slot in 0..more.size { more[slot] >= less[slot] }
+  claim more.sum() >= less.sum()
+  claim if more.sum() == less.sum() { more == less }
+
+  prove every n in 0..=more.size {
+    more[..n].sum() >= less[..n].sum()
+      and (more[..n].sum() > less[..n].sum() or every slot in 0..n { more[slot] == less[slot] })
+  }
+}

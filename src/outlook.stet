@@ -1,10 +1,10 @@
 // What each start would be worth to a storm, and limits on what all the later starts could add.
 // The search works in cents, and numbers the useful starts from 0, as positions.
-part limit_proof
+part choice_proof, limit_proof
 
 import ./contract
 import ./cover { max_layers }
-import ./gains { Gains }
+import ./gains { Gains, sooner_is_no_worse }
 import ./settlement { Basis }
 import ./units { Hour, Loss, Money, WindowHours, hours_in_season }
 
