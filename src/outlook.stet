@@ -26,6 +26,12 @@ pub type Outlook {
   together: List<Forecast>,
 }
   claim @shares.size == @window_loss.size and @gains().is_valid()
+  // A window that holds no more loss is worth no more to any layer.
+  claim every at in 1..@shares.size {
+    if @window_loss[at] <= @window_loss[at - 1] {
+      every slot in 0..max_layers { @shares[at][slot] <= @shares[at - 1][slot] }
+    }
+  }
   claim @layer_count <= max_layers and every slot in @layer_count..max_layers { @left[slot] == 0 }
   claim @alone.size == @layer_count and every i, forecast in @alone {
     forecast.holds_for(@gains(), @layer_count) and forecast.counted[i]

@@ -5,8 +5,12 @@
 // every partial plan that no other beats in all the layers, unless its outlook shows that it can't
 // overtake the best plan so far. There can be very many of those, so a sweep keeps only its
 // `width` most promising, and wider sweeps follow until nothing that was left out could have won.
+part sweep_proof
+
+import ./contract
 import ./cover { max_layers }
-import ./outlook { Outlook, PerLayer }
+import ./gains { Gains, more_is_no_worse, sooner_is_no_worse, totals_compare }
+import ./outlook { Outlook, PerLayer, no_choice_beats_the_best }
 import ./settlement { Basis }
 import ./units { Hour, Money }
 
@@ -35,9 +39,17 @@ fn Plan.matches_or_beats(self, other: Plan) -> Bool {
 type Search { outlook: Outlook, effort_left: Int, best: Plan = Plan {}, links: List<Link> = [] }
 
 pub fn find_best(basis: Basis, effort: Int = usual_effort) -> Found {
+  claim contract.none_recovers_over(basis, result.at_most.units)
+
   var search = Search { outlook: Outlook(basis), effort_left: effort }
+  spec gains = search.outlook.gains()
+  proof no_choice_beats_the_best(search.outlook, basis)
+
   var at_most = search.outlook.at_most(search.best.paid, 0), width = 1
   while search.best.total < at_most {
+    invariant identical(search.outlook.gains(), gains)
+    invariant search.best.total >= 0 and at_most >= gains.best()
+
     most_left_out = search.sweep(width) else break
     at_most = min(at_most, max(most_left_out, search.best.total))
     search.outlook.learn_from(search.best.paid)
@@ -50,27 +62,50 @@ pub fn find_best(basis: Basis, effort: Int = usual_effort) -> Found {
 // Improves on the best plan if it can. Returns the most that a plan that it had no room for could
 // recover, or none if the effort ran out.
 fn Search.sweep(edit self, width: Int) -> Int? {
+  spec gains = (old @outlook).gains()
+  proved require @best.total >= 0
+  claim identical(@outlook, old @outlook) and @best.total >= 0
+  claim if result is some(left_out) { max(left_out, @best.total) >= gains.best() }
+
   var ready: List<Plan> = [Plan {}]
   var waiting = Deque<Plan>(), most_left_out = 0
+  spec var floor = 0
   for at in 0..@outlook.size() {
-    while waiting.first()?.free_from == at and waiting.pop_front() is some(plan) {
-      admit(edit ready, plan)
-    }
+    invariant identical(@outlook, old @outlook) and @best.total >= 0
+    invariant @are_sound(ready) and @are_sound(waiting.items())
+    invariant are_queued(waiting, gains, at, at + gains.window_hours)
+    invariant max(most_left_out, @best.total) >= gains.best()
+      or is_on_track(ready, waiting, gains, at, floor)
 
-    for edit plan in ready { plan.at_most = @outlook.at_most(plan.paid, at) }
-    ready.retain(plan => plan.at_most > @best.total)
-    if ready.size > width {
-      ready.sort_by(plan => (-plan.at_most, -plan.total))
-      most_left_out = max(most_left_out, ready[width].at_most)
-      ready.truncate(width)
-    }
+    @release(edit waiting, edit ready, at, proof_only(floor))
+    most_left_out = max(most_left_out, @narrow(edit ready, at, width, proof_only(floor)))
 
     // A window is no use to a plan that could have had one as good an hour sooner.
     has_risen = at == 0 or @outlook.window_loss[at] > @outlook.window_loss[at - 1]
-    for plan in ready {
-      if not has_risen and plan.free_from < at { continue }
+    for done, plan in ready {
+      invariant identical(@outlook, old @outlook) and @best.total >= 0
+      invariant @are_sound(ready) and @are_sound(waiting.items())
+      invariant are_queued(waiting, gains, at + 1, at + gains.window_hours)
+      invariant max(most_left_out, @best.total) >= gains.best()
+        or (is_on_track(ready, waiting, gains, at, floor)
+          and every i in 0..done { ready[i].total < floor or not ready[i].wins_with(gains, at) })
+
+      if not has_risen and plan.free_from < at {
+        proof sooner_window_is_no_worse(gains, plan, at)
+        continue
+      }
+
       @effort_left -= ready.size
-      if @extend(plan, at) is some(longer) { waiting.push_back(longer) }
+      if @extend(plan, at) is some(longer) {
+        spec floor = if plan.wins_with(gains, at) { max(floor, longer.total) } else { floor }
+        waiting.push_back(longer)
+      }
+    }
+
+    prove every plan in ready {
+      if plan.can_win(gains, at) { plan.wins_with(gains, at) or plan.can_win(gains, at + 1) }
+    } by {
+      wins_now_or_later(gains, plan, at)
     }
 
     @effort_left -= ready.size * max_layers
@@ -80,19 +115,96 @@ fn Search.sweep(edit self, width: Int) -> Int? {
   most_left_out
 }
 
+// Makes ready the plans whose last window has just ended.
+fn Search.release(
+  self,
+  edit waiting: Deque<Plan>,
+  edit ready: List<Plan>,
+  at: Size,
+  floor: ProofOnly<Int>,
+) {
+  spec gains = @outlook.gains()
+  proved require @are_sound(ready) and @are_sound(waiting.items())
+  proved require are_queued(waiting, gains, at, at + gains.window_hours)
+  claim @are_sound(ready) and @are_sound(waiting.items())
+  claim are_queued(waiting, gains, at + 1, at + gains.window_hours)
+  claim if is_on_track(old ready, old waiting, gains, at, floor) {
+    is_on_track(ready, waiting, gains, at, floor)
+  }
+
+  while waiting.first()?.free_from == at and waiting.pop_front() is some(plan) {
+    invariant @are_sound(ready) and @are_sound(waiting.items())
+    invariant are_queued(waiting, gains, at, at + gains.window_hours)
+    invariant if is_on_track(old ready, old waiting, gains, at, floor) {
+      is_on_track(ready, waiting, gains, at, floor)
+    }
+
+    spec offered = ready + [plan]
+    admit(edit ready, plan)
+    proof winner_is_kept(gains, offered, ready, at, floor)
+  }
+}
+
 fn admit(edit plans: List<Plan>, plan: Plan) {
+  claim every kept in plans { kept == plan or (old plans).has(kept) }
+  claim every offered in old plans + [plan] {
+    any kept in plans { kept.matches_or_beats(offered) }
+  }
+
   if plans.any(other => other.matches_or_beats(plan)) { return }
   plans.retain(other => not plan.matches_or_beats(other))
   plans.push(plan)
 }
 
+// Keeps the `width` most promising plans that could still overtake the best. Returns the most that
+// one that it had no room for could recover.
+fn Search.narrow(self, edit ready: List<Plan>, at: Size, width: Int, floor: ProofOnly<Int>) -> Int {
+  spec gains = @outlook.gains()
+  proved require @are_sound(ready)
+  claim @are_sound(ready)
+  claim if none_missed(old ready, gains, at, floor) { none_missed(ready, gains, at, floor) }
+  claim if has_ready_winner(old ready, gains, at, floor) {
+    has_ready_winner(ready, gains, at, floor) or max(result, @best.total) >= gains.best()
+  }
+
+  for edit plan in ready { plan.at_most = @outlook.at_most(plan.paid, at) }
+  prove @are_sound(ready)
+  prove if none_missed(old ready, gains, at, floor) { none_missed(ready, gains, at, floor) }
+  prove if has_ready_winner(old ready, gains, at, floor) {
+    has_ready_winner(ready, gains, at, floor)
+  }
+
+  prove every plan in ready { plan.at_most >= gains.most(plan.paid, at) }
+  ready.retain(plan => plan.at_most > @best.total)
+  if ready.size <= width { return 0 }
+
+  ready.sort_by(plan => (-plan.at_most, -plan.total))
+  most_left_out = ready[width].at_most
+  ready.truncate(width)
+  most_left_out
+}
+
 // Adds a window to a plan. Returns the longer plan, unless there's no point in going on with it.
 fn Search.extend(edit self, plan: Plan, position: Size) -> Plan? {
+  spec gains = (old @outlook).gains()
+  proved require plan.is_sound(gains, @best.total)
+  claim identical(@outlook, old @outlook) and @best.total >= old @best.total
+  claim if result is some(longer) {
+    longer.is_sound(gains, @best.total)
+      and longer.free_from == position + gains.window_hours
+      and longer.free_from < gains.shares.size
+  }
+
+  claim if plan.wins_with(gains, position) and @best.total < gains.best() {
+    result is some(longer) and longer.total > plan.total and longer.can_win(gains, longer.free_from)
+  }
+
   var paid = plan.paid
   for i in 0..max_layers {
     paid[i] = min(paid[i] + @outlook.shares[position][i], @outlook.left[i])
   }
 
+  prove paid == gains.add(plan.paid, position)
   total = paid.sum()
   free_from = min(position + @outlook.window_hours, @outlook.size())
   at_most = @outlook.at_most(paid, free_from)
