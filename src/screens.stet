@@ -153,7 +153,7 @@ fn against_first(study: Study, choice: Choice) -> Text {
 
 pub fn best(study: Study) -> Text {
   choice = study.choices[0]
-  verdict = if choice.recovered == study.at_most {
+  verdict = if study.has_found_best() {
     "the best"
   } else {
     "the best found; the search was cut short, and none can recover over {show(study.at_most)}"

@@ -25,6 +25,7 @@ pub type Study {
   pub readonly at_most: Money,  // No choice recovers more.
   pub readonly choices: List<Choice> = [],
 }
+  claim contract.none_recovers_over(@basis, @at_most.units)
   claim every choice in @choices { choice.is_right_for(@basis) }
   // No two choices have the same number.
   claim every later in 0..@choices.size {
@@ -33,6 +34,7 @@ pub type Study {
 
 // The first choice is the one that the search found.
 pub fn Study.new(storm: Name, take basis: Basis, found: search.Found) -> Study {
+  proved require contract.none_recovers_over(basis, found.at_most.units)
   claim result.storm == storm and result.basis == old basis and result.at_most == found.at_most
 
   var study = Study { storm, basis, at_most: found.at_most }
@@ -71,6 +73,15 @@ pub fn Study.try_starts(edit self, starts: [Hour]) -> Choice {
   if @choices.size == max_choices { _ = @choices.remove(1) }
   @choices.push(choice)
   choice
+}
+
+// Whether the first choice is known to be the best.
+pub fn Study.has_found_best(self) -> Bool {
+  claim if result {
+    contract.none_recovers_over(@basis, @choices[0].recovered.units)
+  }
+
+  @choices[0].recovered == @at_most
 }
 
 pub fn Study.choice(self, number: Int) -> Choice {
