@@ -427,3 +427,47 @@ test "a dropped season leaves nothing behind, and takes nothing else with it" {
     expect send("bo", "DROP gulf\nCOVER").ends_with("with NEW or USE")
   })
 }
+
+// ## Every kind of change
+
+const whole_season = "SEASONS\nUSE gulf\nCOVER\nSTORMS\nLIST ida\nREPORT ida"
+
+test "each kind of change is still there after a power failure that follows its OK" {
+  with_gulf(() => {
+    lines = each(
+      "NEW coast 24",
+      "LAYER new 600 700 1",
+      "UNLAYER top",
+      "LOSS f ida 1 1",
+      "SUBMIT\nf ida 1 1\nEND",
+      "UNLOSS a",
+      "EVENT ida\nCONFIRM 1",
+      "DROP gulf",
+    )
+    before = send("bo", whole_season)
+    expect not send("ann", lines).contains("ERR")
+    after = send("bo", whole_season)
+    expect after != before
+
+    power_loss()
+    start([])
+    expect send("cy", whole_season) == after
+  })
+}
+
+test "a loss that races a confirmation is either refused or stops it" {
+  with_gulf(() => {
+    expect send("ann", "EVENT ida").ends_with("(the best)")
+    expect send("bo", "USE gulf").starts_with("OK")
+    requests = [("ann", "CONFIRM 1"), ("bo", each("LOSS f ida 101 1", "UNLOSS d"))]
+    replies = simulate(only: [], () => tasks.map(requests, ((who, line)) => send(who, line)))
+    if replies[0].starts_with("OK") {
+      expect replies[1].starts_with("ERR final")
+      expect send("ann", "STORMS")
+        .ends_with("OK 480.00 recovered, 200.00 retained and 500.00 open, of 1,180.00 entered")
+    } else {
+      expect replies[0].starts_with("ERR stale") and replies[1].starts_with("OK")
+      expect send("ann", "COVER").ends_with("OK 700.00 of cover is left")
+    }
+  })
+}
