@@ -47,8 +47,6 @@ proof fn choice_is_tried(outlook: Outlook, basis: Basis, starts: [Hour]) {
         outlook.position_after(starts),
       )
     }
-  } else {
-    prove payments(basis, starts) == [0; max_layers]
   }
 }
 

@@ -70,12 +70,6 @@ pub spec fn is_cover_after(basis: Basis, starts: [Hour], after: Cover) -> Bool {
 pub proof fn payments_add_up(basis: Basis, starts: [Hour], after: Cover) {
   require is_cover_after(basis, starts, after)
   claim after.total_paid().units == basis.cover.total_paid().units + recovery(basis, starts)
-
-  prove every n in 0..=after.layers.size {
-    after.layers[..n].sum(layer => layer.paid.units)
-      == basis.cover.layers[..n].sum(layer => layer.paid.units)
-        + basis.cover.layers[..n].sum(layer => payment(basis, layer, starts))
-  }
 }
 
 pub proof fn same_loss_recovers_the_same(basis: Basis, one: Hour, other: Hour) {

@@ -65,8 +65,6 @@ pub proof fn more_is_no_worse(gains: Gains, more: [Int], less: [Int], from: Int)
   if from < gains.shares.size {
     more_is_no_worse(gains, more, less, from + 1)
     more_is_no_worse(gains, gains.add(more, from), gains.add(less, from), gains.next(from))
-  } else {
-    totals_compare(more, less)
   }
 }
 
@@ -74,9 +72,4 @@ pub proof fn totals_compare(more: [Int], less: [Int]) {
   require more.size == less.size, every slot in 0..more.size { more[slot] >= less[slot] }
   claim more.sum() >= less.sum()
   claim if more.sum() == less.sum() { more == less }
-
-  prove every n in 0..=more.size {
-    more[..n].sum() >= less[..n].sum()
-      and (more[..n].sum() > less[..n].sum() or every slot in 0..n { more[slot] == less[slot] })
-  }
 }

@@ -73,12 +73,6 @@ pub proof fn slots_add_up(basis: Basis, starts: [Hour], paid: [Int]) {
   require basis.cover.layers.size <= paid.size
   require every slot, amount in paid { amount == payment_in(basis, slot, starts) }
   claim paid.sum() == contract.recovery(basis, starts)
-
-  layers = basis.cover.layers
-  prove every n in 0..=paid.size {
-    paid[..n].sum()
-      == layers[..min(n, layers.size)].sum(layer => contract.payment(basis, layer, starts))
-  }
 }
 
 pub spec fn Outlook.describes(self, basis: Basis) -> Bool {
@@ -193,6 +187,8 @@ fn Forecast.new(shares: [PerLayer], window_hours: WindowHours, counted: List<Boo
   var most_from = List.filled(shares.size + 1, 0)
   for at in reverse 0..shares.size {
     invariant most_from.size == shares.size + 1 and most_from[shares.size] == 0
+
+    // The forecast is already right for each later position.
     invariant every later in at..shares.size {
       is_forecast_at(shares, window_hours, counted, most_from, later)
     }

@@ -32,8 +32,6 @@ pub fn stretches(basis: Basis) -> List<Stretch> {
   var found = List<Stretch>()
   for position, loss in outlook.window_loss {
     invariant every stretch in found { stretch.is_right_for(basis) }
-    invariant every i in 1..found.size { found[i].first == found[i - 1].last + 1 }
-    invariant found.is_empty() == (position == 0)
     invariant if found.last() is some(latest) { latest.last == outlook.first_start + position - 1 }
     invariant every start in outlook.first_start..outlook.first_start + position {
       any stretch in found { stretch.first <= start <= stretch.last }

@@ -42,14 +42,10 @@ pub fn find_best(basis: Basis, effort: Int = usual_effort) -> Found {
   claim contract.none_recovers_over(basis, result.at_most.units)
 
   var search = Search { outlook: Outlook(basis), effort_left: effort }
-  spec gains = search.outlook.gains()
   proof no_choice_beats_the_best(search.outlook, basis)
 
   var at_most = search.outlook.at_most(search.best.paid, 0), width = 1
   while search.best.total < at_most {
-    invariant identical(search.outlook.gains(), gains)
-    invariant search.best.total >= 0 and at_most >= gains.best()
-
     most_left_out = search.sweep(width) else break
     at_most = min(at_most, max(most_left_out, search.best.total))
     search.outlook.learn_from(search.best.paid)
@@ -71,9 +67,7 @@ fn Search.sweep(edit self, width: Int) -> Int? {
   var waiting = Deque<Plan>(), most_left_out = 0
   spec var floor = 0
   for at in 0..@outlook.size() {
-    invariant identical(@outlook, old @outlook) and @best.total >= 0
-    invariant @are_sound(ready) and @are_sound(waiting.items())
-    invariant are_queued(waiting, gains, at, at + gains.window_hours)
+    // Either the most that can be recovered is accounted for, or some plan can still reach it.
     invariant max(most_left_out, @best.total) >= gains.best()
       or is_on_track(ready, waiting, gains, at, floor)
 
@@ -83,7 +77,6 @@ fn Search.sweep(edit self, width: Int) -> Int? {
     // A window is no use to a plan that could have had one as good an hour sooner.
     has_risen = at == 0 or @outlook.window_loss[at] > @outlook.window_loss[at - 1]
     for done, plan in ready {
-      invariant identical(@outlook, old @outlook) and @best.total >= 0
       invariant @are_sound(ready) and @are_sound(waiting.items())
       invariant are_queued(waiting, gains, at + 1, at + gains.window_hours)
       invariant max(most_left_out, @best.total) >= gains.best()
@@ -134,10 +127,6 @@ fn Search.release(
 
   while waiting.first()?.free_from == at and waiting.pop_front() is some(plan) {
     invariant @are_sound(ready) and @are_sound(waiting.items())
-    invariant are_queued(waiting, gains, at, at + gains.window_hours)
-    invariant if is_on_track(old ready, old waiting, gains, at, floor) {
-      is_on_track(ready, waiting, gains, at, floor)
-    }
 
     spec offered = ready + [plan]
     admit(edit ready, plan)
@@ -169,11 +158,6 @@ fn Search.narrow(self, edit ready: List<Plan>, at: Size, width: Int, floor: Proo
 
   for edit plan in ready { plan.at_most = @outlook.at_most(plan.paid, at) }
   prove @are_sound(ready)
-  prove if none_missed(old ready, gains, at, floor) { none_missed(ready, gains, at, floor) }
-  prove if has_ready_winner(old ready, gains, at, floor) {
-    has_ready_winner(ready, gains, at, floor)
-  }
-
   prove every plan in ready { plan.at_most >= gains.most(plan.paid, at) }
   ready.retain(plan => plan.at_most > @best.total)
   if ready.size <= width { return 0 }

@@ -253,15 +253,12 @@ pub fn State.entries(self, season: Name, storm: Name) -> List<Entry> {
   claim fails == @saved_entries(season, storm).is_empty()
 
   rows = @losses.all_with_key(it => it.storm, (season, storm)).to_list()
+
+  // The index gives the same rows as a filter of the table, and both are in the order of their
+  // keys.
   spec wanted = @losses.entries().filter(row => row.0.0 == season and row.1.storm == storm)
   prove every row in rows { @losses.row(row.0) == some(row.1) }
   prove every row in rows { row.0.0 == season and row.1.storm == storm }
-  prove every row in rows { @losses.entries().has(row) }
-  prove every row in rows { wanted.has(row) }
-  prove every row in wanted {
-    @losses.rows_with(it => it.storm, (season, storm)).get(row.0) == some(row.1)
-  }
-
   prove every row in wanted { rows.has(row) }
   prove rows.strictly_sorted((a, b) => a.0 < b.0)
   prove @losses.entries().strictly_sorted((a, b) => a.0 < b.0)

@@ -97,7 +97,8 @@ proof fn sooner_window_is_no_worse(gains: Gains, plan: Plan, at: Int) {
 
   sooner = gains.add(plan.paid, at - 1)
   later = gains.add(plan.paid, at)
-  totals_compare(sooner, later)
   more_is_no_worse(gains, sooner, later, gains.next(at))
+
+  // The sooner window also ends sooner.
   sooner_is_no_worse(gains, sooner, gains.next(at - 1), gains.next(at))
 }
