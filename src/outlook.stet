@@ -1,6 +1,6 @@
 // What each start would be worth to a storm, and limits on what all the later starts could add.
 // The search works in cents, and numbers the useful starts from 0, as positions.
-part choice_proof, limit_proof
+part choice_proof, limit_proof, outlook_meaning
 
 import ./contract
 import ./cover { max_layers }
@@ -41,51 +41,6 @@ pub type Outlook {
 
 pub spec fn Outlook.gains(self) -> Gains {
   Gains { shares: @shares, left: @left, window_hours: @window_hours }
-}
-
-// Whether these are the losses at each start from `first` on, and no other start holds any.
-pub spec fn are_losses_by_start(basis: Basis, first: Int, losses: [Money]) -> Bool {
-  0 <= first
-    and first + losses.size <= hours_in_season
-    and (every at, loss in losses { loss.units == contract.loss_from(basis, first + at) })
-    and every start in 0..hours_in_season {
-      first <= start < first + losses.size or contract.loss_from(basis, start) == 0
-    }
-}
-
-// What the layer in this slot would pay for one event, or 0 if the slot has no layer.
-pub spec fn share_in(basis: Basis, slot: Int, loss: Int) -> Int {
-  layer = basis.cover.layers.get(slot) else return 0
-  min(contract.owed(layer, loss), contract.left(layer))
-}
-
-pub spec fn left_in(basis: Basis, slot: Int) -> Int {
-  layer = basis.cover.layers.get(slot) else return 0
-  contract.left(layer)
-}
-
-pub spec fn payment_in(basis: Basis, slot: Int, starts: [Hour]) -> Int {
-  layer = basis.cover.layers.get(slot) else return 0
-  contract.payment(basis, layer, starts)
-}
-
-pub proof fn slots_add_up(basis: Basis, starts: [Hour], paid: [Int]) {
-  require basis.cover.layers.size <= paid.size
-  require every slot, amount in paid { amount == payment_in(basis, slot, starts) }
-  claim paid.sum() == contract.recovery(basis, starts)
-}
-
-pub spec fn Outlook.describes(self, basis: Basis) -> Bool {
-  @window_hours == basis.window_hours
-    and @layer_count == basis.cover.layers.size
-    and @layer_count <= max_layers
-    and are_losses_by_start(basis, @first_start, @window_loss)
-    and @shares.size == @window_loss.size
-    and every slot in 0..max_layers {
-      @left[slot] == left_in(basis, slot) and every at, loss in @window_loss {
-        @shares[at][slot] == share_in(basis, slot, loss.units)
-      }
-    }
 }
 
 pub fn Outlook.new(basis: Basis) -> Outlook {
@@ -166,16 +121,6 @@ fn loss_by_start(basis: Basis) -> (Int, List<Money>) {
     first_start,
     List.filled_by(starts, at => before[min(at + basis.window_hours, starts)] - before[at]),
   )
-}
-
-spec fn loss_between(losses: [Loss], from: Int, to: Int) -> Int {
-  losses.sum(loss => if from <= loss.hour < to { loss.amount.units } else { 0 })
-}
-
-proof fn hours_add_up(losses: [Loss], from: Int, to: Int) {
-  require from <= to
-  claim loss_between(losses, 0, from) + loss_between(losses, from, to)
-    == loss_between(losses, 0, to)
 }
 
 pub fn Outlook.size(self) -> Size { @window_loss.size }
