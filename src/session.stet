@@ -26,6 +26,7 @@ pub fn Session.new() -> Session { Session {} }
 pub fn Session.respond(edit self, line: Str) -> Text {
   // A change that failed, or that may not have been saved, is never answered with OK.
   claim if succeeds { saved_state.Database.change never failed }
+  claim never uses saved_state.Database.change except [Session.run, Session.submit]
 
   words = line.words().list()
   if words.is_empty() { return "" }
