@@ -99,19 +99,38 @@ QUIT                                       close the connection
 
 ## What's proved
 
-These hold for the calculation behind every choice that's shown or confirmed, whatever the layers, losses and windows:
+The proofs cover any layers, losses and windows. They take the store's word for what it saves and reads back, and they don't rule out a panic, which would close that one connection. src/contract.stet has the contract that they compare the code with.
+
+**The figures for a choice of windows**
 - A storm's windows never overlap, and no hour is in two of them.
 - Each event has exactly the losses in its window, and each loss is counted once, in one event or outside them all.
 - The recovered and retained amounts add up exactly to the storm's losses, and no event recovers more than it lost.
-- No layer pays more for an event than its event limit, or more for a storm than it had left. Within those limits it pays all that it owes, and what it has left goes down by exactly what it paid.
+- No layer pays more for an event than its event limit, or more for a storm than it had left. Within those limits it pays each event all that it owes, earliest first, and what it has left goes down by exactly what it paid.
+
+**Event mode**
+- It works on all of the storm's saved losses and no others, with the season's length of window and the cover that's left.
+- If the server finds a choice to be the best, no other choice recovers more. If the search is cut short, no choice recovers more than the total that it gives. That it usually does find the best is only tested.
+- Any windows can be tried, if they don't overlap and each holds some loss. A choice's number never comes to mean other windows, until event mode ends.
+- SCAN works out the same loss and recovery for each start as trying that start does, and leaves out no start that holds a loss.
+- No command asks the store for a change, except NEW, DROP, LAYER, UNLAYER, LOSS, UNLOSS, CONFIRM and the END of a batch. Those only succeed once the store has said that the change is saved.
+
+**Confirming, and what's saved**
+- CONFIRM books the choice that it names, with the figures that were worked out for it. A booking changes nothing else but the cover. Unless the store fails, it's accepted exactly when the storm is still open, and the length of window, the storm's losses and the cover are as they were at EVENT.
+- A loss that's accepted is saved under its reference, and sending it again changes nothing. A batch that's accepted has all its losses saved.
+- These hold for every change, including any command that's added later:
+  - A new settlement is what the contract gives, to the cent, for windows of the season's length, the storm's saved losses and the cover that was left. Each layer then has that much less.
+  - A confirmed storm's settlement and losses never change, and nor do the terms of its season's layers or the length of window, short of dropping the season. So a storm is booked only once.
 
 ## What's checked at run time
 
-Nothing is saved that would change a confirmed storm's losses or settlement, short of dropping its season, or that would make the layers' total payments differ from the confirmed storms' total recoveries.
+The last rule above is also checked before each change is saved, and so are these:
+- What each layer has paid moves by exactly its own payouts in the season's confirmed storms, and likewise for all the layers together. So cover can't be used up or given back in any other way.
+- A new settlement's recovered and retained amounts add up to its storm's saved losses.
 
 ## What's only tested
 
-- That the best windows are the best. The search is compared with trying every choice, on thousands of small storms.
-- Reading commands, giving the calculation the right storm's losses and the current cover, and printing its figures.
-- That a loss that's sent twice counts once, and that out-of-date figures can't be confirmed, even when analysts act at the same time.
+- That the search finds the best windows within its quota, and which it offers when several tie. It's compared with trying every choice on thousands of storms, which go up to 16 layers or 40 losses, and include some at each end of the season and some that last all of it.
+- Reading commands and batches, keeping track of the season in use, passing each command's arguments on, and printing. That includes putting each figure in its place, and the words "the best".
+- What NEW, DROP, LAYER, UNLAYER and UNLOSS do beyond the rules above, that a valid loss is accepted, and the totals in STORMS.
+- Analysts who act at the same time, such as two who confirm, or one who enters a loss as another confirms.
 - That whatever was answered OK survives a crash, a power failure or a failing disk.
