@@ -15,8 +15,9 @@ TRILLION = 10**12
 
 
 @contextmanager
-def running_server():
-    server = subprocess.Popen([os.environ["PROGRAM"], "--port", str(PORT)], stdout=subprocess.PIPE)
+def running_server(data="data", **settings):
+    command = [os.environ["PROGRAM"], "--port", str(PORT), "--data", data]
+    server = subprocess.Popen(command, stdout=subprocess.PIPE, env=os.environ | settings)
     try:
         assert server.stdout.readline().startswith(b"listening on")
         yield server
@@ -132,6 +133,16 @@ def check_after_kill():
     assert analyst.do("COVER")[-1] == "OK 0.00 of cover is left"
 
 
+def check_drop_when_full():
+    """Once the server takes no more losses, dropping a season makes room."""
+    analyst = Analyst()
+    with suppress(AssertionError, ConnectionError):
+        for season in range(1_000):
+            analyst.do(f"NEW s{season} 72")
+            analyst.submit(("ida", i % HOURS, 1) for i in range(MAX_LOSSES))
+    Analyst().do("DROP s0")
+
+
 def run(*checks):
     for check in checks:
         began = time.monotonic()
@@ -146,3 +157,6 @@ with running_server() as restarted:
     run(check_after_kill)
     restarted.terminate()
     assert restarted.wait(10) == 0
+
+with running_server(data="small", STET_MEMORY="320M"):
+    run(check_drop_when_full)
