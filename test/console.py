@@ -1,5 +1,6 @@
 #!/usr/bin/env python3
 """Runs the built server on real sockets. The test runner sets PROGRAM and PORT."""
+import itertools
 import os
 import random
 import socket
@@ -12,6 +13,7 @@ PORT = int(os.environ["PORT"])
 HOURS = 8784
 MAX_LOSSES = 50_000
 TRILLION = 10**12
+NO_ROOM = "ERR full: the server is short of memory, so DROP a season first"
 
 
 @contextmanager
@@ -143,6 +145,57 @@ def check_drop_when_full():
     Analyst().do("DROP s0")
 
 
+def add_until_full(replies):
+    """Each reply is to a change that adds something. The first that isn't OK has to say why."""
+    refusal = next(reply for reply in replies if not reply.startswith("OK"))
+    assert refusal == NO_ROOM, refusal
+
+
+def check_full_server_still_works():
+    """However it was filled, the server says so, and can still do all that adds nothing."""
+
+    def load_season(name, storms):
+        analyst = Analyst()
+        reply = analyst.send(f"NEW {name:040} 1")[-1]
+        if not reply.startswith("OK"):
+            return reply
+        for i in range(16):
+            analyst.do(f"LAYER {i:040} {i}m {i + 1}m {TRILLION}")
+        rows = "".join(f"{i:040} {i % storms:040} {i % HOURS} 20m\n" for i in range(MAX_LOSSES))
+        return analyst.send(f"SUBMIT\n{rows}END")[-1]
+
+    def confirm(storm):
+        analyst.do(f"EVENT {storm:040}")
+        return analyst.send("CONFIRM 1")[-1]
+
+    # Season 0 is the costliest to drop, and season 1 to look at.
+    assert load_season(0, storms=MAX_LOSSES).startswith("OK")
+    assert load_season(1, storms=1).startswith("OK")
+    analyst = Analyst()
+    analyst.do(f"USE {0:040}")
+    for storm in range(MAX_LOSSES // 2):
+        assert confirm(storm).startswith("OK")
+
+    def more_seasons(loader):
+        return (load_season(name, storms=1) for name in itertools.count(2 + loader, 5))
+
+    # Four analysts load seasons at once. Any room that they leave goes to settlements first.
+    with ThreadPoolExecutor(4) as pool:
+        list(pool.map(add_until_full, map(more_seasons, range(4))))
+    settlements = map(confirm, range(MAX_LOSSES // 2, MAX_LOSSES))
+    add_until_full(itertools.chain(settlements, more_seasons(4)))
+
+    analyst.do("STORMS")
+    analyst.do(f"USE {1:040}")
+    for command in [f"LIST {0:040}", f"EVENT {0:040}", "SCAN", "TRY 0", f"UNLOSS {1:040}"]:
+        analyst.do(command)
+    assert analyst.do(f"LOSS {0:040} {0:040} 0 20m") == [f"OK already had loss {0:040}"]
+
+    for row in analyst.do("SEASONS")[1:-1]:
+        analyst.do(f"DROP {row.split()[0]}")
+    assert load_season(0, storms=1).startswith("OK")
+
+
 def run(*checks):
     for check in checks:
         began = time.monotonic()
@@ -160,3 +213,6 @@ with running_server() as restarted:
 
 with running_server(data="small", STET_MEMORY="320M"):
     run(check_drop_when_full)
+
+with running_server(data="crowded", STET_MEMORY="320M"):
+    run(check_full_server_still_works)
