@@ -115,7 +115,7 @@ The proofs cover any layers, losses and windows. They take the store's word for 
 - No command asks the store for a change, except NEW, DROP, LAYER, UNLAYER, LOSS, UNLOSS, CONFIRM and the END of a batch. Those only succeed once the store has said that the change is saved.
 
 **Confirming, and what's saved**
-- CONFIRM books the choice that it names, with the figures that were worked out for it. A booking changes nothing else but the cover. Unless the store fails, it's accepted exactly when the storm is still open, and the length of window, the storm's losses and the cover are as they were at EVENT.
+- CONFIRM books the choice that it names, with the figures that were worked out for it. A booking changes nothing else but the cover. Unless the store fails or memory is short, it's accepted exactly when the storm is still open, and the length of window, the storm's losses and the cover are as they were at EVENT.
 - A loss that's accepted is saved under its reference, and sending it again changes nothing. A batch that's accepted has all its losses saved.
 - These hold for every change, including any command that's added later:
   - A new settlement is what the contract gives, to the cent, for windows of the season's length, the storm's saved losses and the cover that was left. Each layer then has that much less.
@@ -134,3 +134,4 @@ The last rule above is also checked before each change is saved, and so are thes
 - What NEW, DROP, LAYER, UNLAYER and UNLOSS do beyond the rules above, that a valid loss is accepted, and the totals in STORMS.
 - Analysts who act at the same time, such as two who confirm, or one who enters a loss as another confirms.
 - That whatever was answered OK survives a crash, a power failure or a failing disk.
+- That a server that's short of memory says so, and can still drop any season.

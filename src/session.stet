@@ -1,5 +1,6 @@
 // Carries out one analyst's commands. A change is answered only once it's on disk.
 import cores
+import server/config
 import server/rules
 import server/saved_state
 import ./batch { Batch }
@@ -199,5 +200,15 @@ fn Session.confirm(edit self, number: Int) -> Text {
 
 // Runs `apply` on a draft of the state, and saves all of its edits or none.
 fn change<T: Copy + Owned>(apply: pure fn(edit State) -> T fails Refusal uses nothing) -> T {
-  database.change(rules.no_caller(), (state, _) => apply(edit state))
+  // The store would go on adding rows until there was too little memory left to remove them.
+  has_room = config.has_memory_for_growth(database.state().memory_to_drop_a_season())
+  database.change(rules.no_caller(), (state, _) => {
+    rows_before = state.row_count()
+    answer = apply(edit state)
+    if state.row_count() > rows_before and not has_room {
+      fail Refusal(:full, "the server is short of memory, so DROP a season first")
+    }
+
+    answer
+  })
 }

@@ -138,6 +138,18 @@ spec fn is_right_booking(before: State, after: State, season: Name, storm: Name)
   }
 }
 
+// ## Memory
+
+pub fn State.row_count(self) -> Int { @seasons.size() + @losses.size() + @confirmed.size() }
+
+// DROP was measured at 1.4 KB for each loss, with the longest names and a confirmed storm for each.
+const bytes_to_drop_a_loss = 2 << 10
+
+// Enough to drop any one season, in bytes.
+pub fn State.memory_to_drop_a_season(self) -> Int {
+  min(@losses.size(), max_losses_per_season) * bytes_to_drop_a_loss
+}
+
 // ## Seasons
 
 pub fn State.season(self, name: Name) -> Season {

@@ -135,20 +135,19 @@ def check_after_kill():
     assert analyst.do("COVER")[-1] == "OK 0.00 of cover is left"
 
 
-def check_drop_when_full():
-    """Once the server takes no more losses, dropping a season makes room."""
-    analyst = Analyst()
-    with suppress(AssertionError, ConnectionError):
-        for season in range(1_000):
-            analyst.do(f"NEW s{season} 72")
-            analyst.submit(("ida", i % HOURS, 1) for i in range(MAX_LOSSES))
-    Analyst().do("DROP s0")
-
-
 def add_until_full(replies):
     """Each reply is to a change that adds something. The first that isn't OK has to say why."""
     refusal = next(reply for reply in replies if not reply.startswith("OK"))
     assert refusal == NO_ROOM, refusal
+
+
+def check_drop_when_full():
+    """Once the server takes no more losses, dropping a season makes room."""
+    analyst = Analyst()
+    batch = "SUBMIT\n" + "".join(f"{i:040} ida {i % HOURS} 1\n" for i in range(MAX_LOSSES)) + "END"
+    commands = (command for i in itertools.count() for command in [f"NEW s{i} 72", batch])
+    add_until_full(analyst.send(command)[-1] for command in commands)
+    analyst.do("DROP s0")
 
 
 def check_full_server_still_works():
