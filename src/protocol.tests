@@ -23,6 +23,8 @@ test "an amount that would need a guess or rounding is refused" {
     "1e6",
     "5mm",
     "1,5",
+    "0,500",
+    "0,250m",
     "12,34.00",
     "1.000,00",
     ".",
