@@ -37,6 +37,30 @@ test "an amount that would need a guess or rounding is refused" {
   expect parse_amount(word) fails Refusal { reason: :usage, .. }
 }
 
+// Whether this is how people write a whole number of a thousand or more.
+fn is_grouped_in_thousands(whole: Str) -> Bool {
+  groups = whole.split(',').list()
+  groups[0].size <= 3
+    and groups[0].parse_digits(10) is some(leading)
+    and leading > 0
+    and "{leading}" == groups[0]
+    and groups[1..].all(group => group.size == 3)
+}
+
+test "commas are accepted just where they mark thousands, and don't change the amount" {
+  suffix = each("", "k", "m")
+  var words: List<Text> = [""]
+  for _ in 0..9 {
+    words = words.flat_map(word => ["0", "1", ",", "."].map(next => "{word}{next}"))
+    for word in words.filter(word => word.has(',')) {
+      (whole, fraction) = word.cut('.')
+      is_clear = is_grouped_in_thousands(whole) and not (fraction else "").has(',')
+      expected = if is_clear { read_cents("{word.replace(",", "")}{suffix}") } else { none }
+      expect (word, read_cents("{word}{suffix}")) == (word, expected)
+    }
+  }
+}
+
 test "an amount reads back as it's shown" (amount: Amount) {
   expect parse_amount(units.show(amount)) == amount
 }
