@@ -148,8 +148,9 @@ fn read_cents(word: Str) -> Int? {
   digits = whole.replace(",", "")
   fraction = after_point else ""
 
-  // Commas have to mark thousands, since "1,5" may have been meant as one and a half.
-  is_well_grouped = whole == digits or whole == digits.with_commas()
+  // Commas have to mark thousands, since "1,5" or "0,250" may have been meant as a fraction.
+  is_well_grouped =
+    whole == digits or (whole == digits.with_commas() and not whole.starts_with("0"))
   if digits.is_empty() or not is_well_grouped or fraction.size > places { return none }
 
   "{digits}{fraction.pad_end(places, '0')}".parse_digits(10)
