@@ -1,6 +1,7 @@
 #!/usr/bin/env python3
 """Runs the built server on real sockets. The test runner sets PROGRAM and PORT."""
 import itertools
+import math
 import os
 import random
 import socket
@@ -97,6 +98,30 @@ def check_hard_search():
         cut_short += "cut short" in analyst.do("EVENT ida")[-1]
         analyst.do("DROP hard")
     assert cut_short > 0
+
+
+def search_surging_storm(hours, pace, layers, height, percent):
+    """Returns the verdict on a storm that swells and fades all year, with a loss in every hour.
+
+    The layers reach `height` for each hour of a window, and last for `percent` of the year at most.
+    """
+    analyst = Analyst()
+    analyst.do(f"NEW surge {hours}")
+    analyst.submit(("ida", hour, int(10_000 * (1.05 + math.sin(hour / pace)))) for hour in range(HOURS))
+    step = hours * height // layers
+    for i in range(layers):
+        yearly_limit = step * HOURS // hours * percent * (layers - i) // layers // 100
+        analyst.do(f"LAYER l{i} {i * step} {(i + 1) * step} {yearly_limit}")
+    verdict = analyst.do("EVENT ida")[-1]
+    analyst.do("DROP surge")
+    return verdict
+
+
+def check_few_windows():
+    """With room for only a few windows, the search has quota enough to finish."""
+    verdict = search_surging_storm(hours=1600, pace=600, layers=16, height=20_000, percent=90)
+    assert verdict.startswith("OK choice 1 recovers 82,606,567.00 "), verdict
+    assert verdict.endswith("(the best)"), verdict
 
 
 def check_crowd():
@@ -203,7 +228,8 @@ def run(*checks):
 
 
 with running_server():
-    run(check_largest_storm, check_most_storms, check_hard_search, check_crowd, check_web_page_runs_nothing)
+    run(check_largest_storm, check_most_storms, check_hard_search, check_few_windows)
+    run(check_crowd, check_web_page_runs_nothing)
 
 with running_server() as restarted:
     run(check_after_kill)
