@@ -123,6 +123,10 @@ def check_few_windows():
     assert verdict.startswith("OK choice 1 recovers 82,606,567.00 "), verdict
     assert verdict.endswith("(the best)"), verdict
 
+    shapes = itertools.product([1600, 1750], [500, 550, 600], [8, 12, 16], [20_000, 30_000], [70, 90])
+    cut_short = [shape for shape in shapes if not search_surging_storm(*shape).endswith("(the best)")]
+    assert not cut_short, cut_short
+
 
 def check_crowd():
     """Forty analysts each confirm a storm that's owed 10, against cover of 95."""
