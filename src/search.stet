@@ -17,6 +17,9 @@ import ./units { Hour, Money }
 // The search's quota, in comparisons of two plans. It isn't a time, so that answers repeat.
 const usual_effort = 300_000_000
 
+// A window that leads nowhere is never compared, but finding that out takes about this long.
+const effort_of_dead_end = 2 * max_layers
+
 // No choice of windows recovers more than `at_most`. That's more than `starts` recover only if the
 // search used up its effort.
 pub data Found { starts: List<Hour>, at_most: Money }
@@ -88,10 +91,12 @@ fn Search.sweep(edit self, width: Int) -> Int? {
         continue
       }
 
-      @effort_left -= ready.size
       if @extend(plan, at) is some(longer) {
+        @effort_left -= ready.size  // Admitting it will compare it with about this many.
         spec floor = if plan.wins_with(gains, at) { max(floor, longer.total) } else { floor }
         waiting.push_back(longer)
+      } else {
+        @effort_left -= min(ready.size, effort_of_dead_end)
       }
     }
 
