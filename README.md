@@ -109,27 +109,27 @@ The proofs cover any layers, losses and windows. They take the store's word for 
 
 **Event mode**
 - It works on all of the storm's saved losses and no others, with the season's length of window and the cover that's left.
-- If the server finds a choice to be the best, no other choice recovers more. If the search is cut short, no choice recovers more than the total that it gives. That it usually does find the best is only tested.
+- If the server finds a choice to be the best, no other choice recovers more. If the search is cut short, no choice recovers more than the total that it gives. How often it finds the best, and how close it comes otherwise, are only tested.
 - Any windows can be tried, if they don't overlap and each holds some loss. A choice's number never comes to mean other windows, until event mode ends.
 - SCAN works out the same loss and recovery for each start as trying that start does, and leaves out no start that holds a loss.
 - No command asks the store for a change, except NEW, DROP, LAYER, UNLAYER, LOSS, UNLOSS, CONFIRM and the END of a batch. Those only succeed once the store has said that the change is saved.
 
 **Confirming, and what's saved**
 - CONFIRM books the choice that it names, with the figures that were worked out for it. A booking changes nothing else but the cover. Unless the store fails or memory is short, it's accepted exactly when the storm is still open, and the length of window, the storm's losses and the cover are as they were at EVENT.
-- A loss that's accepted is saved under its reference, and sending it again changes nothing. A batch that's accepted has all its losses saved.
+- A loss that's accepted is saved under its reference, and sending it again changes nothing. A batch that's accepted has all its losses saved, and changes nothing else.
 - These hold for every change, including any command that's added later:
   - A new settlement is what the contract gives, to the cent, for windows of the season's length, the storm's saved losses and the cover that was left. Each layer then has that much less.
   - A confirmed storm's settlement and losses never change, and nor do the terms of its season's layers or the length of window, short of dropping the season. So a storm is booked only once.
 
 ## What's checked at run time
 
-The last rule above is also checked before each change is saved, and so are these:
+That a confirmed storm's settlement, losses and terms never change is also checked before each change is saved, and so are these:
 - What each layer has paid moves by exactly its own payouts in the season's confirmed storms, and likewise for all the layers together. So cover can't be used up or given back in any other way.
 - A new settlement's recovered and retained amounts add up to its storm's saved losses.
 
 ## What's only tested
 
-- That the search finds the best windows within its quota, and which it offers when several tie. It's compared with trying every choice on thousands of storms, which go up to 16 layers or 40 losses, and include some at each end of the season and some that last all of it.
+- That the search finds the best windows within its quota, and which it offers when several tie. It's compared with trying every choice on thousands of storms, which go up to 16 layers or 40 losses, and include some at each end of the season and some that last all of it. It also has to finish on year-long storms that have room for five or six windows.
 - Reading commands and batches, keeping track of the season in use, passing each command's arguments on, and printing. That includes putting each figure in its place, and the words "the best".
 - What NEW, DROP, LAYER, UNLAYER and UNLOSS do beyond the rules above, that a valid loss is accepted, and the totals in STORMS.
 - Analysts who act at the same time, such as two who confirm, or one who enters a loss as another confirms.

@@ -133,6 +133,7 @@ spec fn is_right_booking(before: State, after: State, season: Name, storm: Name)
   starts = booked.settlement.events.map(event => event.start)
   after.confirmed.differs_only_at(before.confirmed, (season, storm)) and any basis: Basis {
     before.has_basis(season, storm, basis)
+      and saved.window_hours == basis.window_hours
       and contract.is_settlement(basis, starts, booked.settlement)
       and contract.is_cover_after(basis, starts, saved.cover)
   }
@@ -228,6 +229,15 @@ pub fn State.add_losses(edit self, season: Name, entries: [Entry]) -> Int {
   claim if succeeds {
     every entry in entries { @losses.row((season, entry.reference)) == some(entry) }
   }
+
+  // No loss is changed or removed, and none is added but these.
+  claim every key: LossKey {
+    @losses.row(key) == (old @losses).row(key)
+      or ((old @losses).row(key) is none
+        and any entry in entries { key == (season, entry.reference) })
+  }
+
+  claim identical(@seasons, old @seasons) and identical(@confirmed, old @confirmed)
 
   var added = 0
   for entry in entries {
