@@ -2,8 +2,13 @@
 
 ## Open questions about the spec
 - **Is a ceiling the top of a layer, or the most that it pays?** It's taken as the top, so a layer's event limit is its ceiling less its threshold. The spec doesn't say where "what remains for the year" starts, so each layer is also given a yearly limit.
-- **May a window start before the storm's first loss?** Many real hours clauses forbid that, and it can raise the recovery. The spec has no such rule, so a window may start at any hour of the season.
-- **Are "later" storms those that are confirmed later, or those that strike later?** They're taken as those that are confirmed later. Storms may be confirmed in any order.
+- **May a window start before the storm's first loss?** Many real hours clauses forbid that, and it can raise the recovery. The spec has no such rule, so a window may start at any hour of the season. With 72-hour events, losses at hours 100 and 101 can then be two events, 29-100 and 101-172, and recover twice the event limit.
+- **Are "later" storms those that are confirmed later, or those that strike later?** They're taken as those that are confirmed later. Storms may be confirmed in any order, so a storm at hour 5000 can use up the cover, for good, before one at hour 100.
+- **Is "the best found" good enough?** The spec says that the server finds the best. When the search is cut short, it says so and gives a limit, and there's no way to ask it for more work.
+- **Are `Zoe` and `zoe` one storm?** They're taken as two, so a slip of case splits a storm, and each part gets windows of its own over the same hours.
+- **Should a mistyped command end event mode, or the use of a season?** It doesn't. So after `EVNT zoe` is refused, a script's `CONFIRM 1` books the storm that it was on before, for good.
+- **If a season is dropped and started again, should other analysts have to USE it again?** They don't. Their later lines go into the new season, with no warning.
+- **May anyone on this machine drop a season?** They may, since there's no sign-in, and it can't be undone.
 
 ## Rules that must always hold
 1. A storm's windows never overlap.
