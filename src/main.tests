@@ -1,6 +1,8 @@
 // These tests run the real main on a simulated network, disk and clock.
 import tasks
-import server/scenarios { close, power_loss, set_disk_fault, start, wait, write_bytes }
+import server/scenarios {
+  close, kill, power_loss, set_disk_fault, start, wait, write_bytes, write_file,
+}
 
 with scenarios
 
@@ -469,5 +471,52 @@ test "a loss that races a confirmation is either refused or stops it" {
       expect replies[0].starts_with("ERR stale") and replies[1].starts_with("OK")
       expect send("ann", "COVER").ends_with("OK 700.00 of cover is left")
     }
+  })
+}
+
+// ## Data from an earlier build
+
+// The build that wrote this folder allowed early windows and both spellings of a storm. Each season
+// has 72-hour events and LAYER low 10m 30m 100m.
+// - In `early`, ida lost 30m at each of hours 100 and 101, and was confirmed with 29 and 101.
+// - In `split`, loss p is zoe's 30m and loss q is Zoe's 25m, both at hour 900.
+const old_files: [(Str, [u8])] = embed "../test/old_data/"
+
+fn with_old_data(scenario: fn()) {
+  with_server(() => {
+    kill()
+    for (name, bytes) in old_files { write_file("data/{name}", bytes) }
+    start([])
+    scenario()
+  })
+}
+
+test "a storm that was confirmed with an early window stays as it was booked" {
+  with_old_data(() => {
+    expect send("ann", "USE early\nCOVER").ends_with("OK 60,000,000.00 of cover is left")
+    expect send("ann", "LOSS c zoe 900 25m\nEVENT zoe\nCONFIRM 1")
+      .ends_with("OK confirmed zoe: choice 1 recovers 15,000,000.00 and retains 10,000,000.00")
+    expect send("ann", "REPORT ida") == """
+        hours             loss            low      recovered       retained
+        29-100   30,000,000.00  20,000,000.00  20,000,000.00  10,000,000.00
+        101-172  30,000,000.00  20,000,000.00  20,000,000.00  10,000,000.00
+        outside           0.00           0.00           0.00           0.00
+        total    60,000,000.00  40,000,000.00  40,000,000.00  20,000,000.00
+      OK ida recovered 40,000,000.00 and retained 20,000,000.00
+      """
+    expect send("ann", "DROP early") == "OK dropped season early"
+  })
+}
+
+test "a season that was saved with both spellings of a storm keeps both" {
+  with_old_data(() => {
+    expect not send("ann", "USE split\nLOSS r Zoe 901 1m\nSUBMIT\ns zoe 901 2m\nt Zoe 902 1m\nEND")
+      .contains("ERR")
+    expect send("ann", "LIST zoe").ends_with("OK 2 losses of 32,000,000.00 in all")
+    expect send("ann", "EVENT Zoe\nCONFIRM 1")
+      .ends_with("OK confirmed Zoe: choice 1 recovers 17,000,000.00 and retains 10,000,000.00")
+    expect send("ann", "UNLOSS s\nLOSS u zoe 903 3m").ends_with("OK entered loss u")
+    expect send("ann", "EVENT zoe\nCONFIRM 1")
+      .ends_with("OK confirmed zoe: choice 1 recovers 20,000,000.00 and retains 13,000,000.00")
   })
 }
