@@ -320,6 +320,72 @@ test "switching season or storm ends event mode, even if the switch fails" {
   })
 }
 
+// ## The storm's first loss
+
+fn with_low_layer(scenario: fn()) {
+  with_server(() => {
+    expect not send("ann", "NEW gulf 72\nLAYER low 10m 30m 100m").contains("ERR")
+    scenario()
+  })
+}
+
+// The first column of a reply's rows, without its heading.
+fn row_labels(reply: Str) -> List<Text> {
+  lines = reply.lines()
+  lines[1..lines.size - 1].map(line => Text(line.trim().cut(' ').0))
+}
+
+test "losses an hour apart can't be split by a window that starts before them" {
+  with_low_layer(() => {
+    expect not send("ann", "LOSS a ida 100 30m\nLOSS b ida 101 30m").contains("ERR")
+    best = send("ann", "EVENT ida")
+    expect best.ends_with("recovers 20,000,000.00 and retains 40,000,000.00 (the best)")
+    expect row_labels(best)[1..] == ["outside", "total", "cover"]
+    expect send("ann", "SCAN") == """
+        start           loss      recovered
+        100    60,000,000.00  20,000,000.00  ##############################
+        101    30,000,000.00  20,000,000.00  ##############################
+      OK one window alone recovers up to 20,000,000.00
+      """
+
+    for line in ["TRY 99", "TRY 29 101", "TRY 101 29"] {
+      expect send("ann", line)
+        == "ERR early: no window can start before ida's first loss, at hour 100"
+    }
+
+    expect send("ann", "TRY 0") == "ERR missing: the window at 0 holds no loss from ida"
+    expect send("ann", "TRY 99 900") == "ERR missing: the window at 900 holds no loss from ida"
+    expect send("ann", "TRY 99 100") == "ERR overlap: 72-hour windows at 99 and 100 overlap"
+    expect send("ann", "TRY 101").contains("OK choice 2 recovers 20,000,000.00 ")
+  })
+}
+
+test "a loss of nothing doesn't begin a storm" {
+  with_low_layer(() => {
+    rows = "a ida 20 0\nb ida 100 30m\nc ida 150 30m\nd ida 200 30m\ne ida 260 30m"
+    expect send("ann", "SUBMIT\n{rows}\nEND\nEVENT ida")
+      .ends_with("recovers 60,000,000.00 and retains 60,000,000.00 (the best)")
+    expect send("ann", "TRY 100 188 260").contains("OK choice 2 recovers 60,000,000.00 ")
+    expect send("ann", "TRY 44 116 188 260")
+      == "ERR early: no window can start before ida's first loss, at hour 100"
+    expect row_labels(send("ann", "SCAN"))
+      == ["100", "101-128", "129-150", "151-188", "189-200", "201-260"]
+  })
+}
+
+test "a storm with no loss above zero has no start, and can still be confirmed" {
+  with_low_layer(() => {
+    expect send("ann", "LOSS a ida 100 0\nEVENT ida")
+      .ends_with("OK choice 1 recovers 0.00 and retains 0.00 (the best)")
+    expect send("ann", "SCAN") == """
+        start  loss  recovered
+      OK one window alone recovers up to 0.00
+      """
+    expect send("ann", "TRY 100") == "ERR missing: the window at 100 holds no loss from ida"
+    expect send("ann", "CONFIRM 1") == "OK confirmed ida: choice 1 recovers 0.00 and retains 0.00"
+  })
+}
+
 // ## Confirming
 
 test "confirming a storm leaves less cover for the next" {
