@@ -9,6 +9,15 @@ pub spec fn are_apart(basis: Basis, starts: [Hour]) -> Bool {
   every i in 1..starts.size { starts[i - 1] + basis.window_hours <= starts[i] }
 }
 
+// Whether the storm has had a loss above zero by this hour, so that a window may start there.
+pub spec fn has_struck_by(basis: Basis, hour: Int) -> Bool {
+  any loss in basis.losses { loss.amount > 0 and loss.hour <= hour }
+}
+
+pub spec fn are_lawful(basis: Basis, starts: [Hour]) -> Bool {
+  are_apart(basis, starts) and every start in starts { has_struck_by(basis, start) }
+}
+
 pub spec fn total_loss(basis: Basis) -> Int { basis.losses.sum(loss => loss.amount.units) }
 
 // The loss in the window that starts at this hour.

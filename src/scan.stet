@@ -20,6 +20,9 @@ pub fn stretches(basis: Basis) -> List<Stretch> {
   // Each start's figures are the ones that trying it would give.
   claim every stretch in result { stretch.is_right_for(basis) }
 
+  // None comes before the storm's first loss.
+  claim every stretch in result { contract.has_struck_by(basis, stretch.first) }
+
   // No start that holds a loss is left out, and none comes twice.
   claim every start: Hour {
     contract.loss_from(basis, start) == 0

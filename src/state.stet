@@ -125,8 +125,9 @@ spec fn is_booked(before: State, after: State, season: Name, storm: Name) -> Boo
   before.confirmed.row((season, storm)) is none and after.confirmed.row((season, storm)) is not none
 }
 
-// A new settlement is what the contract gives for the storm's saved losses and the cover that was
-// left. Each layer has that much less afterward, and no other storm is paid from the same cover.
+// A new settlement has lawful windows, and is what the contract gives for the storm's saved losses
+// and the cover that was left. Each layer has that much less afterward, and no other storm is paid
+// from the same cover.
 spec fn is_right_booking(before: State, after: State, season: Name, storm: Name) -> Bool {
   booked = after.confirmed.row((season, storm)) else return false
   saved = after.seasons.row(season) else return false
@@ -134,6 +135,7 @@ spec fn is_right_booking(before: State, after: State, season: Name, storm: Name)
   after.confirmed.differs_only_at(before.confirmed, (season, storm)) and any basis: Basis {
     before.has_basis(season, storm, basis)
       and saved.window_hours == basis.window_hours
+      and contract.are_lawful(basis, starts)
       and contract.is_settlement(basis, starts, booked.settlement)
       and contract.is_cover_after(basis, starts, saved.cover)
   }

@@ -10,10 +10,11 @@ const max_choices = 100
 
 pub data Choice { number: Int, windows: Windows, recovered: Money, retained: Money }
 
-// Whether the windows have the season's length, and the totals are what the contract gives for
-// them.
+// Whether the windows are lawful and have the season's length, and the totals are what the contract
+// gives for them.
 pub spec fn Choice.is_right_for(self, basis: Basis) -> Bool {
   @windows.hours == basis.window_hours
+    and contract.are_lawful(basis, @windows.starts)
     and @recovered.units == contract.recovery(basis, @windows.starts)
     and (@recovered + @retained).units == contract.total_loss(basis)
 }
