@@ -2,7 +2,6 @@
 
 ## Open questions about the spec
 - **Is a ceiling the top of a layer, or the most that it pays?** It's taken as the top, so a layer's event limit is its ceiling less its threshold. The spec doesn't say where "what remains for the year" starts, so each layer is also given a yearly limit.
-- **May a window start before the storm's first loss?** Many real hours clauses forbid that, and it can raise the recovery. The spec has no such rule, so a window may start at any hour of the season. With 72-hour events, losses at hours 100 and 101 can then be two events, 29-100 and 101-172, and recover twice the event limit.
 - **Are "later" storms those that are confirmed later, or those that strike later?** They're taken as those that are confirmed later. Storms may be confirmed in any order, so a storm at hour 5000 can use up the cover, for good, before one at hour 100.
 - **Is "the best found" good enough?** The spec says that the server finds the best. When the search is cut short, it says so and gives a limit, and there's no way to ask it for more work.
 - **Are `Zoe` and `zoe` one storm?** They're taken as two, so a slip of case splits a storm, and each part gets windows of its own over the same hours.
@@ -15,9 +14,10 @@
 2. No loss counts toward two events, even if I send it twice.
 3. What I recover and what I retain add up to the losses that I entered, to the cent, and I never recover more than I lost.
 4. No layer pays more for an event than its event limit, or more than it has left for the year.
-5. When the server calls a choice of windows the best, no other choice recovers more for that storm.
+5. When the server calls a choice of windows the best, no lawful choice recovers more for that storm.
 6. Confirming a storm books exactly the figures that I was shown, once, and takes them from the cover for later storms. Trying windows changes nothing.
 7. Whatever the server has answered OK to is still there after a crash.
+8. No window that's offered, tried or newly booked starts before its storm's first loss, which is its earliest loss above zero.
 
 ## Other rules
 - A season is one contract year, and all its storms have the same length of window.
@@ -25,7 +25,9 @@
 - Within a storm, earlier events use up a layer's cover first.
 - Windows of different storms may overlap, since each loss belongs to one storm.
 - The best windows are the best for that storm alone, and save no cover for later ones. Of choices that tie, the server offers one with no window that adds nothing, and starts each window at a loss unless the next is in the way.
-- A window that's tried has to hold some loss. TRY with no starts retains everything, and can be confirmed too.
+- A window that's tried has to hold some loss. TRY with no starts retains everything, and can be confirmed too. A TRY with several faults is refused for an overlap first, then for a window with no loss, and only then as `early`.
+- A storm with no loss above zero has no lawful start, so EVENT offers no window and SCAN has no rows.
+- A storm that was confirmed with an early window, before those were forbidden, stays exactly as it was booked.
 - Event mode works on the storm's losses and the cover as they were at EVENT. If either has changed since, CONFIRM is refused as `stale`. Event mode keeps choice 1 and the latest 99 others, until it's left or the connection ends.
 - Confirming is final. A confirmed storm can't gain or lose a loss, and only DROP removes it.
 - A loss's reference is unique in its season. Sending exactly the same loss again is accepted and changes nothing.

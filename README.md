@@ -38,8 +38,7 @@ OK entered 5 losses, and already had 0
 OK choice 1 recovers 48,000,000.00 and retains 20,000,000.00 (the best)
 > SCAN
   start             loss      recovered
-  29-78    15,000,000.00   5,000,000.00  #####
-  79-100   35,000,000.00  25,000,000.00  ######################
+  100      35,000,000.00  25,000,000.00  ######################
   101-128  20,000,000.00  10,000,000.00  #########
   129-150  45,000,000.00  35,000,000.00  ##############################
   151-188  25,000,000.00  15,000,000.00  #############
@@ -92,10 +91,11 @@ QUIT                                       close the connection
 
 - A reply ends with a line that starts with `OK`, or with `ERR` and a reason. Any lines before that are indented.
 - An hour is counted from the start of the season, from 0 to 8783. A 72-hour window that starts at 100 holds hours 100 to 171.
+- No window starts before its storm's first loss, which is its earliest loss above zero. TRY refuses one that does as `early`. A *lawful* choice has no such window, and none that overlap.
 - An amount is exact to the cent, and is written like `1250.50`, `1,250.50`, `250k`, `2.5m` or `1b`. A comma only marks thousands, so `1,250m` is 1.25 billion, and `0,250m` is refused.
 - A layer pays the part of an event's loss between its threshold and its ceiling, until its yearly limit is used up.
 - Each line after SUBMIT is `reference storm hour amount`. There's one reply, at END, and the batch is entered whole or not at all.
-- The search has a quota of work, which lasts for about a second or two. It can run out on a storm that goes on for weeks, when layers are close to their yearly limits. Then the reply says "the best found", and gives a total that no choice can exceed.
+- The search has a quota of work, which lasts for about a second or two. It can run out on a storm that goes on for weeks, when layers are close to their yearly limits. Then the reply says "the best found", and gives a total that no lawful choice can exceed.
 
 ## What's proved
 
@@ -109,16 +109,17 @@ The proofs cover any layers, losses and windows. They take the store's word for 
 
 **Event mode**
 - It works on all of the storm's saved losses and no others, with the season's length of window and the cover that's left.
-- If the server finds a choice to be the best, no other choice recovers more. If the search is cut short, no choice recovers more than the total that it gives. How often it finds the best, and how close it comes otherwise, are only tested.
-- Any windows can be tried, if they don't overlap and each holds some loss. A choice's number never comes to mean other windows, until event mode ends.
-- SCAN works out the same loss and recovery for each start as trying that start does, and leaves out no start that holds a loss.
+- No choice that it offers or lets you try has a window that starts before the storm's first loss. The search's own windows are checked for that on every EVENT, and it's only tested that they pass.
+- If the server finds a choice to be the best, no lawful choice recovers more. If the search is cut short, no lawful choice recovers more than the total that it gives. How often it finds the best, and how close it comes otherwise, are only tested.
+- Any lawful choice can be tried, if each of its windows holds some loss. A choice's number never comes to mean other windows, until event mode ends.
+- SCAN works out the same loss and recovery for each start as trying that start does, lists no start before the first loss, and leaves out no lawful start that holds a loss.
 - No command asks the store for a change, except NEW, DROP, LAYER, UNLAYER, LOSS, UNLOSS, CONFIRM and the END of a batch. Those only succeed once the store has said that the change is saved.
 
 **Confirming, and what's saved**
 - CONFIRM books the choice that it names, with the figures that were worked out for it. A booking changes nothing else but the cover. Unless the store fails or memory is short, it's accepted exactly when the storm is still open, and the length of window, the storm's losses and the cover are as they were at EVENT.
 - A loss that's accepted is saved under its reference, and sending it again changes nothing. A batch that's accepted has all its losses saved, and changes nothing else.
 - These hold for every change, including any command that's added later:
-  - A new settlement is what the contract gives, to the cent, for windows of the season's length, the storm's saved losses and the cover that was left. Each layer then has that much less.
+  - A new settlement has no window that starts before its storm's first loss. It's what the contract gives, to the cent, for windows of the season's length, the storm's saved losses and the cover that was left. Each layer then has that much less.
   - A confirmed storm's settlement and losses never change, and nor do the terms of its season's layers or the length of window, short of dropping the season. So a storm is booked only once.
 
 ## What's checked at run time
@@ -129,9 +130,10 @@ That a confirmed storm's settlement, losses and terms never change is also check
 
 ## What's only tested
 
-- That the search finds the best windows within its quota, and which it offers when several tie. It's compared with trying every choice on thousands of storms, which go up to 16 layers or 40 losses, and include some at each end of the season and some that last all of it. It also has to finish on year-long storms that have room for five or six windows.
+- That the search finds the best windows within its quota, and which it offers when several tie. It's compared with trying every lawful choice on thousands of storms, which go up to 16 layers or 40 losses, and include some at each end of the season and some that last all of it. It also has to finish on year-long storms that have room for five or six windows.
 - Reading commands and batches, keeping track of the season in use, passing each command's arguments on, and printing. That includes putting each figure in its place, and the words "the best".
 - What NEW, DROP, LAYER, UNLAYER and UNLOSS do beyond the rules above, that a valid loss is accepted, and the totals in STORMS.
 - Analysts who act at the same time, such as two who confirm, or one who enters a loss as another confirms.
 - That whatever was answered OK survives a crash, a power failure or a failing disk.
+- That a storm that was confirmed with an early window, before those were forbidden, still opens as it was booked.
 - That a server that's short of memory says so, and can still drop any season.

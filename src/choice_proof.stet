@@ -1,4 +1,4 @@
-// Why no choice of windows recovers more than `Gains.best`.
+// Why no lawful choice of windows recovers more than `Gains.best`.
 part of outlook
 
 spec fn payments(basis: Basis, starts: [Hour]) -> [Int] {
@@ -17,7 +17,7 @@ spec fn Outlook.position_after(self, starts: [Hour]) -> Int {
 // By induction on the windows: each is one of the choices that `Gains.most` tries, or holds no
 // loss.
 proof fn choice_is_tried(outlook: Outlook, basis: Basis, starts: [Hour]) {
-  require outlook.describes(basis), contract.are_apart(basis, starts)
+  require outlook.describes(basis), contract.are_lawful(basis, starts)
   decreases starts.size
   claim outlook.gains().most(payments(basis, starts), outlook.position_after(starts))
     <= outlook.gains().best()
@@ -55,7 +55,7 @@ pub proof fn no_choice_beats_the_best(outlook: Outlook, basis: Basis) {
   claim contract.none_recovers_over(basis, outlook.gains().best())
 
   prove every starts: List<Hour> {
-    if contract.are_apart(basis, starts) {
+    if contract.are_lawful(basis, starts) {
       contract.recovery(basis, starts) <= outlook.gains().best()
     }
   } by {

@@ -43,9 +43,10 @@ pub spec fn recovery(basis: Basis, starts: [Hour]) -> Int {
   basis.cover.layers.sum(layer => payment(basis, layer, starts))
 }
 
+// Only lawful choices count.
 pub spec fn none_recovers_over(basis: Basis, total: Int) -> Bool {
   every starts: List<Hour> {
-    if are_apart(basis, starts) { recovery(basis, starts) <= total }
+    if are_lawful(basis, starts) { recovery(basis, starts) <= total }
   }
 }
 

@@ -260,8 +260,7 @@ test "a scan charts one window's recovery at each start" {
     expect send("ann", "EVENT ida").ends_with("(the best)")
     expect send("ann", "SCAN") == """
         start      loss  recovered
-        29-78    150.00      50.00  #####
-        79-100   350.00     250.00  ######################
+        100      350.00     250.00  ######################
         101-128  200.00     100.00  #########
         129-150  450.00     350.00  ##############################
         151-188  250.00     150.00  #############

@@ -74,15 +74,13 @@ pub fn Outlook.new(basis: Basis) -> Outlook {
   outlook
 }
 
-// Returns the earliest start whose window holds a loss, and the loss in the window at each start
-// from there to the last loss.
+// Returns the earliest lawful start, and the loss in the window at each start from there to the
+// last loss.
 fn loss_by_start(basis: Basis) -> (Int, List<Money>) {
   claim are_losses_by_start(basis, result.0, result.1)
 
-  hours = basis.losses.map(loss => loss.hour)
-  first_loss = hours.min() else return (0, [])
-  last_loss = hours.max() else return (0, [])
-  first_start = max(first_loss - basis.window_hours + 1, 0)
+  first_start = basis.first_loss_hour() else return (0, [])
+  last_loss = basis.losses.map(loss => loss.hour).max() else return (0, [])
   starts = last_loss - first_start + 1
 
   var before = List.filled(starts + 1, Money(0))
@@ -92,10 +90,10 @@ fn loss_by_start(basis: Basis) -> (Int, List<Money>) {
       total.units == loss_between(basis.losses[..done], first_start + at - 1, first_start + at)
     }
 
-    before[loss.hour - first_start + 1] += loss.amount
+    if loss.amount > 0 { before[loss.hour - first_start + 1] += loss.amount }
   }
 
-  prove every loss in basis.losses { first_start <= loss.hour <= last_loss }
+  prove every loss in basis.losses { loss.amount == 0 or first_start <= loss.hour <= last_loss }
   for at in 1..starts + 1 {
     invariant before.size == starts + 1
     invariant every i in 0..at {

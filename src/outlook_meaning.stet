@@ -1,13 +1,17 @@
 // What an Outlook's figures mean in the contract's terms. Only claims use this.
 part of outlook
 
-// Whether these are the losses at each start from `first` on, and no other start holds any.
+// Whether these are the losses at each start from `first` on, which are all lawful, and no other
+// lawful start holds any.
 spec fn are_losses_by_start(basis: Basis, first: Int, losses: [Money]) -> Bool {
   0 <= first
     and first + losses.size <= hours_in_season
     and (every at, loss in losses { loss.units == contract.loss_from(basis, first + at) })
+    and (losses.is_empty() or contract.has_struck_by(basis, first))
     and every start in 0..hours_in_season {
-      first <= start < first + losses.size or contract.loss_from(basis, start) == 0
+      first <= start < first + losses.size
+        or not contract.has_struck_by(basis, start)
+        or contract.loss_from(basis, start) == 0
     }
 }
 

@@ -6,6 +6,7 @@ pub type Reason =
   | missing  // Something that the command names or needs isn't there.
   | exists   // The name is taken.
   | overlap  // Two layers, or two windows, would overlap.
+  | early    // A window would start before its storm's first loss.
   | final    // It would change a storm that has been confirmed.
   | stale    // The cover or the losses have changed since the analyst saw them.
   | busy     // The search was canceled, or the server had no time for it.

@@ -1,4 +1,4 @@
-// How much a single window recovers, at each hour at which it could start.
+// How much a single window recovers, at each hour at which it may start.
 import ./contract
 import ./outlook { Outlook, slots_add_up }
 import ./settlement { Basis }
@@ -23,9 +23,10 @@ pub fn stretches(basis: Basis) -> List<Stretch> {
   // None comes before the storm's first loss.
   claim every stretch in result { contract.has_struck_by(basis, stretch.first) }
 
-  // No start that holds a loss is left out, and none comes twice.
+  // No lawful start that holds a loss is left out, and none comes twice.
   claim every start: Hour {
-    contract.loss_from(basis, start) == 0
+    not contract.has_struck_by(basis, start)
+      or contract.loss_from(basis, start) == 0
       or any stretch in result { stretch.first <= start <= stretch.last }
   }
 

@@ -195,7 +195,8 @@ pub fn choices(study: Study) -> Text {
 const bar_width = 30
 
 pub fn chart(stretches: [Stretch]) -> Text {
-  most = stretches.map(stretch => stretch.recovered).max() else panic("a storm has a loss")
+  // A storm with no loss above zero has no start to chart.
+  most = stretches.map(stretch => stretch.recovered).max() else Money(0)
   var rows: List<List<Text>> = [["start", "loss", "recovered"]]
   for stretch in stretches {
     starts = if stretch.first == stretch.last {

@@ -20,7 +20,7 @@ const usual_effort = 300_000_000
 // A window that leads nowhere is never compared, but finding that out takes about this long.
 const effort_of_dead_end = 2 * max_layers
 
-// No choice of windows recovers more than `at_most`. That's more than `starts` recover only if the
+// No lawful choice recovers more than `at_most`. That's more than `starts` recover only if the
 // search used up its effort.
 pub data Found { starts: List<Hour>, at_most: Money }
 

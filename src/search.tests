@@ -17,11 +17,17 @@ fn plain_recovery(basis: Basis, starts: [Int]) -> Money {
   })
 }
 
+// No window starts before the storm's earliest loss above zero.
+fn may_start(basis: Basis, start: Int) -> Bool {
+  basis.losses.any(loss => loss.hour <= start and loss.amount != 0)
+}
+
 const small_season = 14
 
-// Tries every way to add windows to `starts`, from the hour `from` on.
+// Tries every lawful way to add windows to `starts`, from the hour `from` on.
 fn plain_best(basis: Basis, starts: List<Int>, from: Int) -> Money {
   if from >= small_season { return plain_recovery(basis, starts) }
+  if not may_start(basis, from) { return plain_best(basis, starts, from + 1) }
   max(
     plain_best(basis, starts, from + 1),
     plain_best(basis, starts + [from], from + basis.window_hours),
@@ -37,7 +43,7 @@ fn best_of_all_payments(basis: Basis) -> Money {
   for start in 0..hours_in_season {
     end = start + basis.window_hours
     loss = basis.losses.sum(each => if start <= each.hour < end { each.amount } else { 0 })
-    if loss == 0 { continue }
+    if loss == 0 or not may_start(basis, start) { continue }
 
     for paid in free_from.keys() {
       if free_from[paid] > start { continue }
@@ -119,6 +125,7 @@ fn shaped_storm(edit rng: random.Rng, shape: Shape) -> Basis {
 }
 
 fn recovery(basis: Basis, found: Found) -> Money {
+  expect found.starts.all(start => may_start(basis, start))
   basis.preview(Windows(basis.window_hours, found.starts)).settlement.recovered()
 }
 
@@ -176,7 +183,12 @@ test "a search that's cut short still gives valid windows and a true limit" {
 }
 
 test "a used-up layer changes which windows are best" {
-  losses = [Loss { hour: 10, amount: 100 }, Loss { hour: 12, amount: 100 }]
+  // The small first loss lets a window start early enough to end between the other two.
+  losses = [
+    Loss { hour: 1, amount: 1 },
+    Loss { hour: 10, amount: 100 },
+    Loss { hour: 12, amount: 100 },
+  ]
   for (paid, windows, recovered) in [(Money(0), 2, Money(200)), (200, 1, 50)] {
     var layers = Cover()
     layers.add_layer(Layer { name: "low", threshold: 0, ceiling: 100, yearly_limit: 200, paid })

@@ -104,6 +104,15 @@ pub fn settle(edit cover: Cover, windows: Windows, losses: [Loss]) -> Settlement
 // All that a storm's settlement depends on, apart from its windows.
 pub data Basis { window_hours: WindowHours, cover: Cover, losses: List<Loss> }
 
+// The hour of the storm's earliest loss above zero. No window may start before it.
+pub fn Basis.first_loss_hour(self) -> Hour? {
+  claim every hour: Int {
+    contract.has_struck_by(self, hour) == (result is some(first) and first <= hour)
+  }
+
+  @losses.filter(loss => loss.amount > 0).map(loss => loss.hour).min()
+}
+
 pub data Preview { settlement: Settlement, cover_after: Cover }
 
 pub fn Basis.preview(self, windows: Windows) -> Preview {

@@ -327,6 +327,7 @@ pub fn State.basis(self, season: Name, storm: Name) -> Basis {
 // Books a choice of windows, as long as the storm still has the basis that the analyst was shown.
 pub fn State.confirm(edit self, season: Name, storm: Name, shown: Basis, windows: Windows) {
   require windows.hours == shown.window_hours
+  proved require contract.are_lawful(shown, windows.starts)
   claim succeeds == ((old self).basis(season, storm) returns current and current == shown)
   claim if fails { identical(self, old self) }
 

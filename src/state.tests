@@ -146,7 +146,11 @@ test "a season's books match a plain version's, whatever is entered, removed and
         }
       } else if not recovered.has(storm) and entered.any((_, loss) => loss.0 == storm) {
         first = rng.below(5)
-        starts: List<Hour> = [first, first + 4 + rng.below(3)]
+        drawn: List<Hour> = [first, first + 4 + rng.below(3)]
+        starts = drawn.filter(start => {
+          entered.any((_, loss) => loss.0 == storm and loss.1 <= start and loss.2 > 0)
+        })
+
         state.confirm("gulf", storm, state.basis("gulf", storm), Windows(4, starts))
         confirmations += 1
 

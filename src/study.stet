@@ -23,7 +23,7 @@ pub spec fn Choice.is_right_for(self, basis: Basis) -> Bool {
 pub type Study {
   pub readonly storm: Name,
   pub readonly basis: Basis,
-  pub readonly at_most: Money,  // No choice recovers more.
+  pub readonly at_most: Money,  // No lawful choice recovers more.
   pub readonly choices: List<Choice> = [],
 }
   claim contract.none_recovers_over(@basis, @at_most.units)
@@ -56,15 +56,22 @@ pub fn Study.try_starts(edit self, starts: [Hour]) -> Choice {
       and every choice in @choices { choice == result or (old @choices).has(choice) }
   }
 
-  // Any windows can be tried, if they don't overlap and each holds some loss.
+  // Any lawful windows can be tried, if each holds some loss.
   claim succeeds
-    == (contract.are_apart(@basis, starts.sorted())
+    == (contract.are_lawful(@basis, starts.sorted())
       and every start in starts { contract.loss_from(@basis, start) != 0 })
 
   windows = Windows(@basis.window_hours, starts)
   settled = @basis.preview(windows).settlement
   if settled.events.first_where(event => event.loss == 0) is some(event) {
     fail Refusal(:missing, "the window at {event.start} holds no loss from {@storm}")
+  }
+
+  if windows.starts.first() is some(start) {
+    first = @basis.first_loss_hour() else panic("the window holds a loss")
+    if start < first {
+      fail Refusal(:early, "no window can start before {@storm}'s first loss, at hour {first}")
+    }
   }
 
   number = (@choices.last()?.number else 0) + 1
