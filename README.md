@@ -94,7 +94,7 @@ QUIT                                       close the connection
 - No window starts before its storm's first loss, which is its earliest loss above zero. TRY refuses one that does as `early`. A *lawful* choice has no such window, and none that overlap.
 - An amount is exact to the cent, and is written like `1250.50`, `1,250.50`, `250k`, `2.5m` or `1b`. A comma only marks thousands, so `1,250m` is 1.25 billion, and `0,250m` is refused.
 - A layer pays the part of an event's loss between its threshold and its ceiling, until its yearly limit is used up.
-- Each line after SUBMIT is `reference storm hour amount`. There's one reply, at END, and the batch is entered whole or not at all.
+- Each line after SUBMIT is `reference storm hour amount`. There's one reply, at END, and the batch is entered whole or not at all. If one row is why it's refused, the reply says `row N:`, counting from 1 and skipping blank lines.
 - The search has a quota of work, which lasts for about a second or two. It can run out on a storm that goes on for weeks, when layers are close to their yearly limits. Then the reply says "the best found", and gives a total that no lawful choice can exceed.
 
 ## What's proved

@@ -13,9 +13,7 @@ pub fn is_end(words: [Str]) -> Bool { words is [word] and word.equals_no_case_as
 pub fn Batch.add_row(edit self, words: [Str]) {
   if @fault is not none { return }
 
-  @add_entry(words) catch refusal {
-    @fault = Refusal(refusal.reason, "row {@entries.size + 1}: {refusal.message}")
-  }
+  @add_entry(words) catch refusal { @fault = refusal.in_row(@entries.size + 1) }
 }
 
 fn Batch.add_entry(edit self, words: [Str]) {

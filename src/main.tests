@@ -13,6 +13,13 @@ fn send(client: Str, lines: Str) -> Text {
   write_bytes(client, "{lines}\n", 10s).bytes().utf8_lossy().trim_end()
 }
 
+fn with_low_layer(scenario: fn()) {
+  with_server(() => {
+    expect not send("ann", "NEW gulf 72\nLAYER low 10m 30m 100m").contains("ERR")
+    scenario()
+  })
+}
+
 // ## Connections and seasons
 
 test "analysts share the seasons, which survive a power failure" {
@@ -169,11 +176,26 @@ test "a batch with a fault enters nothing" {
     expect send("ann", "SUBMIT\na ida 1 10\nb ida 2\nQUIT\nc ida 3 30\nEND")
       == "ERR usage: row 2: reference storm hour amount"
     expect send("ann", "SUBMIT\na ida 1 10\na zoe 1 10\nEND")
-      == "ERR exists: there's already a different loss a"
+      == "ERR exists: row 2: there's already a different loss a"
 
     expect send("bo", "USE gulf\nSUBMIT\na ida 1 10").starts_with("OK using")
     close("bo")
     expect send("ann", "STORMS").ends_with(" of 0.00 entered")
+  })
+}
+
+test "a batch's refusal names a row just when that row is at fault" {
+  with_low_layer(() => {
+    expect send("ann", "LOSS p zoe 900 30m\nEVENT zoe\nCONFIRM 1").contains("OK confirmed")
+    expect send("ann", "SUBMIT\nx max 1 1\ny zoe 1 1\nEND")
+      == "ERR final: row 2: storm zoe has been confirmed"
+
+    // A row that the season already has is counted, and a blank line isn't.
+    expect send("ann", "SUBMIT\np zoe 900 30m\n\nx max 1 1\np max 1 1\nEND")
+      == "ERR exists: row 3: there's already a different loss p"
+
+    expect send("bo", "DROP gulf").starts_with("OK")
+    expect send("ann", "SUBMIT\nx max 1 1\nEND") == "ERR missing: there's no season gulf"
   })
 }
 
@@ -320,13 +342,6 @@ test "switching season or storm ends event mode, even if the switch fails" {
 }
 
 // ## The storm's first loss
-
-fn with_low_layer(scenario: fn()) {
-  with_server(() => {
-    expect not send("ann", "NEW gulf 72\nLAYER low 10m 30m 100m").contains("ERR")
-    scenario()
-  })
-}
 
 // The first column of a reply's rows, without its heading.
 fn row_labels(reply: Str) -> List<Text> {

@@ -15,3 +15,6 @@ pub type Reason =
 pub data Refusal { reason: Reason, message: Text }
 
 pub fn Refusal.new(reason: Reason, take message: Text) -> Refusal { Refusal { reason, message } }
+
+// Says which row of a batch was at fault, counting from 1.
+pub fn Refusal.in_row(self, row: Int) -> Refusal { Refusal(@reason, "row {row}: {@message}") }

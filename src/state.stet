@@ -242,7 +242,7 @@ pub fn State.add_losses(edit self, season: Name, entries: [Entry]) -> Int {
   claim identical(@seasons, old @seasons) and identical(@confirmed, old @confirmed)
 
   var added = 0
-  for entry in entries {
+  for at, entry in entries {
     invariant every key: LossKey {
       @losses.row(key) == (old @losses).row(key)
         or ((old @losses).row(key) is none
@@ -250,7 +250,12 @@ pub fn State.add_losses(edit self, season: Name, entries: [Entry]) -> Int {
           and @confirmed.row((key.0, new_entry.storm)) is none)
     }
 
-    if @add_loss(season, entry) { added += 1 }
+    is_new = @add_loss(season, entry) catch refusal {
+      // A season that has been dropped is no fault of the row's.
+      fail if @seasons.has(season) { refusal.in_row(at + 1) } else { refusal }
+    }
+
+    if is_new { added += 1 }
   }
 
   added

@@ -63,6 +63,8 @@ def check_largest_storm():
 
     analyst.submit(("ida", i % HOURS, TRILLION) for i in range(MAX_LOSSES))
     assert analyst.send("LOSS extra ida 0 1")[-1].startswith("ERR full")
+    again_and_extra = f"SUBMIT\n{0:040} ida 0 {TRILLION}\nextra ida 0 1\nEND"
+    assert analyst.send(again_and_extra) == [f"ERR full: row 2: a season can have {MAX_LOSSES} losses"]
     assert len(analyst.do("LIST ida")) == MAX_LOSSES + 2
 
     outcome = f"recovers {16 * TRILLION:,}.00 and retains {(MAX_LOSSES - 16) * TRILLION:,}.00"
