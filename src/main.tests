@@ -213,6 +213,48 @@ test "whatever fails, a batch is saved whole or not at all, and a retry counts i
   })
 }
 
+// ## A storm's spelling
+
+test "a slip of case can't split a storm, and a spelling is free once its last loss is gone" {
+  with_low_layer(() => {
+    expect send("ann", "LOSS p zoe 900 30m\nLOSS q Zoe 900 30m")
+      == "OK entered loss p\nERR exists: there's already a storm zoe, which differs from Zoe only in case"
+    expect send("ann", "LOSS P max 5 1m") == "OK entered loss P"
+    expect send("ann", "LIST Zoe") == "ERR missing: there's no loss from a storm Zoe"
+    expect send("ann", "EVENT Zoe") == "ERR missing: there's no loss from a storm Zoe"
+    expect send("bo", "NEW Gulf 72\nLOSS q Zoe 900 30m").ends_with("OK entered loss q")
+    expect send("ann", "UNLOSS p\nLOSS q Zoe 900 30m") == "OK removed loss p\nOK entered loss q"
+
+    expect send("ann", "EVENT Zoe\nCONFIRM 1").contains("OK confirmed")
+    power_loss()
+    start([])
+    expect send("cy", "USE gulf\nLOSS p zoe 900 30m")
+      .contains("ERR exists: there's already a storm Zoe,")
+  })
+}
+
+test "two rows of a batch can't spell a storm differently" {
+  with_low_layer(() => {
+    expect send("ann", "SUBMIT\na ida 100 1m\nb max 200 1m\nc IDA 101 1m\nEND")
+      == "ERR exists: row 3: there's already a storm ida, which differs from IDA only in case"
+    expect send("ann", "STORMS").ends_with(" of 0.00 entered")
+  })
+}
+
+test "of analysts who spell a new storm differently at once, one succeeds" {
+  with_low_layer(() => {
+    spellings = ["zoe", "Zoe", "ZOE"]
+    for storm in spellings { expect send(storm, "USE gulf").starts_with("OK") }
+
+    replies = simulate(only: [], () => {
+      tasks.map(spellings, storm => send(storm, "LOSS {storm}-1 {storm} 900 30m"))
+    })
+
+    expect replies.count(reply => reply.starts_with("OK")) == 1
+    expect replies.count(reply => reply.starts_with("ERR exists")) == 2
+  })
+}
+
 // ## Event mode
 
 // Ida strikes twice. One window can take in either strike, or the two losses in the middle.
@@ -592,6 +634,7 @@ test "a season that was saved with both spellings of a storm keeps both" {
   with_old_data(() => {
     expect not send("ann", "USE split\nLOSS r Zoe 901 1m\nSUBMIT\ns zoe 901 2m\nt Zoe 902 1m\nEND")
       .contains("ERR")
+    expect send("ann", "LOSS v ZOE 900 1m").starts_with("ERR exists: there's already a storm Zoe,")
     expect send("ann", "LIST zoe").ends_with("OK 2 losses of 32,000,000.00 in all")
     expect send("ann", "EVENT Zoe\nCONFIRM 1")
       .ends_with("OK confirmed Zoe: choice 1 recovers 17,000,000.00 and retains 10,000,000.00")
