@@ -108,7 +108,7 @@ pub State is saved_state.Stored {
 
     tx.guard_rule("a settlement adds up to its storm's saved losses", settlements_add_up)
 
-    // Working each figure out again would be slow, so this is only proved.
+    // Working each figure out again would be slow, so these are only proved.
     if not tx.skips_proof {
       proved require every season: Name {
         every storm: Name {
@@ -117,6 +117,8 @@ pub State is saved_state.Stored {
           }
         }
       }
+
+      proved require splits_no_storm(before, after)
     }
   }
 }
@@ -139,6 +141,24 @@ spec fn is_right_booking(before: State, after: State, season: Name, storm: Name)
       and contract.is_settlement(basis, starts, booked.settlement)
       and contract.is_cover_after(basis, starts, saved.cover)
   }
+}
+
+// Two storms of a season differ only in case just if it already had both, as old data may.
+spec fn splits_no_storm(before: State, after: State) -> Bool {
+  every key: LossKey {
+    every other_key: LossKey {
+      if key.0 == other_key.0
+          and after.losses.row(key) is some(entry)
+          and after.losses.row(other_key) is some(other)
+          and are_two_spellings(entry.storm, other.storm) {
+        before.has_storm(key.0, entry.storm)
+      }
+    }
+  }
+}
+
+spec fn are_two_spellings(one: Name, other: Name) -> Bool {
+  one != other and one.lower_ascii() == other.lower_ascii()
 }
 
 // ## Memory
@@ -270,6 +290,12 @@ pub fn State.remove_loss(edit self, season: Name, reference: Name) {
 
 // ## Storms
 // A storm exists for as long as a loss names it.
+
+spec fn State.has_storm(self, season: Name, storm: Name) -> Bool {
+  any key: LossKey {
+    key.0 == season and @losses.row(key) is some(entry) and entry.storm == storm
+  }
+}
 
 // The storm's saved losses, found without the index.
 pub spec fn State.saved_entries(self, season: Name, storm: Name) -> [Entry] {
