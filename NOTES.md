@@ -4,7 +4,6 @@
 - **Is a ceiling the top of a layer, or the most that it pays?** It's taken as the top, so a layer's event limit is its ceiling less its threshold. The spec doesn't say where "what remains for the year" starts, so each layer is also given a yearly limit.
 - **Are "later" storms those that are confirmed later, or those that strike later?** They're taken as those that are confirmed later. Storms may be confirmed in any order, so a storm at hour 5000 can use up the cover, for good, before one at hour 100.
 - **Is "the best found" good enough?** The spec says that the server finds the best. When the search is cut short, it says so and gives a limit, and there's no way to ask it for more work.
-- **Are `Zoe` and `zoe` one storm?** They're taken as two, so a slip of case splits a storm, and each part gets windows of its own over the same hours.
 - **Should a mistyped command end event mode, or the use of a season?** It doesn't. So after `EVNT zoe` is refused, a script's `CONFIRM 1` books the storm that it was on before, for good.
 - **If a season is dropped and started again, should other analysts have to USE it again?** They don't. Their later lines go into the new season, with no warning.
 - **May anyone on this machine drop a season?** They may, since there's no sign-in, and it can't be undone.
@@ -32,6 +31,8 @@
 - Confirming is final. A confirmed storm can't gain or lose a loss, and only DROP removes it.
 - A loss's reference is unique in its season. Sending exactly the same loss again is accepted and changes nothing.
 - Names are case-sensitive, and have up to 40 letters, digits, or any of `- _ .`.
+- A loss is refused as `exists`, with the existing spelling, if its storm is new to the season and differs only in case from one that the season has, or from an earlier row of its batch. A spelling is free again once its last loss is removed.
+- A season that was saved with both spellings, before that was refused, keeps both as separate storms, for as long as each has a loss.
 - A NEW or USE that fails leaves no season in use, and an EVENT that fails leaves event mode, so that a script's later lines can't change the wrong one.
 - The connection is closed if its first line isn't a command, if a line is over 64 KB, after an hour of silence, and after `ERR down`, which says whether the change may have been saved.
 - The quotas are 1,000 seasons, each with up to 16 layers and 50,000 losses. No single amount can be over a trillion.

@@ -94,6 +94,7 @@ QUIT                                       close the connection
 - No window starts before its storm's first loss, which is its earliest loss above zero. TRY refuses one that does as `early`. A *lawful* choice has no such window, and none that overlap.
 - An amount is exact to the cent, and is written like `1250.50`, `1,250.50`, `250k`, `2.5m` or `1b`. A comma only marks thousands, so `1,250m` is 1.25 billion, and `0,250m` is refused.
 - A layer pays the part of an event's loss between its threshold and its ceiling, until its yearly limit is used up.
+- Names are case-sensitive, but a season that has a storm `zoe` refuses a loss for a new storm `Zoe`.
 - Each line after SUBMIT is `reference storm hour amount`. There's one reply, at END, and the batch is entered whole or not at all. If one row is why it's refused, the reply says `row N:`, counting from 1 and skipping blank lines.
 - The search has a quota of work, which lasts for about a second or two. It can run out on a storm that goes on for weeks, when layers are close to their yearly limits. Then the reply says "the best found", and gives a total that no lawful choice can exceed.
 
@@ -120,6 +121,7 @@ The proofs cover any layers, losses and windows. They take the store's word for 
 - A loss that's accepted is saved under its reference, and sending it again changes nothing. A batch that's accepted has all its losses saved, and changes nothing else.
 - These hold for every change, including any command that's added later:
   - A new settlement has no window that starts before its storm's first loss. It's what the contract gives, to the cent, for windows of the season's length, the storm's saved losses and the cover that was left. Each layer then has that much less.
+  - A season never comes to have two storms that differ only in case, unless it was saved with both.
   - A confirmed storm's settlement and losses never change, and nor do the terms of its season's layers or the length of window, short of dropping the season. So a storm is booked only once.
 
 ## What's checked at run time
@@ -135,5 +137,5 @@ That a confirmed storm's settlement, losses and terms never change is also check
 - What NEW, DROP, LAYER, UNLAYER and UNLOSS do beyond the rules above, that a valid loss is accepted, and the totals in STORMS.
 - Analysts who act at the same time, such as two who confirm, or one who enters a loss as another confirms.
 - That whatever was answered OK survives a crash, a power failure or a failing disk.
-- That a storm that was confirmed with an early window, before those were forbidden, still opens as it was booked.
+- That a storm that was confirmed with an early window, before those were forbidden, still opens as it was booked, and that a season that was saved with both spellings of a storm still works.
 - That a server that's short of memory says so, and can still drop any season.

@@ -26,10 +26,14 @@ pub data Entry { reference: Name, storm: Name, loss: Loss }
 
 type LossKey = (Name, Name)  // the season and the reference
 
-data LossIndexes { storm: store.Index<(Name, Name)> }
+// A storm's losses are indexed without regard to case. Old data may have two spellings under one
+// key, but a longer key or a second index would leave a full server too little memory to start.
+fn storm_key(season: Name, storm: Name) -> (Name, Text) { (season, storm.lower_ascii()) }
+
+data LossIndexes { storm: store.Index<(Name, Text)> }
 
 LossIndexes is store.Indexes<LossKey, Entry> {
-  fn add_keys(edit self, key: LossKey, entry: Entry) { @storm.add((key.0, entry.storm)) }
+  fn add_keys(edit self, key: LossKey, entry: Entry) { @storm.add(storm_key(key.0, entry.storm)) }
 }
 
 // The season is repeated from the key for State.rules, whose totals only see a row.
@@ -102,7 +106,8 @@ pub State is saved_state.Stored {
 
     settlements_add_up = after.confirmed.all_changes(before.confirmed, (key, _, new_row) => {
       row = new_row else return true
-      lost = after.losses.all_with_key(it => it.storm, key).values().sum(entry => entry.loss.amount)
+      alike = after.losses.all_with_key(it => it.storm, storm_key(key.0, key.1)).values()
+      lost = alike.sum(entry => if entry.storm == key.1 { entry.loss.amount } else { 0 })
       row.season == key.0 and row.settlement.recovered() + row.settlement.retained() == lost
     })
 
@@ -219,7 +224,9 @@ pub fn State.remove_layer(edit self, season_name: Name, name: Name) {
 // ## Losses
 
 // Returns false if exactly this loss was there already, so that it's safe to send one again.
-pub fn State.add_loss(edit self, season: Name, entry: Entry) -> Bool {
+pub fn State.add_loss(edit self, season: Name, entry: Entry, is_known_storm: Bool = false) -> Bool {
+  proved require if is_known_storm { @has_storm(season, entry.storm) }
+
   // The loss is saved under its reference, where there was nothing or just the same loss.
   spec key = (season, entry.reference)
   claim if succeeds {
@@ -228,10 +235,12 @@ pub fn State.add_loss(edit self, season: Name, entry: Entry) -> Bool {
   }
 
   claim if succeeds and result { @confirmed.row((season, entry.storm)) is none }
+  claim splits_no_storm(old self, self)
   claim @losses.differs_only_at(old @losses, key)
   claim identical(@seasons, old @seasons) and identical(@confirmed, old @confirmed)
 
   @check_season_exists(season)
+  if not is_known_storm { @check_spelling(season, entry.storm) }
   if @losses.get((season, entry.reference)) is some(earlier) {
     if earlier == entry { return false }
     fail Refusal(:exists, "there's already a different loss {entry.reference}")
@@ -261,8 +270,11 @@ pub fn State.add_losses(edit self, season: Name, entries: [Entry]) -> Int {
 
   claim identical(@seasons, old @seasons) and identical(@confirmed, old @confirmed)
 
-  var added = 0
+  // Each storm's spelling is checked just once, since that's slow where old data has two.
+  var added = 0, known_storms = Set<Name>()
   for at, entry in entries {
+    invariant splits_no_storm(old self, self)
+    invariant every storm in known_storms { @has_storm(season, storm) }
     invariant every key: LossKey {
       @losses.row(key) == (old @losses).row(key)
         or ((old @losses).row(key) is none
@@ -270,7 +282,8 @@ pub fn State.add_losses(edit self, season: Name, entries: [Entry]) -> Int {
           and @confirmed.row((key.0, new_entry.storm)) is none)
     }
 
-    is_new = @add_loss(season, entry) catch refusal {
+    is_known_storm = not known_storms.add(entry.storm)
+    is_new = @add_loss(season, entry, is_known_storm) catch refusal {
       // A season that has been dropped is no fault of the row's.
       fail if @seasons.has(season) { refusal.in_row(at + 1) } else { refusal }
     }
@@ -297,6 +310,12 @@ spec fn State.has_storm(self, season: Name, storm: Name) -> Bool {
   }
 }
 
+spec fn State.has_other_spelling(self, season: Name, storm: Name) -> Bool {
+  any key: LossKey {
+    key.0 == season and @losses.row(key) is some(entry) and are_two_spellings(entry.storm, storm)
+  }
+}
+
 // The storm's saved losses, found without the index.
 pub spec fn State.saved_entries(self, season: Name, storm: Name) -> [Entry] {
   @losses.entries().filter(row => row.0.0 == season and row.1.storm == storm).map(row => row.1)
@@ -307,7 +326,8 @@ pub fn State.entries(self, season: Name, storm: Name) -> List<Entry> {
   claim if succeeds { is_permutation(result, @saved_entries(season, storm)) }
   claim fails == @saved_entries(season, storm).is_empty()
 
-  rows = @losses.all_with_key(it => it.storm, (season, storm)).to_list()
+  var rows = @losses.all_with_key(it => it.storm, storm_key(season, storm)).to_list()
+  rows.retain(row => row.1.storm == storm)
 
   // The index gives the same rows as a filter of the table, and both are in the order of their
   // keys.
@@ -327,6 +347,33 @@ pub fn State.entries(self, season: Name, storm: Name) -> List<Entry> {
 
   found.sort_by_int(entry => entry.loss.hour)
   found
+}
+
+// A storm that's new to the season mustn't differ only in case from one that it has.
+fn State.check_spelling(self, season: Name, storm: Name) {
+  claim fails == (not @has_storm(season, storm) and @has_other_spelling(season, storm))
+
+  var other: Name? = none
+  for row in @losses.all_with_key(it => it.storm, storm_key(season, storm)) {
+    invariant other is not none or every key: LossKey {
+      if key.0 == season
+          and @losses.row(key) is some(entry)
+          and are_two_spellings(entry.storm, storm) {
+        _rest.rows_left().has(key)
+      }
+    }
+
+    spelling = row.value().storm
+    if spelling == storm { return }
+    other = spelling
+  }
+
+  if other is some(existing) {
+    fail Refusal(
+      :exists,
+      "there's already a storm {existing}, which differs from {storm} only in case",
+    )
+  }
 }
 
 fn State.is_confirmed(self, season: Name, storm: Name) -> Bool { @confirmed.has((season, storm)) }

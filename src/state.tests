@@ -222,6 +222,16 @@ test "a loss is refused just when its season spells its storm another way" {
   expect refusals > 500
 }
 
+// This would run out of time if each row looked through all of the other spelling's losses.
+test "old data with two spellings of a storm takes a large batch for the second" {
+  var state = State {}
+  state.add_season("gulf", 72)
+  _ = state.add_losses("gulf", List.filled_by(20_000, i => entry("a{i}", "zoe")))
+  state.losses.put(("gulf", "b"), entry("b", "Zoe"))
+  expect state.add_losses("gulf", List.filled_by(20_000, i => entry("c{i}", "Zoe"))) == 20_000
+  expect (state.entries("gulf", "zoe").size, state.entries("gulf", "Zoe").size) == (20_000, 20_001)
+}
+
 test "there's a quota of seasons, and dropping one makes room" {
   var state = State {}
   for i in 0..max_seasons { state.add_season("s{i}", 72) }
