@@ -461,6 +461,27 @@ test "confirming a storm leaves less cover for the next" {
   })
 }
 
+fn with_ida_and_zoe(scenario: fn()) {
+  with_low_layer(() => {
+    expect not send("ann", "LOSS a ida 100 30m\nLOSS b zoe 900 25m").contains("ERR")
+    scenario()
+  })
+}
+
+test "a typo can't book the storm that a script meant to leave" {
+  with_ida_and_zoe(() => {
+    expect send("ann", "EVENT ida\nTRY\nEVNT zoe").ends_with("ERR unknown: HELP lists the commands")
+    expect send("ann", "CONFIRM 1")
+      == "ERR usage: CONFIRM choice storm, since a command was mistyped in event mode on ida"
+    expect send("ann", "CONFIRM 1 zoe") == "ERR missing: event mode is on ida, and not on zoe"
+    expect send("ann", "CHOICES").ends_with("OK 2 choices for ida")
+    expect send("ann", "CONFIRM 1 ida")
+      == "OK confirmed ida: choice 1 recovers 20,000,000.00 and retains 10,000,000.00"
+    expect send("ann", "EVENT zoe\nCONFIRM 1")
+      .ends_with("OK confirmed zoe: choice 1 recovers 15,000,000.00 and retains 10,000,000.00")
+  })
+}
+
 test "a confirmed storm is final, and so are the layers that paid for it" {
   with_gulf(() => {
     expect send("ann", "EVENT ida\nCONFIRM 1").contains("OK confirmed")
