@@ -1,4 +1,5 @@
 // These tests run the real main on a simulated network, disk and clock.
+import random
 import tasks
 import server/scenarios {
   close, kill, power_loss, set_disk_fault, start, wait, write_bytes, write_file,
@@ -479,6 +480,51 @@ test "a typo can't book the storm that a script meant to leave" {
       == "OK confirmed ida: choice 1 recovers 20,000,000.00 and retains 10,000,000.00"
     expect send("ann", "EVENT zoe\nCONFIRM 1")
       .ends_with("OK confirmed zoe: choice 1 recovers 15,000,000.00 and retains 10,000,000.00")
+  })
+}
+
+const script_lines: List<Text> = [
+  "EVENT ida", "EVENT zoe", "EVENT nobody", "EVNT zoe", "END", "TRY", "CONFIRM 9 ida", "CONFIRM 9",
+  "LEAVE",
+]
+
+// How the reply to CONFIRM 1 begins after these lines, written from the ticket's rules.
+fn plain_confirm_reply(lines: [Text], named: Str) -> Text {
+  var storm = "", has_typo = false
+  for line in lines {
+    match line[..] {
+      "EVENT ida" | "EVENT zoe" => {
+        storm = line.trim_prefix("EVENT ")
+        has_typo = false
+      }
+      "EVENT nobody" | "LEAVE" => storm = ""
+      "EVNT zoe" | "END" => has_typo = true
+      else => {}
+    }
+  }
+
+  if storm == "" or (named != "" and named != storm) { return "ERR missing:" }
+  if named == "" and has_typo { return "ERR usage: CONFIRM choice storm," }
+  "OK confirmed {storm}:"
+}
+
+test "whatever a script has sent, CONFIRM books only the storm that it means" {
+  named = each("", "ida", "zoe", "IDA")
+  with_ida_and_zoe(() => {
+    var rng = random.new(9)
+    for round in 0..150 {
+      lines = ["EVENT ida"]
+        + List.filled_by(rng.below(5), _ => script_lines[rng.below(script_lines.size)])
+      _ = send("ann", "NEW s{round} 72\nLOSS a ida 1 1\nLOSS b zoe 2 2\n{lines.join("\n")}")
+      expected = plain_confirm_reply(lines, named)
+      expect (lines, send("ann", "CONFIRM 1 {named}").first_bytes(expected.size))
+        == (lines, expected)
+
+      for storm in ["ida", "zoe"] {
+        is_booked = send("ann", "REPORT {storm}").contains("OK {storm} recovered")
+        expect is_booked == (expected == "OK confirmed {storm}:")
+      }
+    }
   })
 }
 
