@@ -4,7 +4,6 @@
 - **Is a ceiling the top of a layer, or the most that it pays?** It's taken as the top, so a layer's event limit is its ceiling less its threshold. The spec doesn't say where "what remains for the year" starts, so each layer is also given a yearly limit.
 - **Are "later" storms those that are confirmed later, or those that strike later?** They're taken as those that are confirmed later. Storms may be confirmed in any order, so a storm at hour 5000 can use up the cover, for good, before one at hour 100.
 - **Is "the best found" good enough?** The spec says that the server finds the best. When the search is cut short, it says so and gives a limit, and there's no way to ask it for more work.
-- **Should a mistyped command end event mode, or the use of a season?** It doesn't. So after `EVNT zoe` is refused, a script's `CONFIRM 1` books the storm that it was on before, for good.
 - **If a season is dropped and started again, should other analysts have to USE it again?** They don't. Their later lines go into the new season, with no warning.
 - **May anyone on this machine drop a season?** They may, since there's no sign-in, and it can't be undone.
 
@@ -17,6 +16,7 @@
 6. Confirming a storm books exactly the figures that I was shown, once, and takes them from the cover for later storms. Trying windows changes nothing.
 7. Whatever the server has answered OK to is still there after a crash.
 8. No window that's offered, tried or newly booked starts before its storm's first loss, which is its earliest loss above zero.
+9. A CONFIRM that names a storm never books another.
 
 ## Other rules
 - A season is one contract year, and all its storms have the same length of window.
@@ -28,6 +28,7 @@
 - A storm with no loss above zero has no lawful start, so EVENT offers no window and SCAN has no rows.
 - A storm that was confirmed with an early window, before those were forbidden, stays exactly as it was booked.
 - Event mode works on the storm's losses and the cover as they were at EVENT. If either has changed since, CONFIRM is refused as `stale`. Event mode keeps choice 1 and the latest 99 others, until it's left or the connection ends.
+- A mistyped command leaves the season in use, and keeps event mode. Until the next EVENT, a CONFIRM that names no storm is then refused as `usage`. Outside event mode, CONFIRM is refused as `missing`, typo or not. A refused CONFIRM keeps event mode and its choices.
 - Confirming is final. A confirmed storm can't gain or lose a loss, and only DROP removes it.
 - A loss's reference is unique in its season. Sending exactly the same loss again is accepted and changes nothing.
 - Names are case-sensitive, and have up to 40 letters, digits, or any of `- _ .`.

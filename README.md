@@ -52,7 +52,7 @@ OK one window alone recovers up to 35,000,000.00
   total       68,000,000.00  20,000,000.00  15,000,000.00  35,000,000.00  33,000,000.00
   cover left                 20,000,000.00  15,000,000.00
 OK choice 2 recovers 35,000,000.00 and retains 33,000,000.00 (-13,000,000.00 recovered against choice 1)
-> CONFIRM 1
+> CONFIRM 1 ida
 OK confirmed ida: choice 1 recovers 48,000,000.00 and retains 20,000,000.00
 > EVENT zoe
   hours                loss   low            top      recovered       retained
@@ -82,7 +82,7 @@ EVENT storm                                enter event mode, and find the storm'
 TRY start...                               in event mode, try windows that start at these hours
 SCAN                                       in event mode, chart one window's recovery at each start
 CHOICES                                    in event mode, compare the choices so far
-CONFIRM choice                             in event mode, book a choice for good
+CONFIRM choice [storm]                     in event mode, book a choice for good, if it's on this storm
 LEAVE                                      leave event mode
 REPORT storm                               show how a confirmed storm was settled
 HELP                                       show this list
@@ -96,6 +96,7 @@ QUIT                                       close the connection
 - A layer pays the part of an event's loss between its threshold and its ceiling, until its yearly limit is used up.
 - Names are case-sensitive, but a season that has a storm `zoe` refuses a loss for a new storm `Zoe`.
 - Each line after SUBMIT is `reference storm hour amount`. There's one reply, at END, and the batch is entered whole or not at all. If one row is why it's refused, the reply says `row N:`, counting from 1 and skipping blank lines.
+- `CONFIRM 1 ida` is refused as `missing` if event mode is on another storm. After an `ERR unknown` in event mode, CONFIRM has to name its storm, until the next EVENT.
 - The search has a quota of work, which lasts for about a second or two. It can run out on a storm that goes on for weeks, when layers are close to their yearly limits. Then the reply says "the best found", and gives a total that no lawful choice can exceed.
 
 ## What's proved
@@ -118,6 +119,7 @@ The proofs cover any layers, losses and windows. They take the store's word for 
 
 **Confirming, and what's saved**
 - CONFIRM books the choice that it names, with the figures that were worked out for it. A booking changes nothing else but the cover. Unless the store fails or memory is short, it's accepted exactly when the storm is still open, and the length of window, the storm's losses and the cover are as they were at EVENT.
+- A CONFIRM that names a storm never books another, and one that's refused keeps event mode and its choices. That a typo makes it need the name is only tested.
 - A loss that's accepted is saved under its reference, and sending it again changes nothing. A batch that's accepted has all its losses saved, and changes nothing else.
 - These hold for every change, including any command that's added later:
   - A new settlement has no window that starts before its storm's first loss. It's what the contract gives, to the cent, for windows of the season's length, the storm's saved losses and the cover that was left. Each layer then has that much less.

@@ -449,7 +449,7 @@ test "confirming a storm leaves less cover for the next" {
   with_gulf(() => {
     expect send("ann", "EVENT zoe").ends_with("recovers 400.00 and retains 100.00 (the best)")
     expect send("ann", "EVENT ida\nCONFIRM 2").ends_with("ERR missing: there's no choice 2")
-    expect send("ann", "CONFIRM") == "ERR usage: CONFIRM choice"
+    expect send("ann", "CONFIRM") == "ERR usage: CONFIRM choice [storm]"
     expect send("ann", "TRY 150\nCONFIRM 2")
       .ends_with("OK confirmed ida: choice 2 recovers 350.00 and retains 330.00")
     expect send("ann", "CONFIRM 2") == "ERR missing: choose a storm first, with EVENT"

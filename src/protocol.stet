@@ -24,7 +24,7 @@ pub table Verb | arguments: Str                        | purpose: Str {
   try          | "start..."                            | "in event mode, try windows that start at these hours"
   scan         | ""                                    | "in event mode, chart one window's recovery at each start"
   choices      | ""                                    | "in event mode, compare the choices so far"
-  confirm      | "choice"                              | "in event mode, book a choice for good"
+  confirm      | "choice [storm]"                      | "in event mode, book a choice for good, if it's on this storm"
   leave        | ""                                    | "leave event mode"
   report       | "storm"                               | "show how a confirmed storm was settled"
   help         | ""                                    | "show this list"
@@ -50,7 +50,7 @@ pub type Command =
   | try_starts(List<Hour>)
   | scan
   | list_choices
-  | confirm(choice: Int)
+  | confirm(choice: Int, storm: Name?)
   | leave_event
   | report(storm: Name)
   | help
@@ -78,7 +78,9 @@ pub fn parse_command(verb: Verb, arguments: [Str]) -> Command {
     (:try, starts) => :try_starts(starts.map(start => parse_hour(start)))
     (:scan, []) => :scan
     (:choices, []) => :list_choices
-    (:confirm, [choice]) if choice.parse_digits(10) is some(number) => :confirm(number)
+    (:confirm, [choice]) if choice.parse_digits(10) is some(number) => :confirm(number, none)
+    (:confirm, [choice, storm]) if choice.parse_digits(10) is some(number) =>
+      :confirm(number, parse_name(storm))
     (:leave, []) => :leave_event
     (:report, [storm]) => :report(parse_name(storm))
     (:help, []) => :help

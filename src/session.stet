@@ -18,6 +18,7 @@ pub type Session {
   batch: Batch? = none,  // between SUBMIT and END
   study: Study? = none,  // in event mode
   has_sent_command: Bool = false,
+  has_mistyped: Bool = false,  // since the last EVENT
   pub readonly is_over: Bool = false,
 }
 
@@ -41,6 +42,7 @@ pub fn Session.respond(edit self, line: Str) -> Text {
     // An analyst's typo is forgiven. But a client that begins this way may be speaking another
     // protocol, so its later lines mustn't run.
     @is_over = not @has_sent_command
+    @has_mistyped = true
     fail Refusal(:unknown, "HELP lists the commands")
   }
 
@@ -50,6 +52,7 @@ pub fn Session.respond(edit self, line: Str) -> Text {
   // change the one that it meant to leave.
   if verb is :new | :use { @season = none }
   if verb is :new | :use | :event { @study = none }
+  if verb is :event { @has_mistyped = false }
   @run(protocol.parse_command(verb, words[1..]))
 }
 
@@ -61,13 +64,18 @@ spec fn is_change(command: Command) -> Bool {
     | :remove_layer(_)
     | :add_loss(_)
     | :remove_loss(_)
-    | :confirm(_)
+    | :confirm(_, _)
 }
 
 fn Session.run(edit self, command: Command) -> Text {
   // Trying windows changes nothing, and nor does any other look at a season.
   claim if not is_change(command) { saved_state.Database.change never called }
   claim if succeeds and is_change(command) { saved_state.Database.change returned _ }
+
+  // A CONFIRM that names a storm never books another, and after a typo it has to name one.
+  claim before State.confirm(_, _, booked, _, _) {
+    command is :confirm(_, named) and (named == booked or (named is none and not old @has_mistyped))
+  }
 
   match command {
     :new_season(name, window_hours) => {
@@ -120,7 +128,7 @@ fn Session.run(edit self, command: Command) -> Text {
     }
     :scan => screens.chart(scan.stretches(@current_study().basis))
     :list_choices => screens.choices(@current_study())
-    :confirm(number) => @confirm(number)
+    :confirm(number, storm) => @confirm(number, storm)
     :leave_event => {
       left = @study.take() else fail not_in_event_mode()
       screens.ok("left {left.storm} as it was")
@@ -177,20 +185,34 @@ fn Session.enter_event(edit self, storm: Name) -> Text {
   screens.best(@current_study())
 }
 
-fn Session.confirm(edit self, number: Int) -> Text {
+fn Session.confirm(edit self, number: Int, named: Name?) -> Text {
   // It's the choice with that number that's booked, on the basis that event mode began with.
   claim before State.confirm(_, season, storm, shown, windows) {
     season == old @season
       and old @study is some(study)
       and storm == study.storm
+      and (named == storm or (named is none and not old @has_mistyped))
       and shown == study.basis
       and study.choices.any(choice => choice.number == number and choice.windows == windows)
   }
 
   claim if succeeds { State.confirm returned _ }
+  claim if fails { identical(@study, old @study) }
 
   season = @current_season()
   study = @current_study()
+  if named is some(storm) and storm != study.storm {
+    fail Refusal(:missing, "event mode is on {study.storm}, and not on {storm}")
+  }
+
+  // The mistyped command may have been meant to switch storms.
+  if named is none and @has_mistyped {
+    fail Refusal(
+      :usage,
+      "CONFIRM choice storm, since a command was mistyped in event mode on {study.storm}",
+    )
+  }
+
   choice = study.choice(number)
   change(state => state.confirm(season, study.storm, study.basis, choice.windows))
   reply = screens.confirmed(study.storm, choice)
