@@ -550,6 +550,36 @@ test "figures that are out of date can't be confirmed" {
   })
 }
 
+const looks: List<Text> = ["TRY 100", "SCAN", "CHOICES"]
+
+const stale_line = "  stale: these figures are out of date"
+
+test "figures that are out of date say so, until the next EVENT" {
+  with_ida_and_zoe(() => {
+    expect send("ann", "EVENT ida").ends_with("(the best)")
+    expect send("bo", "USE gulf\nLOSS c zoe 901 1m").ends_with("OK entered loss c")
+    expect not send("ann", "TRY 100").contains("stale")
+
+    expect send("bo", "EVENT zoe\nCONFIRM 1").contains("OK confirmed zoe")
+    expect send("ann", "TRY 100") == """
+        hours                loss            low      recovered       retained
+        100-171     30,000,000.00  20,000,000.00  20,000,000.00  10,000,000.00
+        outside              0.00           0.00           0.00           0.00
+        total       30,000,000.00  20,000,000.00  20,000,000.00  10,000,000.00
+        cover left                 80,000,000.00
+        stale: these figures are out of date
+      OK choice 3 recovers 20,000,000.00 and retains 10,000,000.00 (0.00 recovered against choice 1)
+      """
+    expect send("ann", "SCAN")
+      .ends_with("\n{stale_line}\nOK one window alone recovers up to 20,000,000.00")
+    expect send("ann", "CHOICES").ends_with("\n{stale_line}\nOK 3 choices for ida")
+    expect send("ann", "TRY 0") == "ERR missing: the window at 0 holds no loss from ida"
+    expect send("ann", "CONFIRM 1").starts_with("ERR stale")
+
+    expect not send("ann", "EVENT ida\n{looks.join("\n")}").contains("stale")
+  })
+}
+
 test "another storm's losses don't put figures out of date" {
   with_gulf(() => {
     expect send("ann", "EVENT ida\nLOSS f zoe 901 1\nCONFIRM 1").contains("OK confirmed")
