@@ -580,6 +580,43 @@ test "figures that are out of date say so, until the next EVENT" {
   })
 }
 
+// Some of these undo others, and some change nothing that ida's figures rest on.
+const changes: List<Text> = [
+  "LOSS c ida 101 0",
+  "UNLOSS c",
+  "UNLOSS a",
+  "LOSS a ida 100 30m",
+  "LOSS d zoe 901 1m",
+  "LAYER top 30m 60m 1m",
+  "UNLAYER top",
+  "EVENT zoe\nCONFIRM 1",
+  "EVENT zoe\nTRY\nCONFIRM 2",
+  "EVENT ida\nTRY\nCONFIRM 2",
+  "DROP gulf",
+  "NEW gulf 72\nLAYER low 10m 30m 100m\nLOSS a ida 100 30m",
+  "NEW gulf 96\nLAYER low 10m 30m 100m\nLOSS a ida 100 30m",
+]
+
+test "after any two changes, the figures are kept, and marked just when CONFIRM is refused" {
+  first = each(0..changes.size)
+  with_server(() => {
+    for second in changes {
+      _ = send("bo", "DROP gulf\nNEW gulf 72\nLAYER low 10m 30m 100m")
+      expect not send("bo", "LOSS a ida 100 30m\nLOSS b zoe 900 25m").contains("ERR")
+      expect send("ann", "USE gulf\nEVENT ida").ends_with("(the best)")
+      before = looks.map(look => send("ann", look))
+
+      expect send("ann", "EVENT ida").ends_with("(the best)")
+      _ = send("bo", "{changes[first]}\n{second}")
+      after = looks.map(look => send("ann", look))
+
+      warning = if send("ann", "CONFIRM 1 ida").starts_with("OK") { "" } else { "\n{stale_line}" }
+      expect (second, after)
+        == (second, before.map(reply => reply.replace("\nOK", "{warning}\nOK")))
+    }
+  })
+}
+
 test "another storm's losses don't put figures out of date" {
   with_gulf(() => {
     expect send("ann", "EVENT ida\nLOSS f zoe 901 1\nCONFIRM 1").contains("OK confirmed")
