@@ -28,6 +28,7 @@
 - A storm with no loss above zero has no lawful start, so EVENT offers no window and SCAN has no rows.
 - A storm that was confirmed with an early window, before those were forbidden, stays exactly as it was booked.
 - Event mode works on the storm's losses and the cover as they were at EVENT. If either has changed since, CONFIRM is refused as `stale`. Event mode keeps choice 1 and the latest 99 others, until it's left or the connection ends.
+- The `stale` line is there exactly when a change since EVENT would have CONFIRM refused. That includes a storm that a colleague has confirmed, a storm whose losses have all been removed and a dropped season, where CONFIRM gets `final` or `missing`. It goes away if the change is undone. A refused TRY doesn't have it.
 - A mistyped command leaves the season in use, and keeps event mode. Until the next EVENT, a CONFIRM that names no storm is then refused as `usage`. Outside event mode, CONFIRM is refused as `missing`, typo or not. A refused CONFIRM keeps event mode and its choices.
 - Confirming is final. A confirmed storm can't gain or lose a loss, and only DROP removes it.
 - A loss's reference is unique in its season. Sending exactly the same loss again is accepted and changes nothing.

@@ -97,6 +97,7 @@ QUIT                                       close the connection
 - Names are case-sensitive, but a season that has a storm `zoe` refuses a loss for a new storm `Zoe`.
 - Each line after SUBMIT is `reference storm hour amount`. There's one reply, at END, and the batch is entered whole or not at all. If one row is why it's refused, the reply says `row N:`, counting from 1 and skipping blank lines.
 - `CONFIRM 1 ida` is refused as `missing` if event mode is on another storm. After an `ERR unknown` in event mode, CONFIRM has to name its storm, until the next EVENT.
+- Event mode keeps the figures that it began with. If a change since EVENT means that CONFIRM would be refused, TRY, SCAN and CHOICES add the line `stale: these figures are out of date` before their OK.
 - The search has a quota of work, which lasts for about a second or two. It can run out on a storm that goes on for weeks, when layers are close to their yearly limits. Then the reply says "the best found", and gives a total that no lawful choice can exceed.
 
 ## What's proved
@@ -119,6 +120,7 @@ The proofs cover any layers, losses and windows. They take the store's word for 
 
 **Confirming, and what's saved**
 - CONFIRM books the choice that it names, with the figures that were worked out for it. A booking changes nothing else but the cover. Unless the store fails or memory is short, it's accepted exactly when the storm is still open, and the length of window, the storm's losses and the cover are as they were at EVENT.
+- The check behind the `stale` line finds figures out of date exactly when booking them would be refused, apart from a failing store or short memory. That TRY, SCAN and CHOICES then print the line is only tested.
 - A CONFIRM that names a storm never books another, and one that's refused keeps event mode and its choices. That a typo makes it need the name is only tested.
 - A loss that's accepted is saved under its reference, and sending it again changes nothing. A batch that's accepted has all its losses saved, and changes nothing else.
 - These hold for every change, including any command that's added later:

@@ -142,6 +142,10 @@ fn breakdown(study: Study, choice: Choice) -> Text {
   grid(rows)
 }
 
+fn warning(is_stale: Bool) -> Str {
+  if is_stale { "  stale: these figures are out of date\n" } else { "" }
+}
+
 fn outcome(choice: Choice) -> Text {
   "choice {choice.number} recovers {show(choice.recovered)} and retains {show(choice.retained)}"
 }
@@ -162,9 +166,9 @@ pub fn best(study: Study) -> Text {
   breakdown(study, choice) + ok("{outcome(choice)} ({verdict})")
 }
 
-pub fn tried(study: Study, choice: Choice) -> Text {
+pub fn tried(study: Study, choice: Choice, is_stale: Bool) -> Text {
   comparison = "{against_first(study, choice)} recovered against choice 1"
-  breakdown(study, choice) + ok("{outcome(choice)} ({comparison})")
+  breakdown(study, choice) + warning(is_stale) + ok("{outcome(choice)} ({comparison})")
 }
 
 pub fn confirmed(storm: Name, choice: Choice) -> Text { ok("confirmed {storm}: {outcome(choice)}") }
@@ -172,7 +176,7 @@ pub fn confirmed(storm: Name, choice: Choice) -> Text { ok("confirmed {storm}: {
 // A longer list of starts would push the figures off the screen.
 const max_starts_listed = 8
 
-pub fn choices(study: Study) -> Text {
+pub fn choices(study: Study, is_stale: Bool) -> Text {
   var rows: List<List<Text>> = [["choice", "starts", "recovered", "retained", "against 1"]]
   for choice in study.choices {
     starts = choice.windows.starts
@@ -189,12 +193,13 @@ pub fn choices(study: Study) -> Text {
   }
 
   grid(rows, label_columns: 2)
+    + warning(is_stale)
     + ok("{study.choices.size.with_noun("choice", "choices")} for {study.storm}")
 }
 
 const bar_width = 30
 
-pub fn chart(stretches: [Stretch]) -> Text {
+pub fn chart(stretches: [Stretch], is_stale: Bool) -> Text {
   // A storm with no loss above zero has no start to chart.
   most = stretches.map(stretch => stretch.recovered).max() else Money(0)
   var rows: List<List<Text>> = [["start", "loss", "recovered"]]
@@ -208,7 +213,7 @@ pub fn chart(stretches: [Stretch]) -> Text {
     rows.push([starts, show(stretch.loss), show(stretch.recovered), bar(stretch.recovered, most)])
   }
 
-  grid(rows) + ok("one window alone recovers up to {show(most)}")
+  grid(rows) + warning(is_stale) + ok("one window alone recovers up to {show(most)}")
 }
 
 // This rounds up, so that any recovery at all can be seen.

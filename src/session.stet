@@ -124,10 +124,10 @@ fn Session.run(edit self, command: Command) -> Text {
     :try_starts(starts) => {
       edit study = @study else fail not_in_event_mode()
       choice = study.try_starts(starts)
-      screens.tried(study, choice)
+      screens.tried(@current_study(), choice, @is_stale())
     }
-    :scan => screens.chart(scan.stretches(@current_study().basis))
-    :list_choices => screens.choices(@current_study())
+    :scan => screens.chart(scan.stretches(@current_study().basis), @is_stale())
+    :list_choices => screens.choices(@current_study(), @is_stale())
     :confirm(number, storm) => @confirm(number, storm)
     :leave_event => {
       left = @study.take() else fail not_in_event_mode()
@@ -151,6 +151,11 @@ fn Session.current_season(self) -> Name {
 }
 
 fn Session.current_study(self) -> read Study { @study else fail not_in_event_mode() }
+
+fn Session.is_stale(self) -> Bool {
+  study = @current_study()
+  database.state().is_stale(@current_season(), study.storm, study.basis)
+}
 
 fn not_in_event_mode() -> Refusal { Refusal(:missing, "choose a storm first, with EVENT") }
 

@@ -402,11 +402,23 @@ pub fn State.basis(self, season: Name, storm: Name) -> Basis {
   Basis { window_hours, cover, losses: @entries(season, storm).map(entry => entry.loss) }
 }
 
+// Whether the storm can no longer be confirmed on the basis that an analyst was shown. That
+// includes a storm that has been confirmed since, or is gone.
+pub fn State.is_stale(self, season: Name, storm: Name, shown: Basis) -> Bool {
+  claim if not result {
+    @confirmed.row((season, storm)) is none and @has_basis(season, storm, shown)
+  }
+
+  current = @basis(season, storm) catch _ { return true }
+  current != shown
+}
+
 // Books a choice of windows, as long as the storm still has the basis that the analyst was shown.
 pub fn State.confirm(edit self, season: Name, storm: Name, shown: Basis, windows: Windows) {
   require windows.hours == shown.window_hours
   proved require contract.are_lawful(shown, windows.starts)
   claim succeeds == ((old self).basis(season, storm) returns current and current == shown)
+  claim fails == (old self).is_stale(season, storm, shown)
   claim if fails { identical(self, old self) }
 
   // A storm is booked only once, for its saved losses and the cover that was left.

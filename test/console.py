@@ -72,7 +72,15 @@ def check_largest_storm():
     analyst.do("SCAN")
     every_hour = " ".join(map(str, range(HOURS)))
     assert len(analyst.do(f"TRY {every_hour}")) == HOURS + 5
-    assert analyst.do("CONFIRM 2") == [f"OK confirmed ida: choice 2 {outcome}"]
+
+    colleague = Analyst()
+    colleague.do("USE largest")
+    colleague.do(f"UNLOSS {0:040}")
+    for command in [f"TRY {every_hour}", "SCAN", "CHOICES"]:
+        assert analyst.do(command)[-2] == "  stale: these figures are out of date"
+    assert colleague.send(f"LOSS {0:040} IDA 0 {TRILLION}")[-1].startswith("ERR exists")
+    colleague.do(f"LOSS {0:040} ida 0 {TRILLION}")
+    assert analyst.do("CONFIRM 2 ida") == [f"OK confirmed ida: choice 2 {outcome}"]
 
 
 def check_most_storms():
