@@ -234,6 +234,28 @@ def check_full_server_still_works():
     assert load_season(0, storms=1).startswith("OK")
 
 
+def check_loading_at_once():
+    """Six analysts each send a batch at once, again and again, until they're told that there's no room."""
+    analysts, losses = 6, MAX_LOSSES
+    batch = "SUBMIT\n" + "".join(f"{i:040} {0:040} {i % HOURS} 1\n" for i in range(losses)) + "END"
+    crowd = [Analyst() for _ in range(analysts)]
+    seasons, entered = itertools.count(), 0
+    with ThreadPoolExecutor(analysts) as pool:
+        while True:
+            started = [analyst.send(f"NEW {next(seasons):040} 72")[-1] for analyst in crowd]
+            if NO_ROOM in started:
+                break
+            replies = list(pool.map(lambda analyst: analyst.send(batch)[-1], crowd))
+            saved = replies.count(f"OK entered {losses:,} losses, and already had 0")
+            assert saved + replies.count(NO_ROOM) == analysts, replies
+            if saved == 0:
+                break
+            entered += saved * losses
+
+    # A lone analyst can enter 400,000 of these, and a crowd mustn't be turned away at under half that.
+    assert entered >= 200_000, entered
+
+
 def run(*checks):
     for check in checks:
         began = time.monotonic()
@@ -255,3 +277,6 @@ with running_server(data="small", STET_MEMORY="320M"):
 
 with running_server(data="crowded", STET_MEMORY="320M"):
     run(check_full_server_still_works)
+
+with running_server(data="rushed", STET_MEMORY="220M"):
+    run(check_loading_at_once)
