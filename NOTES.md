@@ -38,4 +38,4 @@
 - A NEW or USE that fails leaves no season in use, and an EVENT that fails leaves event mode, so that a script's later lines can't change the wrong one.
 - The connection is closed if its first line isn't a command, if a line is over 64 KB, after an hour of silence, and after `ERR down`, which says whether the change may have been saved.
 - The quotas are 1,000 seasons, each with up to 16 layers and 50,000 losses. No single amount can be over a trillion.
-- The seasons are held in memory, at 4 MB or more for 50,000 losses, so it can run out before those quotas do. A change that would add a season, a loss or a settlement is then refused as `full`, while there's still room to DROP a season. The setting `STET_MEMORY`, as in `STET_MEMORY=8G`, is how much the server may use.
+- The seasons are held in memory, at 4 MB or more for 50,000 losses, so it can run out before those quotas do. A change that would add a season, a loss or a settlement is then refused as `full`, while there's still room to DROP a season. The setting `STET_MEMORY`, as in `STET_MEMORY=8G`, is how much the server may use. Near that limit, a batch can also be refused as `full` because of other batches that are arriving, and may fit once they've ended.

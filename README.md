@@ -142,4 +142,4 @@ That a confirmed storm's settlement, losses and terms never change is also check
 - Analysts who act at the same time, such as two who confirm, or one who enters a loss as another confirms.
 - That whatever was answered OK survives a crash, a power failure or a failing disk.
 - That a storm that was confirmed with an early window, before those were forbidden, still opens as it was booked, and that a season that was saved with both spellings of a storm still works.
-- That a server that's short of memory says so, and can still drop any season.
+- That a server that's short of memory says so, even to six analysts who submit at once, and can still drop any season.

@@ -1,10 +1,15 @@
 // The losses that arrive between SUBMIT and END. They're entered together or not at all, so a
 // fault is kept until END, and the lines after it aren't taken for commands.
+import ./batch_memory { Block, rows_in_block }
 import ./protocol
 import ./refusal { Refusal }
 import ./state { Entry, max_losses_per_season }
 
-pub type Batch { entries: List<Entry> = [], fault: Refusal? = none }
+pub type Batch {
+  entries: List<Entry> = [],
+  fault: Refusal? = none,
+  pub readonly blocks: List<Block> = [],
+}
 
 pub fn Batch.new() -> Batch { Batch {} }
 
@@ -13,7 +18,8 @@ pub fn is_end(words: [Str]) -> Bool { words is [word] and word.equals_no_case_as
 pub fn Batch.add_row(edit self, words: [Str]) {
   if @fault is not none { return }
 
-  @add_entry(words) catch refusal { @fault = refusal.in_row(@entries.size + 1) }
+  row = @entries.size + 1
+  @add_entry(words) catch refusal { @fault = refusal.in_row(row) }
 }
 
 fn Batch.add_entry(edit self, words: [Str]) {
@@ -23,9 +29,10 @@ fn Batch.add_entry(edit self, words: [Str]) {
 
   [reference, storm, hour, amount] = words else fail Refusal(:usage, protocol.Verb.loss.arguments)
   @entries.push(protocol.parse_entry(reference, storm, hour, amount))
+  if @entries.size % rows_in_block == 0 { @blocks.push(Block()) }
 }
 
-pub fn Batch.finish(take self) -> List<Entry> {
+pub fn Batch.finish(self) -> [Entry] {
   if @fault is some(refusal) { fail refusal }
   @entries
 }

@@ -4,10 +4,12 @@
 // commands.
 import cli
 import net
+import semaphore
 import system
 import tasks
 import server/listener
 import server/saved_state
+import ./batch_memory
 import ./state { database }
 import ./talk
 
@@ -33,7 +35,8 @@ fn main() {
   system.private_file_modes()  // so that this machine's other users can't read what it saves
   options = cli.read<Options>("storm-console")
   folder: Path = options.data?.path() else "data"
-  with saved_state.Store = database.open_in(folder) {
+  with saved_state.Store = database.open_in(folder),
+      batch_memory.Turn = semaphore.Semaphore.new(1) {
     database.upkeep().run(() => listen(options.port))
   }
 }

@@ -4,6 +4,7 @@ import server/config
 import server/rules
 import server/saved_state
 import ./batch { Batch }
+import ./batch_memory
 import ./protocol { Command }
 import ./refusal { Refusal }
 import ./scan
@@ -170,7 +171,11 @@ fn Session.submit(self, take finished: Batch) -> Text {
 
   season = @current_season()
   entries = finished.finish()
-  added = change(state => state.add_losses(season, entries))
+  added = batch_memory.in_turn(() => {
+    other_batches = batch_memory.bytes_besides(finished.blocks)
+    change(spare_bytes: other_batches, state => state.add_losses(season, entries))
+  })
+
   screens.ok("entered {added.with_noun("loss", "losses")}, and already had {entries.size - added}")
 }
 
@@ -225,10 +230,14 @@ fn Session.confirm(edit self, number: Int, named: Name?) -> Text {
   reply
 }
 
-// Runs `apply` on a draft of the state, and saves all of its edits or none.
-fn change<T: Copy + Owned>(apply: pure fn(edit State) -> T fails Refusal uses nothing) -> T {
+// Runs `apply` on a draft of the state, and saves all of its edits or none. It can only add rows if
+// `spare_bytes` more would fit.
+fn change<T: Copy + Owned>(
+  spare_bytes: Int = 0,
+  apply: pure fn(edit State) -> T fails Refusal uses nothing,
+) -> T {
   // The store would go on adding rows until there was too little memory left to remove them.
-  has_room = config.has_memory_for_growth(database.state().memory_to_drop_a_season())
+  has_room = config.has_memory_for_growth(database.state().memory_to_drop_a_season() + spare_bytes)
   database.change(rules.no_caller(), (state, _) => {
     rows_before = state.row_count()
     answer = apply(edit state)
