@@ -1,11 +1,7 @@
 # Notes
 
 ## Open questions about the spec
-- **Is a ceiling the top of a layer, or the most that it pays?** It's taken as the top, so a layer's event limit is its ceiling less its threshold. The spec doesn't say where "what remains for the year" starts, so each layer is also given a yearly limit.
-- **Are "later" storms those that are confirmed later, or those that strike later?** They're taken as those that are confirmed later. Storms may be confirmed in any order, so a storm at hour 5000 can use up the cover, for good, before one at hour 100.
-- **Is "the best found" good enough?** The spec says that the server finds the best. When the search is cut short, it says so and gives a limit, and there's no way to ask it for more work.
-- **If a season is dropped and started again, should other analysts have to USE it again?** They don't. Their later lines go into the new season, with no warning.
-- **May anyone on this machine drop a season?** They may, since there's no sign-in, and it can't be undone.
+None.
 
 ## Rules that must always hold
 1. A storm's windows never overlap.
@@ -20,10 +16,13 @@
 
 ## Other rules
 - A season is one contract year, and all its storms have the same length of window.
+- A ceiling is the top of a layer, so its event limit is its ceiling less its threshold. Each layer also has a yearly limit.
 - Layers can't overlap, but may have gaps between them. They can't change once a storm has been confirmed.
+- Later storms are those that are confirmed later. So a storm at hour 5000 can use up the cover, for good, before one at hour 100.
 - Within a storm, earlier events use up a layer's cover first.
 - Windows of different storms may overlap, since each loss belongs to one storm.
 - The best windows are the best for that storm alone, and save no cover for later ones. Of choices that tie, the server offers one with no window that adds nothing, and starts each window at a loss unless the next is in the way.
+- When the search is cut short, "the best found" and its limit are enough. There's no way to ask for more work.
 - A window that's tried has to hold some loss. TRY with no starts retains everything, and can be confirmed too. A TRY with several faults is refused for an overlap first, then for a window with no loss, and only then as `early`.
 - A storm with no loss above zero has no lawful start, so EVENT offers no window and SCAN has no rows.
 - A storm that was confirmed with an early window, before those were forbidden, stays exactly as it was booked.
@@ -36,6 +35,8 @@
 - A loss is refused as `exists`, with the existing spelling, if its storm is new to the season and differs only in case from one that the season has, or from an earlier row of its batch. A spelling is free again once its last loss is removed.
 - A season that was saved with both spellings, before that was refused, keeps both as separate storms, for as long as each has a loss.
 - A NEW or USE that fails leaves no season in use, and an EVENT that fails leaves event mode, so that a script's later lines can't change the wrong one.
+- A season that's dropped and started again needs no new USE. Other analysts' later lines go into the new one.
+- Anyone who connects may DROP a season, and it can't be undone.
 - The connection is closed if its first line isn't a command, if a line is over 64 KB, after an hour of silence, and after `ERR down`, which says whether the change may have been saved.
 - The quotas are 1,000 seasons, each with up to 16 layers and 50,000 losses. No single amount can be over a trillion.
 - The seasons are held in memory, at 4 MB or more for 50,000 losses, so it can run out before those quotas do. A change that would add a season, a loss or a settlement is then refused as `full`, while there's still room to DROP a season. The setting `STET_MEMORY`, as in `STET_MEMORY=8G`, is how much the server may use. Near that limit, a batch can also be refused as `full` because of other batches that are arriving, and may fit once they've ended.

@@ -7,7 +7,7 @@ A TCP console that groups timed storm losses into contract events and passes the
     stet build
     tmp/main --port 7000 --data data
 
-Connect to 127.0.0.1:7000 with any client that sends lines, such as `nc`, and type HELP. Seasons are saved in the data folder. There's no sign-in, so the server only listens on this machine, and everyone who connects shares the seasons.
+Connect to 127.0.0.1:7000 with any client that sends lines, such as `nc`, and type HELP. Seasons are saved in the data folder, and **nothing backs that folder up.** There's no sign-in, so the server only listens on this machine, and everyone who connects shares the seasons.
 
 ## A session
 
@@ -90,6 +90,7 @@ QUIT                                       close the connection
 ```
 
 - A reply ends with a line that starts with `OK`, or with `ERR` and a reason. Any lines before that are indented.
+- **A script must stop at its first ERR.** The server goes on with any lines that follow, and after a mistyped USE they'd go into the season that was already in use.
 - An hour is counted from the start of the season, from 0 to 8783. A 72-hour window that starts at 100 holds hours 100 to 171.
 - No window starts before its storm's first loss, which is its earliest loss above zero. TRY refuses one that does as `early`. A *lawful* choice has no such window, and none that overlap.
 - An amount is exact to the cent, and is written like `1250.50`, `1,250.50`, `250k`, `2.5m` or `1b`. A comma only marks thousands, so `1,250m` is 1.25 billion, and `0,250m` is refused.
@@ -119,9 +120,9 @@ The proofs cover any layers, losses and windows. They take the store's word for 
 - No command asks the store for a change, except NEW, DROP, LAYER, UNLAYER, LOSS, UNLOSS, CONFIRM and the END of a batch. Those only succeed once the store has said that the change is saved.
 
 **Confirming, and what's saved**
-- CONFIRM books the choice that it names, with the figures that were worked out for it. A booking changes nothing else but the cover. Unless the store fails or memory is short, it's accepted exactly when the storm is still open, and the length of window, the storm's losses and the cover are as they were at EVENT.
+- CONFIRM books the choice that it names, with the figures that were worked out for it. A booking changes nothing else but the cover. Unless the store fails or memory is short, the booking is accepted exactly when the storm is still open, and the length of window, the storm's losses and the cover are as they were at EVENT.
 - The check behind the `stale` line finds figures out of date exactly when booking them would be refused, apart from a failing store or short memory. That TRY, SCAN and CHOICES then print the line is only tested.
-- A CONFIRM that names a storm never books another, and one that's refused keeps event mode and its choices. That a typo makes it need the name is only tested.
+- A CONFIRM that names a storm never books another. A refused CONFIRM keeps event mode and its choices. Reading the name, and noticing a typo that makes it necessary, are only tested.
 - A loss that's accepted is saved under its reference, and sending it again changes nothing. A batch that's accepted has all its losses saved, and changes nothing else.
 - These hold for every change, including any command that's added later:
   - A new settlement has no window that starts before its storm's first loss. It's what the contract gives, to the cent, for windows of the season's length, the storm's saved losses and the cover that was left. Each layer then has that much less.

@@ -4,7 +4,7 @@ pub type Reason =
   | unknown  // There's no such command.
   | usage    // The arguments are malformed or out of range.
   | missing  // Something that the command names or needs isn't there.
-  | exists   // The name is taken.
+  | exists   // The name is taken, or a storm's differs only in case from another's.
   | overlap  // Two layers, or two windows, would overlap.
   | early    // A window would start before its storm's first loss.
   | final    // It would change a storm that has been confirmed.
