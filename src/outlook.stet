@@ -129,8 +129,6 @@ fn Forecast.new(shares: [PerLayer], window_hours: WindowHours, counted: List<Boo
 
   var most_from = List.filled(shares.size + 1, 0)
   for at in reverse 0..shares.size {
-    invariant most_from.size == shares.size + 1 and most_from[shares.size] == 0
-
     // The forecast is already right for each later position.
     invariant every later in at..shares.size {
       is_forecast_at(shares, window_hours, counted, most_from, later)

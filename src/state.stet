@@ -273,7 +273,6 @@ pub fn State.add_losses(edit self, season: Name, entries: [Entry]) -> Int {
   // Each storm's spelling is checked just once, since that's slow where old data has two.
   var added = 0, known_storms = Set<Name>()
   for at, entry in entries {
-    invariant splits_no_storm(old self, self)
     invariant every storm in known_storms { @has_storm(season, storm) }
     invariant every key: LossKey {
       @losses.row(key) == (old @losses).row(key)
