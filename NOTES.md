@@ -13,6 +13,9 @@ None.
 7. Whatever the server has answered OK to is still there after a crash.
 8. No window that's offered, tried or newly booked starts before its storm's first loss, which is its earliest loss above zero.
 9. A CONFIRM that names a storm never books another.
+10. When the server calls a plan the best, no lawful windows for the open storms recover more in all.
+11. BOOK books all of a plan's storms or none, even after a crash or when a colleague confirms at the same moment.
+12. A plan's figures are exactly what trying and confirming its windows, one storm at a time in its order, would give. Planning changes nothing.
 
 ## Other rules
 - A season is one contract year, and all its storms have the same length of window.
@@ -21,14 +24,19 @@ None.
 - Later storms are those that are confirmed later. So a storm at hour 5000 can use up the cover, for good, before one at hour 100.
 - Within a storm, earlier events use up a layer's cover first.
 - Windows of different storms may overlap, since each loss belongs to one storm.
-- The best windows are the best for that storm alone, and save no cover for later ones. Of choices that tie, the server offers one with no window that adds nothing, and starts each window at a loss unless the next is in the way.
+- EVENT's best windows are the best for that storm alone, and save no cover for later ones. Of choices that tie, the server offers one with no window that adds nothing, and starts each window at a loss unless the next is in the way.
 - When the search is cut short, "the best found" and its limit are enough. There's no way to ask for more work.
 - A window that's tried has to hold some loss. TRY with no starts retains everything, and can be confirmed too. A TRY with several faults is refused for an overlap first, then for a window with no loss, and only then as `early`.
 - A storm with no loss above zero has no lawful start, so EVENT offers no window and SCAN has no rows.
 - A storm that was confirmed with an early window, before those were forbidden, stays exactly as it was booked.
 - Event mode works on the storm's losses and the cover as they were at EVENT. If either has changed since, CONFIRM is refused as `stale`. Event mode keeps choice 1 and the latest 99 others, until it's left or the connection ends.
 - The `stale` line is there exactly when a change since EVENT would have CONFIRM refused. That includes a storm that a colleague has confirmed, a storm whose losses have all been removed and a dropped season, where CONFIRM gets `final` or `missing`. It goes away if the change is undone. A refused TRY doesn't have it.
-- A mistyped command leaves the season in use, and keeps event mode. Until the next EVENT, a CONFIRM that names no storm is then refused as `usage`. Outside event mode, CONFIRM is refused as `missing`, typo or not. A refused CONFIRM keeps event mode and its choices.
+- A plan never recovers less than storm by storm, which is EVENT and `CONFIRM 1` on each open storm in the order of STORMS. If it recovers no more, it has exactly those windows. Otherwise each of its windows pays something and starts at a loss unless the next is in the way, and a storm has no window only if none would pay anything at its turn. The same losses and cover always give the same plan.
+- PLAN takes no more than a few seconds beyond what those EVENTs would, and doesn't hold up other analysts. An ordinary season, of up to twenty storms with 200 hourly losses each on four layers, gets "the best".
+- PLAN is refused as `missing` with no season in use, or no open storm. BOOK is refused as `usage` without a season's name, and as `missing` if there's no plan, the plan is for another season, or the season is gone.
+- BOOK is refused as `stale` if the length of window, the cover, which storms are open, or the hours and amounts of their losses aren't as they were at PLAN. The losses' references don't matter, and BOOK works again if the change is undone. A refused BOOK keeps the plan.
+- A plan lasts until it's booked, the connection ends, or that connection sends PLAN, NEW or USE, even one that fails. Event mode and a plan don't end each other, and after BOOK event mode is out of date.
+- A mistyped command leaves the season in use, and keeps event mode and any plan. Until the next EVENT, a CONFIRM that names no storm is then refused as `usage`. Outside event mode, CONFIRM is refused as `missing`, typo or not. A refused CONFIRM keeps event mode and its choices.
 - Confirming is final. A confirmed storm can't gain or lose a loss, and only DROP removes it.
 - A loss's reference is unique in its season. Sending exactly the same loss again is accepted and changes nothing.
 - Names are case-sensitive, and have up to 40 letters, digits, or any of `- _ .`.
