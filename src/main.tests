@@ -669,6 +669,48 @@ test "the season's totals, and a confirmed storm's report" {
   })
 }
 
+// ## Planning a season
+
+const two_layers = "NEW gulf 72\nLAYER low 10m 30m 40m\nLAYER top 30m 60m 30m"
+
+const two_storms = "LOSS a ida 100 15m\nLOSS b ida 150 15m\nLOSS c ida 200 30m\nLOSS d zoe 900 30m"
+
+// Storm by storm, ida's two windows use up the low layer, so zoe gets nothing.
+fn with_two_storms(scenario: fn()) {
+  with_server(() => {
+    expect not send("ann", "{two_layers}\n{two_storms}").contains("ERR")
+    scenario()
+  })
+}
+
+test "a plan that gains nothing has the windows of storm by storm" {
+  with_two_storms(() => {
+    expect send("ann", "UNLAYER top").starts_with("OK")
+    expect send("ann", "PLAN") == """
+        storm       hours             loss            low      recovered       retained
+        ida         100-171  30,000,000.00  20,000,000.00  20,000,000.00  10,000,000.00
+        ida         200-271  30,000,000.00  20,000,000.00  20,000,000.00  10,000,000.00
+        ida         outside           0.00           0.00           0.00           0.00
+        zoe         outside  30,000,000.00           0.00           0.00  30,000,000.00
+        total                90,000,000.00  40,000,000.00  40,000,000.00  50,000,000.00
+        cover left                                   0.00
+      OK the plan recovers 40,000,000.00 and retains 50,000,000.00, 0.00 more than storm by storm (the best)
+      """
+  })
+}
+
+test "a plan needs a season with an open storm" {
+  with_server(() => {
+    expect send("ann", "PLAN") == "ERR missing: choose a season first, with NEW or USE"
+    expect send("ann", "NEW gulf 72\nPLAN").ends_with("ERR missing: season gulf has no open storm")
+    expect send("ann", "LOSS a ida 1 1\nEVENT ida\nCONFIRM 1\nPLAN").ends_with("has no open storm")
+    expect send("ann", "PLAN gulf") == "ERR usage: PLAN"
+    expect send("bo", "DROP gulf").starts_with("OK")
+    expect send("ann", "PLAN") == "ERR missing: there's no season gulf"
+    expect send("ann", "HELP").contains("\n  PLAN  ")
+  })
+}
+
 // ## Dropping a season
 
 test "a dropped season leaves nothing behind, and takes nothing else with it" {

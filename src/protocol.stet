@@ -26,6 +26,7 @@ pub table Verb | arguments: Str                        | purpose: Str {
   choices      | ""                                    | "in event mode, compare the choices so far"
   confirm      | "choice [storm]"                      | "in event mode, book a choice for good, if it's on this storm"
   leave        | ""                                    | "leave event mode"
+  plan         | ""                                    | "find the windows that recover the most for all the open storms"
   report       | "storm"                               | "show how a confirmed storm was settled"
   help         | ""                                    | "show this list"
   quit         | ""                                    | "close the connection"
@@ -52,6 +53,7 @@ pub type Command =
   | list_choices
   | confirm(choice: Int, storm: Name?)
   | leave_event
+  | plan
   | report(storm: Name)
   | help
   | quit
@@ -82,6 +84,7 @@ pub fn parse_command(verb: Verb, arguments: [Str]) -> Command {
     (:confirm, [choice, storm]) if choice.parse_digits(10) is some(number) =>
       :confirm(number, parse_name(storm))
     (:leave, []) => :leave_event
+    (:plan, []) => :plan
     (:report, [storm]) => :report(parse_name(storm))
     (:help, []) => :help
     (:quit, []) => :quit

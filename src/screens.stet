@@ -2,6 +2,7 @@
 // that are indented, so a name can't be mistaken for the end of a reply.
 import unicode
 import ./cover { Cover, Layer }
+import ./plan { Plan }
 import ./protocol { Verb }
 import ./refusal { Refusal }
 import ./scan { Stretch }
@@ -108,10 +109,22 @@ pub fn report(storm: Name, season: Season, settled: Settlement) -> Text {
 
 // A row for each event and a column for each layer.
 fn event_rows(settled: Settlement, window_hours: WindowHours, layers: [Layer]) -> List<List<Text>> {
-  var heading: List<Text> = ["hours", "loss"]
-  for layer in layers { heading.push(layer.name) }
+  [heading(layers)] + window_rows(settled, window_hours, layers) + [total_row([settled], layers)]
+}
 
-  var rows: List<List<Text>> = [heading + ["recovered", "retained"]]
+fn heading(layers: [Layer]) -> List<Text> {
+  var row: List<Text> = ["hours", "loss"]
+  for layer in layers { row.push(layer.name) }
+
+  row + ["recovered", "retained"]
+}
+
+fn window_rows(
+  settled: Settlement,
+  window_hours: WindowHours,
+  layers: [Layer],
+) -> List<List<Text>> {
+  var rows = List<List<Text>>()
   for event in settled.events {
     hours = "{event.start}-{event.start + window_hours - 1}"
     rows.push(money_row(hours, event.loss, event.payouts, event.retained))
@@ -119,11 +132,26 @@ fn event_rows(settled: Settlement, window_hours: WindowHours, layers: [Layer]) -
 
   nothing = List.filled(layers.size, Money(0))
   rows.push(money_row("outside", settled.outside, nothing, settled.outside))
-
-  loss = settled.events.sum(event => event.loss) + settled.outside
-  payouts = List.filled_by(layers.size, i => settled.events.sum(event => event.payouts[i]))
-  rows.push(money_row("total", loss, payouts, settled.retained()))
   rows
+}
+
+fn total_row(settlements: [Settlement], layers: [Layer]) -> List<Text> {
+  loss = settlements.sum(settled => settled.events.sum(event => event.loss) + settled.outside)
+  payouts = List.filled_by(layers.size, i => {
+    settlements.sum(settled => settled.events.sum(event => event.payouts[i]))
+  })
+
+  money_row("total", loss, payouts, settlements.sum(settled => settled.retained()))
+}
+
+fn cover_left_row(layers: [Layer]) -> List<Text> {
+  label: List<Text> = ["cover left", ""]
+  label + layers.map(layer => show(layer.left()))
+}
+
+fn verdict(is_best: Bool, at_most: Money) -> Text {
+  if is_best { return "the best" }
+  "the best found; the search was cut short, and none can recover over {show(at_most)}"
 }
 
 fn money_row(label: Str, loss: Money, payouts: [Money], retained: Money) -> List<Text> {
@@ -136,10 +164,7 @@ fn money_row(label: Str, loss: Money, payouts: [Money], retained: Money) -> List
 fn breakdown(study: Study, choice: Choice) -> Text {
   preview = study.basis.preview(choice.windows)
   layers = preview.cover_after.layers
-  var rows = event_rows(preview.settlement, choice.windows.hours, layers)
-  label: List<Text> = ["cover left", ""]
-  rows.push(label + layers.map(layer => show(layer.left())))
-  grid(rows)
+  grid(event_rows(preview.settlement, choice.windows.hours, layers) + [cover_left_row(layers)])
 }
 
 fn warning(is_stale: Bool) -> Str {
@@ -157,13 +182,8 @@ fn against_first(study: Study, choice: Choice) -> Text {
 
 pub fn best(study: Study) -> Text {
   choice = study.choices[0]
-  verdict = if study.has_found_best() {
-    "the best"
-  } else {
-    "the best found; the search was cut short, and none can recover over {show(study.at_most)}"
-  }
-
-  breakdown(study, choice) + ok("{outcome(choice)} ({verdict})")
+  breakdown(study, choice)
+    + ok("{outcome(choice)} ({verdict(study.has_found_best(), study.at_most)})")
 }
 
 pub fn tried(study: Study, choice: Choice, is_stale: Bool) -> Text {
@@ -220,4 +240,32 @@ pub fn chart(stretches: [Stretch], is_stale: Bool) -> Text {
 fn bar(value: Money, most: Money) -> Text {
   if value == 0 { return "" }
   "#".repeat((value.units * bar_width).ceil_div(most.units))
+}
+
+// ## Plans
+
+fn plan_outcome(shown: Plan) -> Text {
+  "the plan recovers {show(shown.choice.recovered)} and retains {show(shown.choice.retained)}"
+}
+
+fn with_cell(take row: List<Text>, column: Size, cell: Str) -> List<Text> {
+  row.insert(column, cell)
+  row
+}
+
+pub fn plan(shown: Plan) -> Text {
+  preview = shown.basis.preview(shown.choice.windows)
+  layers = preview.cover_after.layers
+  var rows: List<List<Text>> = [with_cell(heading(layers), 0, "storm")]
+  for turn, settled in preview.settlements {
+    for row in window_rows(settled, shown.basis.window_hours, layers) {
+      rows.push(with_cell(row, 0, shown.basis.storms[turn].name))
+    }
+  }
+
+  rows.push(with_cell(total_row(preview.settlements, layers), 1, ""))
+  rows.push(with_cell(cover_left_row(layers), 1, ""))
+  gain = "{show(shown.choice.recovered - shown.storm_by_storm)} more than storm by storm"
+  grid(rows, label_columns: 2)
+    + ok("{plan_outcome(shown)}, {gain} ({verdict(shown.is_best(), shown.at_most)})")
 }

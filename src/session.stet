@@ -5,14 +5,17 @@ import server/rules
 import server/saved_state
 import ./batch { Batch }
 import ./batch_memory
+import ./plan { Plan }
 import ./protocol { Command }
 import ./refusal { Refusal }
 import ./scan
 import ./screens
 import ./search
+import ./season_basis { SeasonBasis }
 import ./state { State, database }
 import ./study { Study }
 import ./units { Name }
+import ./windows { Windows }
 
 pub type Session {
   season: Name? = none,
@@ -134,6 +137,7 @@ fn Session.run(edit self, command: Command) -> Text {
       left = @study.take() else fail not_in_event_mode()
       screens.ok("left {left.storm} as it was")
     }
+    :plan => @make_plan()
     :report(storm) => {
       state = database.state()
       season = @current_season()
@@ -159,6 +163,8 @@ fn Session.is_stale(self) -> Bool {
 }
 
 fn not_in_event_mode() -> Refusal { Refusal(:missing, "choose a storm first, with EVENT") }
+
+fn could_not_search() -> Refusal { Refusal(:busy, "the search couldn't run, so try again") }
 
 fn Session.use_season(edit self, name: Name) -> Text {
   season = database.state().season(name)
@@ -189,8 +195,7 @@ fn Session.enter_event(edit self, storm: Name) -> Text {
   }
 
   basis = database.state().basis(@current_season(), storm)
-  found = cores.compute(() => search.find_best(basis))
-    else fail Refusal(:busy, "the search couldn't run, so try again")
+  found = cores.compute(() => search.find_best(basis)) else fail could_not_search()
   @study = Study(storm, basis, found)
   screens.best(@current_study())
 }
@@ -228,6 +233,31 @@ fn Session.confirm(edit self, number: Int, named: Name?) -> Text {
   reply = screens.confirmed(study.storm, choice)
   @study = none
   reply
+}
+
+fn Session.make_plan(self) -> Text {
+  season = @current_season()
+  basis = database.state().season_basis(season)
+  if basis.storms.is_empty() { fail Refusal(:missing, "season {season} has no open storm") }
+
+  one_by_one = storm_by_storm(basis)
+  plan = cores.compute(() => Plan(season, basis, one_by_one)) else fail could_not_search()
+  cores.compute(() => screens.plan(plan)) else fail could_not_search()
+}
+
+// The windows that EVENT would offer for each storm, once the earlier ones had been confirmed. Each
+// search is a job of its own, so that other analysts' searches get their turns in between.
+fn storm_by_storm(season: SeasonBasis) -> List<Windows> {
+  var cover = season.cover, choices = List<Windows>()
+  for turn in 0..season.storms.size {
+    basis = season.basis(turn, cover)
+    found = cores.compute(() => search.find_best(basis)) else fail could_not_search()
+    windows = Windows(basis.window_hours, found.starts)
+    cover = basis.preview(windows).cover_after
+    choices.push(windows)
+  }
+
+  choices
 }
 
 // Runs `apply` on a draft of the state, and saves all of its edits or none. It can only add rows if

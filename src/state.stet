@@ -5,6 +5,7 @@ import server/store
 import ./contract
 import ./cover { Cover, Layer, max_layers }
 import ./refusal { Refusal }
+import ./season_basis { SeasonBasis, Storm }
 import ./settlement { Basis, Preview, Settlement }
 import ./units { Loss, Money, Name, WindowHours }
 import ./windows { Windows }
@@ -492,4 +493,22 @@ pub fn State.storms(self, season: Name) -> List<StormSummary> {
   }
 
   storms.values().sorted_by(storm => (storm.first, storm.name[..]))
+}
+
+// ## Plans
+
+// The open storms are in the order in which they strike. Their losses are sorted by amount as well
+// as by hour, so that the basis doesn't depend on the losses' references.
+pub fn State.season_basis(self, season: Name) -> SeasonBasis {
+  Season { window_hours, cover } = @season(season)
+  var storms = List<Storm>()
+  for summary in @storms(season) {
+    if @is_confirmed(season, summary.name) { continue }
+
+    var losses = @entries(season, summary.name).map(entry => entry.loss)
+    losses.sort_by(loss => (loss.hour, loss.amount))
+    storms.push(Storm { name: summary.name, losses })
+  }
+
+  SeasonBasis { window_hours, cover, storms }
 }
