@@ -696,6 +696,9 @@ test "a plan that gains nothing has the windows of storm by storm" {
         cover left                                   0.00
       OK the plan recovers 40,000,000.00 and retains 50,000,000.00, 0.00 more than storm by storm (the best)
       """
+    expect send("ann", "BOOK gulf")
+      == "OK booked 2 storms: the plan recovers 40,000,000.00 and retains 50,000,000.00"
+    expect send("ann", "REPORT zoe").ends_with("OK zoe recovered 0.00 and retained 30,000,000.00")
   })
 }
 
@@ -708,6 +711,127 @@ test "a plan needs a season with an open storm" {
     expect send("bo", "DROP gulf").starts_with("OK")
     expect send("ann", "PLAN") == "ERR missing: there's no season gulf"
     expect send("ann", "HELP").contains("\n  PLAN  ")
+  })
+}
+
+// ## Booking a plan
+
+const no_plan = "ERR missing: make a plan first, with PLAN"
+
+const stale_plan = "ERR stale: the cover or the open storms have changed, so begin again with PLAN"
+
+fn make_plan(client: Str) {
+  expect send(client, "PLAN").contains("\nOK the plan recovers ")
+}
+
+test "BOOK needs a plan for the season that it names, and a refusal keeps the plan" {
+  with_two_storms(() => {
+    expect send("ann", "BOOK gulf") == no_plan
+    make_plan("ann")
+    expect send("ann", "BOOK") == "ERR usage: BOOK season"
+    expect send("ann", "BOOK golf") == "ERR missing: the plan is for gulf, and not for golf"
+    expect send("bo", "USE gulf\nBOOK gulf").ends_with(no_plan)
+    expect send("ann", "USE gulf\nBOOK gulf").ends_with(no_plan)
+
+    make_plan("ann")
+    expect send("ann", "LOSS x ida 160 1m\nBOOK gulf").ends_with(stale_plan)
+    expect send("ann", "BOOK\nBOOK golf\nBOKO gulf\nUNLOSS x").ends_with("OK removed loss x")
+    expect send("ann", "BOOK gulf").starts_with("OK booked 2 storms: ")
+    expect send("ann", "HELP").contains("\n  BOOK season  ")
+  })
+}
+
+test "PLAN, NEW and USE end a plan, even if they fail" {
+  with_two_storms(() => {
+    make_plan("ann")
+    line = each("PLAN now", "NEW gulf 72", "NEW coast 72", "NEW", "USE coast", "USE")
+    expect send("ann", "{line}\nBOOK gulf").ends_with(no_plan)
+  })
+}
+
+test "a plan can't be booked while what it rests on is changed, and can once that's undone" {
+  with_two_storms(() => {
+    make_plan("ann")
+    (change, undo, refusal) = each(
+      ("LOSS n ned 2000 0", "UNLOSS n", stale_plan),
+      ("LOSS n zoe 900 0", "UNLOSS n", stale_plan),
+      ("UNLOSS d", "LOSS d zoe 900 30m", stale_plan),
+      ("UNLOSS d\nLOSS d zoe 901 30m", "UNLOSS d\nLOSS d zoe 900 30m", stale_plan),
+      ("UNLOSS d\nLOSS d zoe 900 31m", "UNLOSS d\nLOSS d zoe 900 30m", stale_plan),
+      ("UNLOSS d\nLOSS d Zoe 900 30m", "UNLOSS d\nLOSS d zoe 900 30m", stale_plan),
+      ("UNLAYER top", "LAYER top 30m 60m 30m", stale_plan),
+      ("DROP gulf", "{two_layers}\n{two_storms}", "ERR missing: there's no season gulf"),
+      (
+        "DROP gulf\n{two_layers.replace("72", "73")}\n{two_storms}",
+        "DROP gulf\n{two_layers}\n{two_storms}",
+        stale_plan,
+      ),
+    )
+    expect not send("bo", "USE gulf\n{change}").contains("ERR")
+    expect send("ann", "BOOK gulf") == refusal
+    expect not send("bo", undo).contains("ERR")
+    expect send("ann", "BOOK gulf").starts_with("OK booked 2 storms: ")
+  })
+}
+
+test "a plan is out of date once a colleague has confirmed a storm, even for nothing" {
+  with_two_storms(() => {
+    make_plan("ann")
+    lines = each("EVENT zoe\nTRY\nCONFIRM 2", "PLAN\nBOOK gulf")
+    expect not send("bo", "USE gulf\n{lines}").contains("ERR")
+    expect send("ann", "BOOK gulf") == stale_plan
+  })
+}
+
+test "a plan doesn't rest on the losses' references" {
+  with_two_storms(() => {
+    expect send("ann", "LOSS e zoe 900 1m").starts_with("OK")
+    make_plan("ann")
+    expect not send("bo", "USE gulf\nUNLOSS d\nLOSS f zoe 900 30m").contains("ERR")
+    expect send("ann", "BOOK gulf").starts_with("OK booked 2 storms: ")
+  })
+}
+
+test "event mode and a plan don't end each other" {
+  with_two_storms(() => {
+    expect send("ann", "EVENT ida").ends_with("(the best)")
+    make_plan("ann")
+    tried = send("ann", "TRY 150")
+    expect tried.contains("OK choice 2 recovers 35,000,000.00 ") and not tried.contains("stale")
+
+    expect send("ann", "LEAVE\nEVENT zoe\nBOOK gulf").contains("OK booked 2 storms: ")
+    expect send("ann", "CHOICES").ends_with("\n{stale_line}\nOK 1 choice for zoe")
+    expect send("ann", "CONFIRM 1").starts_with("ERR final")
+  })
+}
+
+test "of analysts who book and confirm at once, one succeeds, and a plan is booked whole or not at all" {
+  with_two_storms(() => {
+    expect send("bo", "USE gulf\nEVENT zoe").ends_with("(the best)")
+    expect send("cy", "USE gulf").starts_with("OK")
+    make_plan("ann")
+    make_plan("cy")
+
+    requests = [("ann", "BOOK gulf"), ("bo", "CONFIRM 1"), ("cy", "BOOK gulf")]
+    replies = simulate(only: [], () => tasks.map(requests, ((who, line)) => send(who, line)))
+    expect replies.count(reply => reply.starts_with("OK")) == 1
+    open = if replies[1].starts_with("OK") { "60,000,000.00" } else { "0.00" }
+    expect send("ann", "STORMS").ends_with(" and {open} open, of 90,000,000.00 entered")
+  })
+}
+
+test "whatever fails, a plan is booked whole or not at all" {
+  with_two_storms(() => {
+    books = "USE gulf\nCOVER\nSTORMS\nREPORT ida\nREPORT zoe"
+    expect send("bo", "USE gulf\nPLAN\nBOOK gulf").contains("OK booked")
+    booked = send("bo", books)
+    expect not send("bo", "DROP gulf\n{two_layers}\n{two_storms}").contains("ERR")
+    open = send("bo", books)
+
+    make_plan("ann")
+    reply = simulate(() => send("ann", "BOOK gulf"))
+    after = send("cy", books)
+    expect after == booked or (after == open and not reply.starts_with("OK"))
   })
 }
 
@@ -742,6 +866,7 @@ test "each kind of change is still there after a power failure that follows its 
       "SUBMIT\nf ida 1 1\nEND",
       "UNLOSS a",
       "EVENT ida\nCONFIRM 1",
+      "PLAN\nBOOK gulf",
       "DROP gulf",
     )
     before = send("bo", whole_season)

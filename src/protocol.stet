@@ -27,6 +27,7 @@ pub table Verb | arguments: Str                        | purpose: Str {
   confirm      | "choice [storm]"                      | "in event mode, book a choice for good, if it's on this storm"
   leave        | ""                                    | "leave event mode"
   plan         | ""                                    | "find the windows that recover the most for all the open storms"
+  book         | "season"                              | "confirm every storm in the plan, for good"
   report       | "storm"                               | "show how a confirmed storm was settled"
   help         | ""                                    | "show this list"
   quit         | ""                                    | "close the connection"
@@ -54,6 +55,7 @@ pub type Command =
   | confirm(choice: Int, storm: Name?)
   | leave_event
   | plan
+  | book(season: Name)
   | report(storm: Name)
   | help
   | quit
@@ -85,6 +87,7 @@ pub fn parse_command(verb: Verb, arguments: [Str]) -> Command {
       :confirm(number, parse_name(storm))
     (:leave, []) => :leave_event
     (:plan, []) => :plan
+    (:book, [season]) => :book(parse_name(season))
     (:report, [storm]) => :report(parse_name(storm))
     (:help, []) => :help
     (:quit, []) => :quit

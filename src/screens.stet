@@ -269,3 +269,7 @@ pub fn plan(shown: Plan) -> Text {
   grid(rows, label_columns: 2)
     + ok("{plan_outcome(shown)}, {gain} ({verdict(shown.is_best(), shown.at_most)})")
 }
+
+pub fn booked(shown: Plan) -> Text {
+  ok("booked {shown.basis.storms.size.with_noun("storm", "storms")}: {plan_outcome(shown)}")
+}

@@ -21,6 +21,7 @@ pub type Session {
   season: Name? = none,
   batch: Batch? = none,  // between SUBMIT and END
   study: Study? = none,  // in event mode
+  plan: Plan? = none,    // from PLAN until BOOK
   has_sent_command: Bool = false,
   has_mistyped: Bool = false,  // since the last EVENT
   pub readonly is_over: Bool = false,
@@ -56,6 +57,7 @@ pub fn Session.respond(edit self, line: Str) -> Text {
   // change the one that it meant to leave.
   if verb is :new | :use { @season = none }
   if verb is :new | :use | :event { @study = none }
+  if verb is :new | :use | :plan { @plan = none }
   if verb is :event { @has_mistyped = false }
   @run(protocol.parse_command(verb, words[1..]))
 }
@@ -69,6 +71,7 @@ spec fn is_change(command: Command) -> Bool {
     | :add_loss(_)
     | :remove_loss(_)
     | :confirm(_, _)
+    | :book(_)
 }
 
 fn Session.run(edit self, command: Command) -> Text {
@@ -138,6 +141,7 @@ fn Session.run(edit self, command: Command) -> Text {
       screens.ok("left {left.storm} as it was")
     }
     :plan => @make_plan()
+    :book(season) => @book(season)
     :report(storm) => {
       state = database.state()
       season = @current_season()
@@ -235,14 +239,16 @@ fn Session.confirm(edit self, number: Int, named: Name?) -> Text {
   reply
 }
 
-fn Session.make_plan(self) -> Text {
+fn Session.make_plan(edit self) -> Text {
   season = @current_season()
   basis = database.state().season_basis(season)
   if basis.storms.is_empty() { fail Refusal(:missing, "season {season} has no open storm") }
 
   one_by_one = storm_by_storm(basis)
   plan = cores.compute(() => Plan(season, basis, one_by_one)) else fail could_not_search()
-  cores.compute(() => screens.plan(plan)) else fail could_not_search()
+  reply = cores.compute(() => screens.plan(plan)) else fail could_not_search()
+  @plan = plan
+  reply
 }
 
 // The windows that EVENT would offer for each storm, once the earlier ones had been confirmed. Each
@@ -258,6 +264,18 @@ fn storm_by_storm(season: SeasonBasis) -> List<Windows> {
   }
 
   choices
+}
+
+fn Session.book(edit self, season: Name) -> Text {
+  plan = @plan else fail Refusal(:missing, "make a plan first, with PLAN")
+  if season != plan.season {
+    fail Refusal(:missing, "the plan is for {plan.season}, and not for {season}")
+  }
+
+  change(state => state.book(season, plan.basis, plan.choice.windows))
+  reply = screens.booked(plan)
+  @plan = none
+  reply
 }
 
 // Runs `apply` on a draft of the state, and saves all of its edits or none. It can only add rows if

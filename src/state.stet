@@ -5,7 +5,7 @@ import server/store
 import ./contract
 import ./cover { Cover, Layer, max_layers }
 import ./refusal { Refusal }
-import ./season_basis { SeasonBasis, Storm }
+import ./season_basis { SeasonBasis, SeasonPreview, Storm }
 import ./settlement { Basis, Preview, Settlement }
 import ./units { Loss, Money, Name, WindowHours }
 import ./windows { Windows }
@@ -511,4 +511,18 @@ pub fn State.season_basis(self, season: Name) -> SeasonBasis {
   }
 
   SeasonBasis { window_hours, cover, storms }
+}
+
+// Books a choice of windows for each open storm, as long as the season still has the basis that the
+// analyst was shown.
+pub fn State.book(edit self, season: Name, shown: SeasonBasis, choices: [Windows]) {
+  if @season_basis(season) != shown {
+    fail Refusal(:stale, "the cover or the open storms have changed, so begin again with PLAN")
+  }
+
+  SeasonPreview { settlements, cover_after } = shown.preview(choices)
+  @seasons.put(season, Season { ..@season(season), cover: cover_after })
+  for turn, settlement in settlements {
+    @confirmed.insert((season, shown.storms[turn].name), Confirmed { season, settlement })
+  }
 }
