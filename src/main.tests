@@ -702,6 +702,24 @@ test "a plan that gains nothing has the windows of storm by storm" {
   })
 }
 
+test "a plan lists the storms as STORMS does, and keeps EVENT's windows where others tie" {
+  with_server(() => {
+    losses = "LOSS a max 100 40m\nLOSS b max 101 40m\nLOSS c eve 100 25m\nLOSS d nil 5 0"
+    expect not send("ann", "{two_layers}\n{losses}").contains("ERR")
+    expect send("ann", "PLAN") == """
+        storm       hours              loss            low            top      recovered       retained
+        nil         outside            0.00           0.00           0.00           0.00           0.00
+        eve         100-171   25,000,000.00  15,000,000.00           0.00  15,000,000.00  10,000,000.00
+        eve         outside            0.00           0.00           0.00           0.00           0.00
+        max         100-171   80,000,000.00  20,000,000.00  30,000,000.00  50,000,000.00  30,000,000.00
+        max         outside            0.00           0.00           0.00           0.00           0.00
+        total                105,000,000.00  35,000,000.00  30,000,000.00  65,000,000.00  40,000,000.00
+        cover left                            5,000,000.00           0.00
+      OK the plan recovers 65,000,000.00 and retains 40,000,000.00, 0.00 more than storm by storm (the best)
+      """
+  })
+}
+
 test "a plan needs a season with an open storm" {
   with_server(() => {
     expect send("ann", "PLAN") == "ERR missing: choose a season first, with NEW or USE"
@@ -780,6 +798,28 @@ test "a plan is out of date once a colleague has confirmed a storm, even for not
     lines = each("EVENT zoe\nTRY\nCONFIRM 2", "PLAN\nBOOK gulf")
     expect not send("bo", "USE gulf\n{lines}").contains("ERR")
     expect send("ann", "BOOK gulf") == stale_plan
+  })
+}
+
+test "after a colleague's changes, a new plan has just the storms that are still open" {
+  with_two_storms(() => {
+    make_plan("ann")
+    expect send("bo", "USE gulf\nLOSS n ned 2000 1m").ends_with("OK entered loss n")
+    expect send("ann", "BOOK gulf") == stale_plan
+    expect send("bo", "UNLOSS n\nEVENT zoe\nCONFIRM 1").contains("OK confirmed zoe")
+    expect send("ann", "BOOK gulf") == stale_plan
+    expect send("ann", "REPORT ida") == "ERR missing: no storm ida has been confirmed"
+
+    expect send("ann", "PLAN") == """
+        storm       hours             loss            low            top      recovered       retained
+        ida         150-221  45,000,000.00  20,000,000.00  15,000,000.00  35,000,000.00  10,000,000.00
+        ida         outside  15,000,000.00           0.00           0.00           0.00  15,000,000.00
+        total                60,000,000.00  20,000,000.00  15,000,000.00  35,000,000.00  25,000,000.00
+        cover left                                   0.00  15,000,000.00
+      OK the plan recovers 35,000,000.00 and retains 25,000,000.00, 0.00 more than storm by storm (the best)
+      """
+    expect send("ann", "BOOK gulf")
+      == "OK booked 1 storm: the plan recovers 35,000,000.00 and retains 25,000,000.00"
   })
 }
 

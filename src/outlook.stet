@@ -76,7 +76,7 @@ pub fn Outlook.new(basis: Basis) -> Outlook {
 
 // Returns the earliest lawful start, and the loss in the window at each start from there to the
 // last loss.
-fn loss_by_start(basis: Basis) -> (Int, List<Money>) {
+pub fn loss_by_start(basis: Basis) -> (Int, List<Money>) {
   claim are_losses_by_start(basis, result.0, result.1)
 
   first_start = basis.first_loss_hour() else return (0, [])

@@ -1,5 +1,8 @@
 // Windows for all of a season's open storms. Nothing here is saved.
+import ./course { left_by_layer }
+import ./outlook { PerLayer }
 import ./season_basis { SeasonBasis }
+import ./season_search
 import ./units { Money, Name }
 import ./windows { Windows }
 
@@ -26,8 +29,15 @@ pub type Plan {
 // `one_by_one` has the windows that EVENT would offer for each storm at its turn.
 pub fn Plan.new(season: Name, basis: SeasonBasis, one_by_one: List<Windows>) -> Plan {
   choice = SeasonChoice(basis, one_by_one)
-  at_most = basis.cover.layers.sum(layer => layer.left())
-  Plan { season, basis, storm_by_storm: choice.recovered, choice, at_most }
+  found = season_search.find_better(basis, payments(basis, one_by_one))
+  Plan { season, basis, storm_by_storm: choice.recovered, choice, at_most: found.at_most }
+}
+
+fn payments(basis: SeasonBasis, windows: [Windows]) -> PerLayer {
+  var paid = left_by_layer(basis.cover)
+  for i, layer in basis.preview(windows).cover_after.layers { paid[i] -= layer.left().units }
+
+  paid
 }
 
 pub fn Plan.is_best(self) -> Bool { @choice.recovered == @at_most }
