@@ -1,0 +1,134 @@
+// Keeps the partial plans that are worth going on with, and accounts for those that it drops.
+import ./cover { max_layers }
+import ./front { Front }
+import ./outlook { PerLayer }
+import ./prices { Bound, Prices, full_price, value }
+
+// Partial plans share the windows that they have in common.
+pub type Trail = window(turn: Size, position: Size) | both(Frozen<Trail>, Frozen<Trail>)
+
+// Some windows, and what each layer pays for them.
+pub data Part { paid: PerLayer = [0; max_layers], trail: Frozen<Trail>? = none }
+
+fn join(one: Frozen<Trail>?, other: Frozen<Trail>?) -> Frozen<Trail>? {
+  first = one else return other
+  second = other else return one
+  Frozen.of(Trail.both(first, second))
+}
+
+// No plan that has this part recovers more than `at_most`.
+pub data Candidate { part: Part, at_most: Int, promise: F64 }
+
+// Partial plans that have all got equally far. For each of the sieve's prices, `headroom` is the
+// rest of the bound, which comes from the cover and from the windows that are still to be chosen.
+pub data Shortlist { headroom: List<i128>, candidates: List<Candidate> = [] }
+
+// This limits the search's memory, at about 150 bytes for a candidate.
+pub const max_width = 1 << 16
+
+pub type Sieve {
+  pub readonly left: PerLayer,
+  pub readonly prices: List<Prices>,
+  layer_count: Size,
+  aim: Int,           // a total that's almost as much as might be recovered
+  scales: List<F64>,  // for each of the prices, one over the distance from `aim` up to their bound
+  pub readonly best_total: Int,
+  pub readonly best_trail: Frozen<Trail>? = none,  // if this sieve has improved on that total
+  // the most that one that there was no room for could recover
+  pub readonly most_left_out: Int = 0,
+  pub readonly effort_left: Int,
+}
+
+// Some plan recovers `best_total`, and none recovers over `at_most`, which no bound is below.
+pub fn Sieve.new(
+  left: PerLayer,
+  bounds: [Bound],
+  best_total: Int,
+  at_most: Int,
+  effort: Int,
+) -> Sieve {
+  aim = at_most - 1 - (at_most - best_total) / 32
+  Sieve {
+    left,
+    prices: bounds.map(bound => bound.prices),
+    layer_count: bounds[0].prices.size,
+    aim,
+    scales: bounds.map(bound => 1 / F64(bound.at_most() - aim)),
+    best_total,
+    effort_left: effort,
+  }
+}
+
+pub fn Sieve.spend(edit self, effort: Int) { @effort_left -= effort }
+
+// The work of valuing one set of payments at all the prices.
+pub fn Sieve.effort_to_value(self) -> Int { @prices.size * @effort_per_price() }
+
+fn Sieve.effort_per_price(self) -> Int { 3 + @layer_count }
+
+// Adds `extra` to each of the candidates in `from`, and offers it to the next shortlist.
+pub fn Sieve.pass_on(edit self, from: Shortlist, extra: Part, edit to: Shortlist, width: Size) {
+  for candidate in from.candidates {
+    var paid = candidate.part.paid
+    for i in 0..max_layers { paid[i] = min(paid[i] + extra.paid[i], @left[i]) }
+
+    if paid.sum() > @best_total {
+      @best_total = paid.sum()
+      @best_trail = join(candidate.part.trail, extra.trail)
+    }
+
+    (at_most, promise) = @weigh(paid, to.headroom) else continue
+    part = Part { paid, trail: join(candidate.part.trail, extra.trail) }
+    to.candidates.push(Candidate { part, at_most, promise })
+  }
+
+  if to.candidates.size > 2 * width + 1_000 { @narrow(edit to, width) }
+}
+
+// Returns a limit on the plans that begin with these payments, and how promising they are, unless
+// none of them can overtake the best.
+//
+// The limit is a poor guide, since it's often the same for all of them, as when every layer could
+// be used up. So the promise is the least share of any bound's room over `aim` that they still
+// have.
+fn Sieve.weigh(edit self, paid: PerLayer, headroom: [i128]) -> (Int, F64)? {
+  var at_most = Int.max_value(), promise = F64.infinity()
+  @effort_left -= 20
+  for i, each_price in @prices {
+    @effort_left -= @effort_per_price()
+    limit = Int((value(each_price, paid) + headroom[i]) / full_price)
+    if limit <= @best_total { return none }
+    at_most = min(at_most, limit)
+    promise = min(promise, F64(limit - @aim) * @scales[i])
+  }
+
+  (at_most, promise)
+}
+
+// Keeps the `width` most promising candidates that no other matches or beats in every layer.
+pub fn Sieve.narrow(edit self, edit list: Shortlist, width: Size) {
+  var offered = replace(edit list.candidates, []), kept = Front(@layer_count)
+  offered.sort_by(candidate => (-candidate.promise, -candidate.part.paid.sum()))
+  @effort_left -= 200 + 200 * offered.size
+  for candidate in take offered {
+    if candidate.at_most <= @best_total { continue }
+    if list.candidates.size >= width or 10 * kept.visits > @effort_left {
+      @most_left_out = max(@most_left_out, candidate.at_most)
+    } else if not kept.matches_or_beats(candidate.part.paid) {
+      kept.add(candidate.part.paid)
+      list.candidates.push(candidate)
+    }
+  }
+
+  @effort_left -= 10 * kept.visits
+}
+
+// A shortlist with just the plan that has no windows yet.
+pub fn Sieve.begin(edit self, take headroom: List<i128>) -> Shortlist {
+  var list = Shortlist { headroom }
+  if @weigh([0; max_layers], list.headroom) is some((at_most, promise)) {
+    list.candidates.push(Candidate { part: Part {}, at_most, promise })
+  }
+
+  list
+}
