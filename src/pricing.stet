@@ -9,8 +9,9 @@ import ./season_basis { SeasonBasis }
 const first_tries_kept = 60
 const most_scattered = 48
 
-// Makes up to `max_tries` bounds, and returns the useful ones, with the lowest first.
-pub fn find_bounds(season: SeasonBasis, max_tries: Int) -> List<Bound> {
+// Tries up to `max_tries` sets of prices. Returns the useful bounds, with the lowest first, and how
+// many it tried.
+pub fn find_bounds(season: SeasonBasis, max_tries: Int) -> (List<Bound>, Int) {
   layer_count = season.cover.layers.size
   scattered = min(most_scattered, max_tries / 4)
   var region = Ellipsoid(layer_count), bounds = List<Bound>(), tries_left = max_tries - scattered
@@ -29,7 +30,7 @@ pub fn find_bounds(season: SeasonBasis, max_tries: Int) -> List<Bound> {
     if not region.cut(slope) { break }
   }
 
-  best = bounds.first()?.prices else return []
+  best = bounds.first()?.prices else return ([], 0)
   var rng = random.new(1)
   for i in 0..scattered {
     reach = full_price >> (i % 6)
@@ -37,7 +38,7 @@ pub fn find_bounds(season: SeasonBasis, max_tries: Int) -> List<Bound> {
     bounds.push(Bound(season, near))
   }
 
-  bounds.sorted_by(bound => bound.total)
+  (bounds.sorted_by(bound => bound.total), max_tries - tries_left)
 }
 
 // The first bound is the lowest so far, and those after it are the first that were tried.

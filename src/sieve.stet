@@ -123,12 +123,8 @@ pub fn Sieve.narrow(edit self, edit list: Shortlist, width: Size) {
   @effort_left -= 10 * kept.visits
 }
 
-// A shortlist with just the plan that has no windows yet.
-pub fn Sieve.begin(edit self, take headroom: List<i128>) -> Shortlist {
-  var list = Shortlist { headroom }
-  if @weigh([0; max_layers], list.headroom) is some((at_most, promise)) {
-    list.candidates.push(Candidate { part: Part {}, at_most, promise })
-  }
-
-  list
+// Offers the plan that has no windows yet.
+pub fn Sieve.begin(edit self, edit list: Shortlist) {
+  (at_most, promise) = @weigh([0; max_layers], list.headroom) else return
+  list.candidates.push(Candidate { part: Part {}, at_most, promise })
 }

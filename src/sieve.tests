@@ -11,7 +11,8 @@ fn sift(parts: [Part], width: Size) -> (List<Part>, Sieve) {
   full: Prices = [full_price, full_price]
   bound = Bound { prices: full, unpriced: 0, most: [], total: 20 * full_price, slope: [0; 16] }
   var sieve = Sieve(part(10, 10).paid, [bound], 12, 20, effort: 1_000_000)
-  start = sieve.begin([20 * full_price])
+  var start = Shortlist { headroom: [20 * full_price] }
+  sieve.begin(edit start)
   var list = Shortlist { headroom: [6 * full_price] }
   for each_part in parts { sieve.pass_on(start, each_part, edit list, width) }
 
