@@ -683,6 +683,41 @@ fn with_two_storms(scenario: fn()) {
   })
 }
 
+test "a plan saves cover for a later storm, and planning changes nothing" {
+  with_two_storms(() => {
+    before = send("ann", "COVER\nSTORMS")
+    expect send("ann", "PLAN") == """
+        storm       hours             loss            low            top      recovered       retained
+        ida         150-221  45,000,000.00  20,000,000.00  15,000,000.00  35,000,000.00  10,000,000.00
+        ida         outside  15,000,000.00           0.00           0.00           0.00  15,000,000.00
+        zoe         900-971  30,000,000.00  20,000,000.00           0.00  20,000,000.00  10,000,000.00
+        zoe         outside           0.00           0.00           0.00           0.00           0.00
+        total                90,000,000.00  40,000,000.00  15,000,000.00  55,000,000.00  35,000,000.00
+        cover left                                   0.00  15,000,000.00
+      OK the plan recovers 55,000,000.00 and retains 35,000,000.00, 15,000,000.00 more than storm by storm (the best)
+      """
+    expect send("ann", "COVER\nSTORMS") == before
+  })
+}
+
+test "a plan passes over no storm, though the total would be the same without it" {
+  with_two_storms(() => {
+    expect send("ann", "LOSS e abe 10 12m").starts_with("OK")
+    expect send("ann", "PLAN") == """
+        storm       hours              loss            low            top      recovered       retained
+        abe         10-81     12,000,000.00   2,000,000.00           0.00   2,000,000.00  10,000,000.00
+        abe         outside            0.00           0.00           0.00           0.00           0.00
+        ida         150-221   45,000,000.00  20,000,000.00  15,000,000.00  35,000,000.00  10,000,000.00
+        ida         outside   15,000,000.00           0.00           0.00           0.00  15,000,000.00
+        zoe         900-971   30,000,000.00  18,000,000.00           0.00  18,000,000.00  12,000,000.00
+        zoe         outside            0.00           0.00           0.00           0.00           0.00
+        total                102,000,000.00  40,000,000.00  15,000,000.00  55,000,000.00  47,000,000.00
+        cover left                                    0.00  15,000,000.00
+      OK the plan recovers 55,000,000.00 and retains 47,000,000.00, 15,000,000.00 more than storm by storm (the best)
+      """
+  })
+}
+
 test "a plan that gains nothing has the windows of storm by storm" {
   with_two_storms(() => {
     expect send("ann", "UNLAYER top").starts_with("OK")
@@ -740,6 +775,69 @@ const stale_plan = "ERR stale: the cover or the open storms have changed, so beg
 
 fn make_plan(client: Str) {
   expect send(client, "PLAN").contains("\nOK the plan recovers ")
+}
+
+test "a booked plan's storms are confirmed like any others" {
+  with_two_storms(() => {
+    make_plan("ann")
+    expect send("ann", "BOOK gulf")
+      == "OK booked 2 storms: the plan recovers 55,000,000.00 and retains 35,000,000.00"
+    expect send("ann", "BOOK gulf") == no_plan
+    expect send("ann", "PLAN") == "ERR missing: season gulf has no open storm"
+
+    kill()
+    start([])
+    ida = send("bo", "USE gulf\nREPORT ida")
+    expect ida.contains("\n  150-221 ") and ida.contains("OK ida recovered 35,000,000.00 ")
+    expect send("bo", "REPORT zoe").contains("OK zoe recovered 20,000,000.00 ")
+    expect send("bo", "COVER").ends_with("OK 15,000,000.00 of cover is left")
+    expect send("bo", "LOSS e zoe 901 1").starts_with("ERR final")
+  })
+}
+
+// The words of each of a reply's rows, without its heading.
+fn cells(reply: Str) -> List<List<Text>> {
+  lines = reply.lines()
+  lines[1..lines.size - 1].map(line => line.words().map(word => Text(word)))
+}
+
+// The total in a line such as "OK 5.00 recovered, …" or "…, 5.00 more than …".
+fn amount_before(reply: Str, words: Str) -> Int {
+  figure = reply.cut_text(words).0.cut_last(' ').1 else panic("there's an amount")
+  figure.replace(",", "").replace(".", "").to_int() else panic("it's a number")
+}
+
+test "a plan's figures are what confirming one storm at a time gives, and so is storm by storm" {
+  set_time_limit(120s)
+  with_server(() => {
+    var rng = random.new(10), gains = 0
+    for _ in 0..200 {
+      rows = List.filled_by(16, i => "r{i} s{i % 4} {50 * rng.below(6)} {5 * rng.below(7)}m")
+      layers = "LAYER low 10m 30m {40 + 10 * rng.below(8)}m\nLAYER top 30m 60m 200m"
+      for who in ["ann", "bo", "cy"] {
+        _ = send(who, "DROP {who}\nNEW {who} 72\n{layers}\nSUBMIT\n{rows.join("\n")}\nEND")
+      }
+
+      plan = send("ann", "PLAN")
+      expect send("ann", "BOOK ann").starts_with("OK booked 4 storms")
+      for storm in row_labels(send("bo", "STORMS")) {
+        shown = cells(plan).filter(row => row[0] == storm).map(row => copy row[1..])
+        starts = shown[..shown.size - 1].map(row => Text(row[0].cut('-').0))
+        expect send("bo", "EVENT {storm}").ends_with("(the best)")
+        expect cells(send("bo", "TRY {starts.join(" ")}"))[..shown.size] == shown
+        expect send("bo", "CONFIRM 2\nREPORT {storm}").ends_with(send("ann", "REPORT {storm}"))
+        expect send("cy", "EVENT {storm}\nCONFIRM 1").contains("OK confirmed")
+      }
+
+      expect send("ann", "COVER\nSTORMS") == send("bo", "COVER\nSTORMS")
+      gain = amount_before(plan, " more than storm by storm")
+      totals = ["ann", "cy"].map(who => amount_before(send(who, "STORMS"), " recovered, "))
+      expect (amount_before(plan, " and retains "), gain) == (totals[0], totals[0] - totals[1])
+      if gain > 0 { gains += 1 }
+    }
+
+    expect gains > 10
+  })
 }
 
 test "BOOK needs a plan for the season that it names, and a refusal keeps the plan" {

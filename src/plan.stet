@@ -1,6 +1,7 @@
 // Windows for all of a season's open storms. Nothing here is saved.
 import ./course { left_by_layer }
-import ./outlook { PerLayer }
+import ./outlook { Outlook, PerLayer }
+import ./search
 import ./season_basis { SeasonBasis }
 import ./season_search
 import ./units { Money, Name }
@@ -28,9 +29,15 @@ pub type Plan {
 
 // `one_by_one` has the windows that EVENT would offer for each storm at its turn.
 pub fn Plan.new(season: Name, basis: SeasonBasis, one_by_one: List<Windows>) -> Plan {
-  choice = SeasonChoice(basis, one_by_one)
+  var choice = SeasonChoice(basis, one_by_one)
+  storm_by_storm = choice.recovered
   found = season_search.find_better(basis, payments(basis, one_by_one))
-  Plan { season, basis, storm_by_storm: choice.recovered, choice, at_most: found.at_most }
+  if found.positions is some(positions) {
+    better = SeasonChoice(basis, tidy_windows(basis, positions))
+    if better.recovered > storm_by_storm { choice = better }
+  }
+
+  Plan { season, basis, choice, storm_by_storm, at_most: found.at_most }
 }
 
 fn payments(basis: SeasonBasis, windows: [Windows]) -> PerLayer {
@@ -38,6 +45,26 @@ fn payments(basis: SeasonBasis, windows: [Windows]) -> PerLayer {
   for i, layer in basis.preview(windows).cover_after.layers { paid[i] -= layer.left().units }
 
   paid
+}
+
+// The search only minds the total, so it may keep a window that pays nothing at its turn, or pass a
+// storm over. Mending those never lowers what a layer has paid by any turn.
+fn tidy_windows(season: SeasonBasis, positions: [List<Size>]) -> List<Windows> {
+  var cover = season.cover, choices = List<Windows>()
+  for turn, found in positions {
+    basis = season.basis(turn, cover)
+    outlook = Outlook(basis)
+    var starts = search.tidy_starts(outlook, found)
+    if starts.is_empty() and outlook.window_loss.find_max_by(loss => loss) is some(richest) {
+      starts = search.tidy_starts(outlook, [richest])
+    }
+
+    windows = Windows(basis.window_hours, starts)
+    cover = basis.preview(windows).cover_after
+    choices.push(windows)
+  }
+
+  choices
 }
 
 pub fn Plan.is_best(self) -> Bool { @choice.recovered == @at_most }

@@ -213,16 +213,21 @@ fn Search.best_starts(self) -> List<Hour> {
   }
 
   positions.reverse()
+  tidy_starts(@outlook, positions)
+}
 
+// Returns starts that every layer pays no less for than it does for these positions. Each adds
+// something, and is at a loss unless the next is in the way.
+pub fn tidy_starts(outlook: Outlook, take positions: List<Size>) -> List<Hour> {
   // Sliding one window can leave another idle, and dropping that one makes room to slide.
   loop {
     count = positions.size
-    slide_to_losses(@outlook, edit positions)
-    drop_idle_windows(@outlook, edit positions)
+    slide_to_losses(outlook, edit positions)
+    drop_idle_windows(outlook, edit positions)
     if positions.size == count { break }
   }
 
-  positions.map(position => Hour(@outlook.first_start + position))
+  positions.map(position => Hour(outlook.first_start + position))
 }
 
 // A sweep starts each window as early as it can, but an analyst expects one to start with a loss.

@@ -48,7 +48,7 @@ pub fn small_season_of(edit rng: random.Rng, storms: Int, layer_count: Int) -> S
       name: "l{i}",
       threshold: Money.units(threshold),
       ceiling: Money.units(height),
-      yearly_limit: Money.units(paid + rng.below(1 + 2 * storms * (height - threshold))),
+      yearly_limit: Money.units(paid + rng.below(1 + (2 + i) * storms * (height - threshold))),
       paid: Money.units(paid),
     })
   }
