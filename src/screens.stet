@@ -6,6 +6,7 @@ import ./plan { Plan }
 import ./protocol { Verb }
 import ./refusal { Refusal }
 import ./scan { Stretch }
+import ./season_basis { SeasonBasis, SeasonPreview }
 import ./settlement { Settlement }
 import ./state { Entry, Season, StormSummary }
 import ./study { Choice, Study }
@@ -253,21 +254,49 @@ fn with_cell(take row: List<Text>, column: Size, cell: Str) -> List<Text> {
   row
 }
 
-pub fn plan(shown: Plan) -> Text {
-  preview = shown.basis.preview(shown.choice.windows)
+fn each_plan_row(season: SeasonBasis, preview: SeasonPreview, visit: fn([Text])) {
   layers = preview.cover_after.layers
-  var rows: List<List<Text>> = [with_cell(heading(layers), 0, "storm")]
+  visit(with_cell(heading(layers), 0, "storm"))
   for turn, settled in preview.settlements {
-    for row in window_rows(settled, shown.basis.window_hours, layers) {
-      rows.push(with_cell(row, 0, shown.basis.storms[turn].name))
+    for row in take window_rows(settled, season.window_hours, layers) {
+      visit(with_cell(row, 0, season.storms[turn].name))
     }
   }
 
-  rows.push(with_cell(total_row(preview.settlements, layers), 1, ""))
-  rows.push(with_cell(cover_left_row(layers), 1, ""))
+  visit(with_cell(total_row(preview.settlements, layers), 1, ""))
+  visit(with_cell(cover_left_row(layers), 1, ""))
+}
+
+// A plan can have two million cells, which are too many to hold for `grid`. So this makes each row
+// once to measure it, and again to print it.
+pub fn plan(shown: Plan) -> Text {
   gain = "{show(shown.choice.recovered - shown.storm_by_storm)} more than storm by storm"
-  grid(rows, label_columns: 2)
-    + ok("{plan_outcome(shown)}, {gain} ({verdict(shown.is_best(), shown.at_most)})")
+  last_line = ok("{plan_outcome(shown)}, {gain} ({verdict(shown.is_best(), shown.at_most)})")
+
+  preview = shown.basis.preview(shown.choice.windows)
+  var widths = List<Size>(), row_count = 0
+  each_plan_row(shown.basis, preview, row => {
+    widths.grow_to(row.size, 0)
+    for column, cell in row { widths[column] = max(widths[column], cell.size) }
+
+    row_count += 1
+  })
+
+  var text = ""
+  text.reserve(row_count * (widths.sum(width => width + 2) + 1) + last_line.size)
+  each_plan_row(shown.basis, preview, row => {
+    for column, cell in row {
+      text.add("  ")
+      text.add(
+        if column < 2 { cell.pad_end(widths[column]) } else { cell.pad_start(widths[column]) }
+      )
+    }
+
+    text.add("\n")
+  })
+
+  text.add(last_line)
+  text
 }
 
 pub fn booked(shown: Plan) -> Text {
