@@ -27,11 +27,19 @@ pub type Plan {
   pub readonly at_most: Money,         // No lawful windows recover more.
 }
 
-// `one_by_one` has the windows that EVENT would offer for each storm at its turn.
-pub fn Plan.new(season: Name, basis: SeasonBasis, one_by_one: List<Windows>) -> Plan {
-  var choice = SeasonChoice(basis, one_by_one)
+// `one_by_one` has what EVENT would find for each storm at its turn.
+pub fn Plan.new(season: Name, basis: SeasonBasis, one_by_one: [search.Found]) -> Plan {
+  var choice = SeasonChoice(basis, one_by_one.map(each => Windows(basis.window_hours, each.starts)))
   storm_by_storm = choice.recovered
-  found = season_search.find_better(basis, payments(basis, one_by_one))
+
+  // EVENT's search is the better one for a lone storm, and a plan shouldn't know less than it does.
+  limit = if one_by_one is [only] {
+    only.at_most
+  } else {
+    basis.cover.layers.sum(layer => layer.left())
+  }
+
+  found = season_search.find_better(basis, payments(basis, choice.windows), limit)
   if found.positions is some(positions) {
     better = SeasonChoice(basis, tidy_windows(basis, positions))
     if better.recovered > storm_by_storm { choice = better }

@@ -26,17 +26,20 @@ const max_held = 300_000
 // search was cut short.
 pub data Found { positions: List<List<Size>>?, at_most: Money }
 
-// `to_beat` is what each layer pays in a plan that's already known.
-pub fn find_better(season: SeasonBasis, to_beat: PerLayer, effort: Int = usual_effort) -> Found {
-  left = left_by_layer(season.cover)
+// `to_beat` is what each layer pays in a plan that's already known, and `limit` is a total that no
+// plan can exceed.
+pub fn find_better(
+  season: SeasonBasis,
+  to_beat: PerLayer,
+  limit: Money,
+  effort: Int = usual_effort,
+) -> Found {
   bound_effort = effort_of_a_bound(season)
-  if bound_effort > effort {
-    return Found { positions: none, at_most: Money.units(left.sum()) }
-  }
+  if bound_effort > effort { return Found { positions: none, at_most: limit } }
 
   // This is enough where that plan uses up every layer, or none.
   var bounds: List<Bound> = [Bound(season, prices_around(season, to_beat))]
-  var best_total = to_beat.sum(), at_most = min(left.sum(), bounds[0].at_most())
+  var best_total = to_beat.sum(), at_most = min(limit.units, bounds[0].at_most())
   var effort_left = effort - bound_effort
   if best_total < at_most {
     (priced, tries) = pricing.find_bounds(season, effort_left / 3 / bound_effort)
@@ -48,7 +51,7 @@ pub fn find_better(season: SeasonBasis, to_beat: PerLayer, effort: Int = usual_e
 
   var best_trail: Frozen<Trail>? = none, width = 1
   while best_total < at_most and effort_left > 0 and width <= max_width {
-    var sieve = Sieve(left, bounds, best_total, at_most, effort_left)
+    var sieve = Sieve(left_by_layer(season.cover), bounds, best_total, at_most, effort_left)
     if sweep(edit sieve, season, bounds, width) {
       at_most = min(at_most, max(sieve.most_left_out, sieve.best_total))
     }

@@ -13,6 +13,7 @@ fn recovery(season: SeasonBasis, found: Found) -> Money {
 }
 
 const nothing: PerLayer = [0; max_layers]
+const loose_limit: Money = 1_000
 
 test "the search recovers as much as the best of all choices" {
   set_time_limit(120s)
@@ -21,7 +22,7 @@ test "the search recovers as much as the best of all choices" {
   var rng = random.new(2027)
   for _ in 0..rounds {
     season = small_season_of(edit rng, storms, layer_count)
-    found = find_better(season, nothing)
+    found = find_better(season, nothing, loose_limit)
     most = plain_best(season)
     expect (recovery(season, found), found.at_most) == (most, most)
   }
@@ -33,7 +34,7 @@ test "a search that's cut short still gives valid windows and a true limit" {
     season = small_season_of(edit rng, storms: 4, layer_count: 3)
     most = plain_best(season)
     for effort in [0, 10_000, 30_000, 100_000, 300_000, 1_000_000] {
-      found = find_better(season, nothing, effort)
+      found = find_better(season, nothing, loose_limit, effort)
       expect recovery(season, found) <= most <= found.at_most
       if recovery(season, found) < found.at_most { cut_short += 1 }
     }

@@ -251,19 +251,18 @@ fn Session.make_plan(edit self) -> Text {
   reply
 }
 
-// The windows that EVENT would offer for each storm, once the earlier ones had been confirmed. Each
+// What EVENT would find for each storm, once the earlier ones had been confirmed. Each
 // search is a job of its own, so that other analysts' searches get their turns in between.
-fn storm_by_storm(season: SeasonBasis) -> List<Windows> {
-  var cover = season.cover, choices = List<Windows>()
+fn storm_by_storm(season: SeasonBasis) -> List<search.Found> {
+  var cover = season.cover, results = List<search.Found>()
   for turn in 0..season.storms.size {
     basis = season.basis(turn, cover)
     found = cores.compute(() => search.find_best(basis)) else fail could_not_search()
-    windows = Windows(basis.window_hours, found.starts)
-    cover = basis.preview(windows).cover_after
-    choices.push(windows)
+    cover = basis.preview(Windows(basis.window_hours, found.starts)).cover_after
+    results.push(found)
   }
 
-  choices
+  results
 }
 
 fn Session.book(edit self, season: Name) -> Text {
