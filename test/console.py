@@ -1,56 +1,12 @@
-#!/usr/bin/env python3
-"""Runs the built server on real sockets. The test runner sets PROGRAM and PORT."""
+#!/usr/bin/env -S python3 -B
+"""Runs the built server on real sockets."""
 import itertools
 import math
-import os
 import random
-import socket
-import subprocess
-import time
 from concurrent.futures import ThreadPoolExecutor
-from contextlib import contextmanager, suppress
+from contextlib import suppress
 
-PORT = int(os.environ["PORT"])
-HOURS = 8784
-MAX_LOSSES = 50_000
-TRILLION = 10**12
-NO_ROOM = "ERR full: the server is short of memory, so DROP a season first"
-
-
-@contextmanager
-def running_server(data="data", **settings):
-    command = [os.environ["PROGRAM"], "--port", str(PORT), "--data", data]
-    server = subprocess.Popen(command, stdout=subprocess.PIPE, env=os.environ | settings)
-    try:
-        assert server.stdout.readline().startswith(b"listening on")
-        yield server
-    finally:
-        server.kill()
-        server.wait()
-
-
-class Analyst:
-    def __init__(self):
-        self.socket = socket.create_connection(("127.0.0.1", PORT), timeout=120)
-        self.replies = self.socket.makefile()
-
-    def send(self, command):
-        """Returns the lines of the reply."""
-        self.socket.sendall(f"{command}\n".encode())
-        lines = [self.replies.readline().rstrip("\n")]
-        while lines[-1].startswith(" "):
-            lines.append(self.replies.readline().rstrip("\n"))
-        return lines
-
-    def do(self, command):
-        lines = self.send(command)
-        assert lines[-1].startswith("OK"), (command[:80], lines[-1])
-        return lines
-
-    def submit(self, losses):
-        """Each loss is a storm, an hour and an amount."""
-        rows = "".join(f"{i:040} {storm} {hour} {amount}\n" for i, (storm, hour, amount) in enumerate(losses))
-        self.do(f"SUBMIT\n{rows}END")
+from harness import HOURS, MAX_LOSSES, NO_ROOM, TRILLION, Analyst, run, running_server
 
 
 def check_largest_storm():
@@ -254,13 +210,6 @@ def check_loading_at_once():
 
     # A lone analyst can enter 400,000 of these, and a crowd mustn't be turned away at under half that.
     assert entered >= 200_000, entered
-
-
-def run(*checks):
-    for check in checks:
-        began = time.monotonic()
-        check()
-        print(f"{check.__name__}: {time.monotonic() - began:.1f} s", flush=True)
 
 
 with running_server():
