@@ -7,7 +7,7 @@ import ./season_basis { SeasonBasis }
 // The prices that suit the whole season don't suit a partial plan that has leaned on one layer. So
 // the search also gets the first prices that were tried, and some that are scattered near the best.
 const first_tries_kept = 60
-const most_scattered = 48
+const most_scattered = 96
 
 // Tries up to `max_tries` sets of prices. Returns the useful bounds, with the lowest first, and how
 // many it tried.
@@ -33,7 +33,7 @@ pub fn find_bounds(season: SeasonBasis, max_tries: Int) -> (List<Bound>, Int) {
   best = bounds.first()?.prices else return ([], 0)
   var rng = random.new(1)
   for i in 0..scattered {
-    reach = full_price >> (i % 6)
+    reach = full_price >> (i % 4)
     near: Prices = best.map(price => (price + rng.between(-reach, reach)).clamp(0, full_price))
     bounds.push(Bound(season, near))
   }

@@ -50,16 +50,18 @@ pub fn find_better(
   }
 
   var best_trail: Frozen<Trail>? = none, width = 1
-  while best_total < at_most and effort_left > 0 and width <= max_width {
+  while best_total < at_most and effort_left > 0 {
     var sieve = Sieve(left_by_layer(season.cover), bounds, best_total, at_most, effort_left)
     if sweep(edit sieve, season, bounds, width) {
       at_most = min(at_most, max(sieve.most_left_out, sieve.best_total))
     }
 
+    // A better plan rules more out, so even the widest sweep is worth repeating with one.
+    if width == max_width and sieve.best_total == best_total { break }
     best_total = sieve.best_total
     best_trail = sieve.best_trail else best_trail
     effort_left = sieve.effort_left
-    width *= 4
+    width = min(4 * width, max_width)
   }
 
   positions = best_trail.map(trail => positions_in(trail, season.storms.size))

@@ -1,4 +1,5 @@
 // Keeps the partial plans that are worth going on with, and accounts for those that it drops.
+import arrays
 import ./cover { max_layers }
 import ./front { Front }
 import ./outlook { PerLayer }
@@ -26,12 +27,16 @@ pub data Shortlist { headroom: List<i128>, candidates: List<Candidate> = [] }
 // This limits the search's memory, at about 150 bytes for a candidate.
 pub const max_width = 1 << 16
 
+const effort_of_visit = 10
+
 pub type Sieve {
   pub readonly left: PerLayer,
   pub readonly prices: List<Prices>,
   layer_count: Size,
   aim: Int,           // a total that's almost as much as might be recovered
   scales: List<F64>,  // for each of the prices, one over the distance from `aim` up to their bound
+  order: List<Size>,  // of the prices, with those that have lately ruled a candidate out first
+  spacing: Int,
   pub readonly best_total: Int,
   pub readonly best_trail: Frozen<Trail>? = none,  // if this sieve has improved on that total
   // the most that one that there was no room for could recover
@@ -54,6 +59,8 @@ pub fn Sieve.new(
     layer_count: bounds[0].prices.size,
     aim,
     scales: bounds.map(bound => 1 / F64(bound.at_most() - aim)),
+    order: List.filled_by(bounds.size, i => i),
+    spacing: (at_most - best_total) / 4,
     best_total,
     effort_left: effort,
   }
@@ -94,10 +101,15 @@ pub fn Sieve.pass_on(edit self, from: Shortlist, extra: Part, edit to: Shortlist
 fn Sieve.weigh(edit self, paid: PerLayer, headroom: [i128]) -> (Int, F64)? {
   var at_most = Int.max_value(), promise = F64.infinity()
   @effort_left -= 20
-  for i, each_price in @prices {
+  for rank in 0..@order.size {
+    i = @order[rank]
     @effort_left -= @effort_per_price()
-    limit = Int((value(each_price, paid) + headroom[i]) / full_price)
-    if limit <= @best_total { return none }
+    limit = Int((value(@prices[i], paid) + headroom[i]) / full_price)
+    if limit <= @best_total {
+      @order.swap(rank, rank / 2)
+      return none
+    }
+
     at_most = min(at_most, limit)
     promise = min(promise, F64(limit - @aim) * @scales[i])
   }
@@ -105,22 +117,53 @@ fn Sieve.weigh(edit self, paid: PerLayer, headroom: [i128]) -> (Int, F64)? {
   (at_most, promise)
 }
 
-// Keeps the `width` most promising candidates that no other matches or beats in every layer.
+// Keeps up to `width` candidates that no other matches or beats in every layer.
 pub fn Sieve.narrow(edit self, edit list: Shortlist, width: Size) {
   var offered = replace(edit list.candidates, []), kept = Front(@layer_count)
   offered.sort_by(candidate => (-candidate.promise, -candidate.part.paid.sum()))
   @effort_left -= 200 + 200 * offered.size
-  for candidate in take offered {
-    if candidate.at_most <= @best_total { continue }
-    if list.candidates.size >= width or 10 * kept.visits > @effort_left {
-      @most_left_out = max(@most_left_out, candidate.at_most)
-    } else if not kept.matches_or_beats(candidate.part.paid) {
+  if offered.size > width { list.candidates = @pick_varied(offered, edit kept, width) }
+
+  for candidate in offered {
+    is_full = list.candidates.size >= width or @is_spent_by(kept)
+    if candidate.at_most <= @best_total or (is_full and candidate.at_most <= @most_left_out) {
+      continue
+    }
+
+    if not @is_spent_by(kept) and kept.matches_or_beats(candidate.part.paid) { continue }
+    if is_full {
+      @most_left_out = candidate.at_most
+    } else {
       kept.add(candidate.part.paid)
       list.candidates.push(candidate)
     }
   }
 
-  @effort_left -= 10 * kept.visits
+  @effort_left -= effort_of_visit * kept.visits
+}
+
+fn Sieve.is_spent_by(self, kept: Front) -> Bool { effort_of_visit * kept.visits > @effort_left }
+
+// The most promising candidates tend to be almost alike, and so to fail together. This passes over
+// each one that an earlier pick comes within `spacing` of, and adjusts that to fill the width.
+fn Sieve.pick_varied(
+  edit self,
+  offered: [Candidate],
+  edit kept: Front,
+  width: Size,
+) -> List<Candidate> {
+  var picked = List<Candidate>()
+  for candidate in offered {
+    if picked.size >= width or @is_spent_by(kept) { break }
+    nearly = arrays.map(candidate.part.paid, amount => amount - @spacing)
+    if candidate.at_most > @best_total and not kept.matches_or_beats(nearly) {
+      kept.add(candidate.part.paid)
+      picked.push(candidate)
+    }
+  }
+
+  @spacing = if picked.size >= width { min(2 * @spacing + 1, @aim) } else { @spacing / 2 }
+  picked
 }
 
 // Offers the plan that has no windows yet.

@@ -31,6 +31,11 @@ test "a sieve accounts for what it has no room for" {
   expect (kept, sieve.most_left_out) == ([part(9, 1)], 14)
 }
 
+test "a sieve that's short of room prefers parts that differ" {
+  (kept, sieve) = sift([part(9, 1), part(8, 2), part(0, 7)], 2)
+  expect (kept, sieve.most_left_out) == ([part(9, 1), part(0, 7)], 16)
+}
+
 test "a part that recovers more than the best becomes the best, within what each layer has left" {
   (kept, sieve) = sift([part(15, 3)], 9)
   expect (kept, sieve.best_total) == ([part(10, 3)], 13)
