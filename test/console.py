@@ -6,7 +6,7 @@ import random
 from concurrent.futures import ThreadPoolExecutor
 from contextlib import suppress
 
-from harness import HOURS, MAX_LOSSES, NO_ROOM, TRILLION, Analyst, run, running_server
+from harness import HOURS, MAX_LOSSES, NO_ROOM, TRILLION, Analyst, add_until_full, run, running_server
 
 
 def check_largest_storm():
@@ -128,12 +128,6 @@ def check_after_kill():
     analyst.do("USE largest")
     assert len(analyst.do("REPORT ida")) == HOURS + 4
     assert analyst.do("COVER")[-1] == "OK 0.00 of cover is left"
-
-
-def add_until_full(replies):
-    """Each reply is to a change that adds something. The first that isn't OK has to say why."""
-    refusal = next(reply for reply in replies if not reply.startswith("OK"))
-    assert refusal == NO_ROOM, refusal
 
 
 def check_drop_when_full():

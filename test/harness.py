@@ -48,6 +48,12 @@ class Analyst:
         self.do(f"SUBMIT\n{rows}END")
 
 
+def add_until_full(replies):
+    """Each reply is to a change that adds something. The first that isn't OK has to say why."""
+    refusal = next(reply for reply in replies if not reply.startswith("OK"))
+    assert refusal == NO_ROOM, refusal
+
+
 def run(*checks):
     for check in checks:
         began = time.monotonic()
