@@ -6,7 +6,7 @@ import ./plan { Plan }
 import ./protocol { Verb }
 import ./refusal { Refusal }
 import ./scan { Stretch }
-import ./season_basis { SeasonBasis, SeasonPreview }
+import ./season_basis { SeasonPreview }
 import ./settlement { Settlement }
 import ./state { Entry, Season, StormSummary }
 import ./study { Choice, Study }
@@ -254,49 +254,65 @@ fn with_cell(take row: List<Text>, column: Size, cell: Str) -> List<Text> {
   row
 }
 
-fn each_plan_row(season: SeasonBasis, preview: SeasonPreview, visit: fn([Text])) {
+// A plan's table can have two million cells and take 80 MB, which is more than a server may have to
+// spare. So each row is made once to measure it, and again when its page is printed.
+pub type PlanPages { preview: SeasonPreview, widths: List<Size>, next_section: Size = 0 }
+
+const page_size = 256 << 10
+
+// The sections of the table are its heading, each of its storms, and its totals.
+fn plan_section(shown: Plan, preview: SeasonPreview, section: Size) -> List<List<Text>> {
   layers = preview.cover_after.layers
-  visit(with_cell(heading(layers), 0, "storm"))
-  for turn, settled in preview.settlements {
-    for row in take window_rows(settled, season.window_hours, layers) {
-      visit(with_cell(row, 0, season.storms[turn].name))
+  if section == 0 { return [with_cell(heading(layers), 0, "storm")] }
+
+  settled = preview.settlements.get(section - 1) else {
+    total = total_row(preview.settlements, layers)
+    return [with_cell(total, 1, ""), with_cell(cover_left_row(layers), 1, "")]
+  }
+
+  storm = shown.basis.storms[section - 1].name
+  window_rows(settled, shown.basis.window_hours, layers).map(row => with_cell(row, 0, storm))
+}
+
+fn section_count(shown: Plan) -> Size { shown.basis.storms.size + 2 }
+
+pub fn PlanPages.new(shown: Plan) -> PlanPages {
+  preview = shown.basis.preview(shown.choice.windows)
+  var widths = List<Size>()
+  for section in 0..section_count(shown) {
+    for row in plan_section(shown, preview, section) {
+      widths.grow_to(row.size, 0)
+      for column, cell in row { widths[column] = max(widths[column], cell.size) }
     }
   }
 
-  visit(with_cell(total_row(preview.settlements, layers), 1, ""))
-  visit(with_cell(cover_left_row(layers), 1, ""))
+  PlanPages { preview, widths }
 }
 
-// A plan can have two million cells, which are too many to hold for `grid`. So this makes each row
-// once to measure it, and again to print it.
-pub fn plan(shown: Plan) -> Text {
-  gain = "{show(shown.choice.recovered - shown.storm_by_storm)} more than storm by storm"
-  last_line = ok("{plan_outcome(shown)}, {gain} ({verdict(shown.is_best(), shown.at_most)})")
+// Returns none once the reply is complete.
+pub fn PlanPages.next_page(edit self, shown: Plan) -> Text? {
+  if @next_section == section_count(shown) { return none }
 
-  preview = shown.basis.preview(shown.choice.windows)
-  var widths = List<Size>(), row_count = 0
-  each_plan_row(shown.basis, preview, row => {
-    widths.grow_to(row.size, 0)
-    for column, cell in row { widths[column] = max(widths[column], cell.size) }
+  var page = ""
+  while page.size < page_size and @next_section < section_count(shown) {
+    for row in plan_section(shown, @preview, @next_section) {
+      for column, cell in row {
+        width = @widths[column]
+        page.add("  {if column < 2 { cell.pad_end(width) } else { cell.pad_start(width) }}")
+      }
 
-    row_count += 1
-  })
-
-  var text = ""
-  text.reserve(row_count * (widths.sum(width => width + 2) + 1) + last_line.size)
-  each_plan_row(shown.basis, preview, row => {
-    for column, cell in row {
-      text.add("  ")
-      text.add(
-        if column < 2 { cell.pad_end(widths[column]) } else { cell.pad_start(widths[column]) }
-      )
+      page.add("\n")
     }
 
-    text.add("\n")
-  })
+    @next_section += 1
+  }
 
-  text.add(last_line)
-  text
+  if @next_section < section_count(shown) { page } else { page + planned(shown) }
+}
+
+fn planned(shown: Plan) -> Text {
+  gain = "{show(shown.choice.recovered - shown.storm_by_storm)} more than storm by storm"
+  ok("{plan_outcome(shown)}, {gain} ({verdict(shown.is_best(), shown.at_most)})")
 }
 
 pub fn booked(shown: Plan) -> Text {

@@ -19,9 +19,10 @@ import ./windows { Windows }
 
 pub type Session {
   season: Name? = none,
-  batch: Batch? = none,  // between SUBMIT and END
-  study: Study? = none,  // in event mode
-  plan: Plan? = none,    // from PLAN until BOOK
+  batch: Batch? = none,              // between SUBMIT and END
+  study: Study? = none,              // in event mode
+  plan: Plan? = none,                // from PLAN until BOOK
+  pages: screens.PlanPages? = none,  // while a plan is being shown
   has_sent_command: Bool = false,
   has_mistyped: Bool = false,  // since the last EVENT
   pub readonly is_over: Bool = false,
@@ -29,7 +30,7 @@ pub type Session {
 
 pub fn Session.new() -> Session { Session {} }
 
-// Returns the reply to a line, which is empty if the line gets none.
+// Returns the reply to a line, which is empty if the line gets none, or if `next_page` has it.
 pub fn Session.respond(edit self, line: Str) -> Text {
   // A change that failed, or that may not have been saved, is never answered with OK.
   claim if succeeds { saved_state.Database.change never failed }
@@ -60,6 +61,14 @@ pub fn Session.respond(edit self, line: Str) -> Text {
   if verb is :new | :use | :plan { @plan = none }
   if verb is :event { @has_mistyped = false }
   @run(protocol.parse_command(verb, words[1..]))
+}
+
+// Returns the next part of the reply to PLAN, or none if there's no more to send.
+pub fn Session.next_page(edit self) -> Text? {
+  edit pages = @pages else return none
+  page = pages.next_page(@plan else panic("a plan outlasts its reply"))
+  if page is none { @pages = none }
+  page
 }
 
 // The commands that change what's saved. SUBMIT does that later, at END.
@@ -246,9 +255,9 @@ fn Session.make_plan(edit self) -> Text {
 
   one_by_one = storm_by_storm(basis)
   plan = cores.compute(() => Plan(season, basis, one_by_one)) else fail could_not_search()
-  reply = cores.compute(() => screens.plan(plan)) else fail could_not_search()
+  @pages = cores.compute(() => screens.PlanPages(plan)) else fail could_not_search()
   @plan = plan
-  reply
+  ""
 }
 
 // What EVENT would find for each storm, once the earlier ones had been confirmed. Each

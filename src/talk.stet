@@ -31,6 +31,10 @@ pub fn handle_connection(edit connection: listener.Connection) {
     }
 
     if not reply.is_empty() { connection.send(reply) }
+    while session.next_page() is some(page) {
+      connection.send(page)
+      _ = tasks.yield_now()  // A fast reader wouldn't otherwise let anyone else be answered.
+    }
   }
 }
 
