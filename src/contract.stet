@@ -1,6 +1,7 @@
-// What the contract gives a storm, in cents, said as plainly as it can be. Only claims use this.
-// It calls none of the code that it judges, so that a slip there can't change both.
+// What the contract gives a storm or a season, in cents, said as plainly as it can be. Only claims
+// use this. It calls none of the code that it judges, so that a slip there can't change both.
 import ./cover { Cover, Layer }
+import ./season_basis { SeasonBasis }
 import ./settlement { Basis, Settlement, total_payout }
 import ./units { Hour }
 
@@ -85,4 +86,71 @@ pub proof fn payments_add_up(basis: Basis, starts: [Hour], after: Cover) {
 pub proof fn same_loss_recovers_the_same(basis: Basis, one: Hour, other: Hour) {
   require loss_from(basis, one) == loss_from(basis, other)
   claim recovery(basis, [one]) == recovery(basis, [other])
+}
+
+// ## A season
+// A season's `choices` are the starts for each of its open storms.
+
+// The storm with this turn, if it's paid from this cover.
+pub spec fn storm_basis(season: SeasonBasis, turn: Int, cover: Cover) -> Basis {
+  losses = season.storms.get(turn)?.losses else []
+  Basis { window_hours: season.window_hours, cover, losses }
+}
+
+pub spec fn are_all_lawful(season: SeasonBasis, choices: [List<Hour>]) -> Bool {
+  choices.size == season.storms.size and every turn, starts in choices {
+    are_lawful(storm_basis(season, turn, season.cover), starts)
+  }
+}
+
+// What a layer would pay the storm with this turn, if it paid no other.
+pub spec fn lone_payment(
+  season: SeasonBasis,
+  layer: Layer,
+  choices: [List<Hour>],
+  turn: Int,
+) -> Int {
+  payment(storm_basis(season, turn, season.cover), layer, choices.get(turn) else [])
+}
+
+// What a layer pays the first `count` storms together.
+pub spec fn season_payment(
+  season: SeasonBasis,
+  layer: Layer,
+  choices: [List<Hour>],
+  count: Int,
+) -> Int {
+  min(range_list(0, count).sum(turn => lone_payment(season, layer, choices, turn)), left(layer))
+}
+
+pub spec fn season_recovery(season: SeasonBasis, choices: [List<Hour>]) -> Int {
+  season.cover.layers.sum(layer => season_payment(season, layer, choices, season.storms.size))
+}
+
+pub spec fn season_loss(season: SeasonBasis) -> Int {
+  season.storms.sum(storm => storm.losses.sum(loss => loss.amount.units))
+}
+
+// Only lawful choices count.
+pub spec fn no_plan_recovers_over(season: SeasonBasis, total: Int) -> Bool {
+  every choices: List<List<Hour>> {
+    if are_all_lawful(season, choices) { season_recovery(season, choices) <= total }
+  }
+}
+
+// Whether each storm is settled as it would be alone, from the cover that the one before it left.
+// `covers` has the cover at each turn, and at the end.
+pub spec fn are_settled_in_turn(
+  season: SeasonBasis,
+  choices: [List<Hour>],
+  settlements: [Settlement],
+  covers: [Cover],
+) -> Bool {
+  covers.size == settlements.size + 1
+    and settlements.size <= choices.size
+    and covers[0] == season.cover
+    and every turn, settled in settlements {
+      is_settlement(storm_basis(season, turn, covers[turn]), choices[turn], settled)
+        and is_cover_after(storm_basis(season, turn, covers[turn]), choices[turn], covers[turn + 1])
+    }
 }

@@ -1,22 +1,48 @@
 // Windows for all of a season's open storms. Nothing here is saved.
+import ./contract
 import ./course { left_by_layer }
 import ./outlook { Outlook, PerLayer }
 import ./search
-import ./season_basis { SeasonBasis }
+import ./season_basis { SeasonBasis, starts_of }
 import ./season_search
+import ./settlement { Basis }
+import ./storm_by_storm { StormByStorm }
 import ./units { Money, Name }
 import ./windows { Windows }
 
 // Windows for each storm, and what they come to.
 pub data SeasonChoice { windows: List<Windows>, recovered: Money, retained: Money }
 
+// Whether the windows are lawful, and the totals are what the contract gives for them.
+pub spec fn SeasonChoice.is_right_for(self, basis: SeasonBasis) -> Bool {
+  contract.are_all_lawful(basis, starts_of(@windows))
+    and @recovered.units == contract.season_recovery(basis, starts_of(@windows))
+    and @recovered.units + @retained.units == contract.season_loss(basis)
+}
+
 fn SeasonChoice.new(basis: SeasonBasis, take windows: List<Windows>) -> SeasonChoice {
-  settlements = basis.preview(windows).settlements
-  SeasonChoice {
-    windows,
-    recovered: settlements.sum(settled => settled.recovered()),
-    retained: settlements.sum(settled => settled.retained()),
+  require windows.size == basis.storms.size
+  claim result.is_right_for(basis) and result.windows == old windows
+
+  for turn, each in windows {
+    invariant every done in 0..turn {
+      contract.are_lawful(contract.storm_basis(basis, done, basis.cover), windows[done].starts)
+    }
+
+    if not is_lawful(basis.basis(turn, basis.cover), each) {
+      panic("a search gave unlawful windows")
+    }
   }
+
+  preview = basis.preview(windows)
+  SeasonChoice { windows, recovered: preview.recovered, retained: preview.retained }
+}
+
+fn is_lawful(basis: Basis, windows: Windows) -> Bool {
+  claim if result { contract.are_lawful(basis, windows.starts) }
+
+  start = windows.starts.first() else return true
+  windows.hours == basis.window_hours and basis.first_loss_hour() is some(first) and first <= start
 }
 
 pub type Plan {
@@ -26,26 +52,30 @@ pub type Plan {
   pub readonly storm_by_storm: Money,  // what confirming each storm's own best would recover
   pub readonly at_most: Money,         // No lawful windows recover more.
 }
+  claim @choice.is_right_for(@basis) and @choice.recovered >= @storm_by_storm
 
-// `one_by_one` has what EVENT would find for each storm at its turn.
-pub fn Plan.new(season: Name, basis: SeasonBasis, one_by_one: [search.Found]) -> Plan {
-  var choice = SeasonChoice(basis, one_by_one.map(each => Windows(basis.window_hours, each.starts)))
-  storm_by_storm = choice.recovered
-
-  // EVENT's search is the better one for a lone storm, and a plan shouldn't know less than it does.
-  limit = if one_by_one is [only] {
-    only.at_most
-  } else {
-    basis.cover.layers.sum(layer => layer.left())
+pub fn Plan.new(season: Name, one_by_one: StormByStorm) -> Plan {
+  claim if succeeds { result.season == season and result.basis == one_by_one.basis }
+  claim if succeeds {
+    result.storm_by_storm.units
+      == contract.season_recovery(one_by_one.basis, starts_of(one_by_one.windows))
   }
 
-  found = season_search.find_better(basis, payments(basis, choice.windows), limit)
+  // A plan that gains nothing has EVENT's windows.
+  claim if succeeds and result.choice.recovered == result.storm_by_storm {
+    result.choice.windows == one_by_one.windows
+  }
+
+  basis = one_by_one.basis
+  var choice = SeasonChoice(basis, one_by_one.windows)
+  to_beat = choice.recovered
+  found = season_search.find_better(basis, payments(basis, choice.windows), one_by_one.at_most)
   if found.positions is some(positions) {
     better = SeasonChoice(basis, tidy_windows(basis, positions))
-    if better.recovered > storm_by_storm { choice = better }
+    if better.recovered > to_beat { choice = better }
   }
 
-  Plan { season, basis, choice, storm_by_storm, at_most: found.at_most }
+  Plan { season, basis, choice, storm_by_storm: to_beat, at_most: found.at_most }
 }
 
 fn payments(basis: SeasonBasis, windows: [Windows]) -> PerLayer {

@@ -1,17 +1,5 @@
 import random
 import ./seasons { plain_best, small_season_of }
-import ./settlement { Basis }
-
-fn event_results(season: SeasonBasis) -> List<search.Found> {
-  var cover = season.cover, results = List<search.Found>()
-  for turn in 0..season.storms.size {
-    basis = season.basis(turn, cover)
-    results.push(search.find_best(basis))
-    cover = basis.preview(Windows(basis.window_hours, results[turn].starts)).cover_after
-  }
-
-  results
-}
 
 fn expect_tidy(basis: Basis, windows: Windows) {
   for event in basis.preview(windows).settlement.events {
@@ -33,12 +21,11 @@ test "a plan is the best, and has either EVENT's windows or tidy ones that recov
   var rng = random.new(14), gains = 0
   for round in 0..9_000 {
     season = small_season_of(edit rng, storms: 1 + round % 5, layer_count: 2 + round % 3)
-    one_by_one = event_results(season)
-    plan = Plan("gulf", season, one_by_one)
+    one_by_one = storm_by_storm.work_out(season) else panic("nothing cancels it")
+    plan = Plan("gulf", one_by_one)
     expect plan.choice.recovered == plain_best(season) and plan.is_best()
     if plan.choice.recovered == plan.storm_by_storm {
-      expect plan.choice.windows.map(windows => windows.starts)
-        == one_by_one.map(found => found.starts)
+      expect plan.choice.windows == one_by_one.windows
       continue
     }
 

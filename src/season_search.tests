@@ -9,7 +9,7 @@ fn recovery(season: SeasonBasis, found: Found) -> Money {
     Windows(season.window_hours, positions[turn].map(at => (basis.first_loss_hour() else 0) + at))
   })
 
-  season.preview(choices).settlements.sum(settled => settled.recovered())
+  season.preview(choices).recovered
 }
 
 const nothing: PerLayer = [0; max_layers]

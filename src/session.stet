@@ -11,11 +11,10 @@ import ./refusal { Refusal }
 import ./scan
 import ./screens
 import ./search
-import ./season_basis { SeasonBasis }
 import ./state { State, database }
+import ./storm_by_storm { StormByStorm }
 import ./study { Study }
 import ./units { Name }
-import ./windows { Windows }
 
 pub type Session {
   season: Name? = none,
@@ -249,38 +248,45 @@ fn Session.confirm(edit self, number: Int, named: Name?) -> Text {
 }
 
 fn Session.make_plan(edit self) -> Text {
+  claim if succeeds {
+    @plan is some(made)
+      and made.season == @season
+      and any State.season_basis(_, named) returned basis {
+        named == made.season and basis == made.basis
+      }
+  }
+
   season = @current_season()
   basis = database.state().season_basis(season)
   if basis.storms.is_empty() { fail Refusal(:missing, "season {season} has no open storm") }
 
-  one_by_one = storm_by_storm(basis)
-  plan = cores.compute(() => Plan(season, basis, one_by_one)) else fail could_not_search()
+  one_by_one = storm_by_storm.work_out(basis) else fail could_not_search()
+  plan = improve_on(season, one_by_one) else fail could_not_search()
   @pages = cores.compute(() => screens.PlanPages(plan)) else fail could_not_search()
   @plan = plan
   ""
 }
 
-// What EVENT would find for each storm, once the earlier ones had been confirmed. Each
-// search is a job of its own, so that other analysts' searches get their turns in between.
-fn storm_by_storm(season: SeasonBasis) -> List<search.Found> {
-  var cover = season.cover, results = List<search.Found>()
-  for turn in 0..season.storms.size {
-    basis = season.basis(turn, cover)
-    found = cores.compute(() => search.find_best(basis)) else fail could_not_search()
-    cover = basis.preview(Windows(basis.window_hours, found.starts)).cover_after
-    results.push(found)
+fn improve_on(season: Name, one_by_one: StormByStorm) -> Plan? {
+  claim if succeeds and result is some(made) {
+    made.season == season and made.basis == one_by_one.basis
   }
 
-  results
+  cores.compute(() => Plan(season, one_by_one))
 }
 
 fn Session.book(edit self, season: Name) -> Text {
+  // It's the plan that was shown that's booked, and only in the season that's named.
+  claim before State.book(_, booked) { old @plan == booked and booked.season == season }
+  claim if succeeds { State.book returned _ and @plan is none }
+  claim if fails { identical(@plan, old @plan) }
+
   plan = @plan else fail Refusal(:missing, "make a plan first, with PLAN")
   if season != plan.season {
     fail Refusal(:missing, "the plan is for {plan.season}, and not for {season}")
   }
 
-  change(state => state.book(season, plan.basis, plan.choice.windows))
+  change(state => state.book(plan))
   reply = screens.booked(plan)
   @plan = none
   reply

@@ -4,10 +4,11 @@ import server/saved_state
 import server/store
 import ./contract
 import ./cover { Cover, Layer, max_layers }
+import ./plan { Plan }
 import ./refusal { Refusal }
-import ./season_basis { SeasonBasis, SeasonPreview, Storm }
+import ./season_basis { SeasonBasis, SeasonPreview, Storm, starts_of }
 import ./settlement { Basis, Preview, Settlement }
-import ./units { Loss, Money, Name, WindowHours }
+import ./units { Hour, Loss, Money, Name, WindowHours }
 import ./windows { Windows }
 
 const max_seasons = 1_000
@@ -120,6 +121,7 @@ pub State is saved_state.Stored {
         every storm: Name {
           if is_booked(before, after, season, storm) {
             is_right_booking(before, after, season, storm)
+              or is_right_plan_booking(before, after, season)
           }
         }
       }
@@ -147,6 +149,48 @@ spec fn is_right_booking(before: State, after: State, season: Name, storm: Name)
       and contract.is_settlement(basis, starts, booked.settlement)
       and contract.is_cover_after(basis, starts, saved.cover)
   }
+}
+
+spec data PlanBooking {
+  basis: SeasonBasis,
+  choices: List<List<Hour>>,
+  settlements: List<Settlement>,
+  covers: List<Cover>,
+}
+
+// The same, for all of a season's open storms at once. Each is paid from what the one before it
+// left.
+spec fn is_right_plan_booking(before: State, after: State, season: Name) -> Bool {
+  any booking: PlanBooking { booking.leads(before, after, season) }
+}
+
+spec fn PlanBooking.leads(self, before: State, after: State, season: Name) -> Bool {
+  saved = after.seasons.row(season) else return false
+  before.has_season_basis(season, @basis)
+    and contract.are_all_lawful(@basis, @choices)
+    and contract.are_settled_in_turn(@basis, @choices, @settlements, @covers)
+    and saved.window_hours == @basis.window_hours
+    and saved.cover == @covers[@settlements.size]
+    and adds_settlements(before, after, season, @basis.storms, @settlements)
+}
+
+// Whether these storms have these settlements, and no other storm's has changed.
+spec fn adds_settlements(
+  before: State,
+  after: State,
+  season: Name,
+  storms: [Storm],
+  settlements: [Settlement],
+) -> Bool {
+  settlements.size == storms.size
+    and (every turn, storm in storms {
+      after.confirmed.row((season, storm.name)) is some(booked)
+        and booked.settlement == settlements[turn]
+    })
+    and every key: (Name, Name) {
+      after.confirmed.row(key) == before.confirmed.row(key)
+        or (key.0 == season and any storm in storms { storm.name == key.1 })
+    }
 }
 
 // Two storms of a season differ only in case just if it already had both, as old data may.
@@ -474,9 +518,29 @@ pub data StormSummary {
 
 // Returns the season's storms, in the order in which they strike.
 pub fn State.storms(self, season: Name) -> List<StormSummary> {
+  // Each is listed once.
+  claim if succeeds {
+    every name: Name {
+      @has_storm(season, name) == any storm in result { storm.name == name }
+    }
+  }
+
+  claim if succeeds {
+    every later in 0..result.size {
+      every earlier in 0..later { result[earlier].name != result[later].name }
+    }
+  }
+
   @check_season_exists(season)
   var storms = Map<Name, StormSummary>()
   for row in @losses.all().under(season) {
+    invariant every name, storm in storms { storm.name == name and @has_storm(season, name) }
+    invariant every key: LossKey {
+      if key.0 == season and @losses.row(key) is some(entry) {
+        storms.has(entry.storm) or _rest.rows_left().has(key)
+      }
+    }
+
     Entry { storm: name, loss, .. } = row.value()
     edit storm =
       storms.get_or_insert(name, StormSummary { name, first: loss.hour, last: loss.hour })
@@ -497,12 +561,51 @@ pub fn State.storms(self, season: Name) -> List<StormSummary> {
 
 // ## Plans
 
+// Whether this has the season's length of window, the cover that's left, and each open storm once,
+// with its saved losses.
+pub spec fn State.has_season_basis(self, season: Name, basis: SeasonBasis) -> Bool {
+  @seasons.row(season) is some(saved)
+    and basis.window_hours == saved.window_hours
+    and basis.cover == saved.cover
+    and (every storm in basis.storms { @has_open_storm(season, storm) })
+    and (every later in 0..basis.storms.size {
+      every earlier in 0..later { basis.storms[earlier].name != basis.storms[later].name }
+    })
+    and every name: Name {
+      if @has_storm(season, name) and @confirmed.row((season, name)) is none {
+        any storm in basis.storms { storm.name == name }
+      }
+    }
+}
+
+spec fn State.has_open_storm(self, season: Name, storm: Storm) -> Bool {
+  @confirmed.row((season, storm.name)) is none
+    and not storm.losses.is_empty()
+    and is_permutation(storm.losses, @saved_entries(season, storm.name).map(entry => entry.loss))
+}
+
 // The open storms are in the order in which they strike. Their losses are sorted by amount as well
 // as by hour, so that the basis doesn't depend on the losses' references.
 pub fn State.season_basis(self, season: Name) -> SeasonBasis {
+  claim if succeeds { @has_season_basis(season, result) }
+
   Season { window_hours, cover } = @season(season)
   var storms = List<Storm>()
-  for summary in @storms(season) {
+  summaries = @storms(season)
+  for done, summary in summaries {
+    invariant every storm in storms {
+      @has_open_storm(season, storm) and any i in 0..done { summaries[i].name == storm.name }
+    }
+
+    invariant every later in 0..storms.size {
+      every earlier in 0..later { storms[earlier].name != storms[later].name }
+    }
+
+    invariant every i in 0..done {
+      @confirmed.row((season, summaries[i].name)) is not none
+        or any storm in storms { storm.name == summaries[i].name }
+    }
+
     if @is_confirmed(season, summary.name) { continue }
 
     var losses = @entries(season, summary.name).map(entry => entry.loss)
@@ -513,16 +616,48 @@ pub fn State.season_basis(self, season: Name) -> SeasonBasis {
   SeasonBasis { window_hours, cover, storms }
 }
 
-// Books a choice of windows for each open storm, as long as the season still has the basis that the
-// analyst was shown.
-pub fn State.book(edit self, season: Name, shown: SeasonBasis, choices: [Windows]) {
+// Books a plan, as long as its season still has the basis that the analyst was shown.
+pub fn State.book(edit self, made: Plan) {
+  claim succeeds == ((old self).season_basis(made.season) returns current and current == made.basis)
+
+  // It books all of the storms or none, with the figures that were shown.
+  claim if fails { identical(self, old self) }
+  claim if succeeds {
+    (old self).has_season_basis(made.season, made.basis)
+      and adds_settlements(
+        old self,
+        self,
+        made.season,
+        made.basis.storms,
+        made.basis.preview(made.choice.windows).settlements,
+      )
+      and is_right_plan_booking(old self, self, made.season)
+  }
+
+  claim if succeeds {
+    @seasons.row(made.season) is some(after)
+      and after.window_hours == made.basis.window_hours
+      and after.cover.has_terms_of(made.basis.cover)
+  }
+
+  // Nothing else changes.
+  claim identical(@losses, old @losses) and @seasons.differs_only_at(old @seasons, made.season)
+
+  season = made.season
+  shown = made.basis
+  choices = made.choice.windows
   if @season_basis(season) != shown {
     fail Refusal(:stale, "the cover or the open storms have changed, so begin again with PLAN")
   }
 
-  SeasonPreview { settlements, cover_after } = shown.preview(choices)
+  SeasonPreview { settlements, cover_after, covers, .. } = shown.preview(choices)
   @seasons.put(season, Season { ..@season(season), cover: cover_after })
   for turn, settlement in settlements {
+    invariant adds_settlements(old self, self, season, shown.storms[..turn], settlements[..turn])
+
     @confirmed.insert((season, shown.storms[turn].name), Confirmed { season, settlement })
   }
+
+  spec booking = PlanBooking { basis: shown, choices: starts_of(choices), settlements, covers }
+  prove booking.leads(old self, self, season)
 }
