@@ -3,7 +3,7 @@ part of outlook
 
 // Whether these are the losses at each start from `first` on, which are all lawful, and no other
 // lawful start holds any.
-spec fn are_losses_by_start(basis: Basis, first: Int, losses: [Money]) -> Bool {
+pub spec fn are_losses_by_start(basis: Basis, first: Int, losses: [Money]) -> Bool {
   0 <= first
     and first + losses.size <= hours_in_season
     and (every at, loss in losses { loss.units == contract.loss_from(basis, first + at) })
@@ -16,12 +16,12 @@ spec fn are_losses_by_start(basis: Basis, first: Int, losses: [Money]) -> Bool {
 }
 
 // What the layer in this slot would pay for one event, or 0 if the slot has no layer.
-spec fn share_in(basis: Basis, slot: Int, loss: Int) -> Int {
+pub spec fn share_in(basis: Basis, slot: Int, loss: Int) -> Int {
   layer = basis.cover.layers.get(slot) else return 0
   min(contract.owed(layer, loss), contract.left(layer))
 }
 
-spec fn left_in(basis: Basis, slot: Int) -> Int {
+pub spec fn left_in(basis: Basis, slot: Int) -> Int {
   layer = basis.cover.layers.get(slot) else return 0
   contract.left(layer)
 }

@@ -4,11 +4,20 @@
 // than it owes, so it can't pay more than 0.7 of the one plus 0.3 of the other. What it has left is
 // known, and each storm's most valuable windows can be found without regard to the other storms.
 // So any prices give a limit, and the right ones give one that's close.
+part bound_proof
+
 import arrays
-import ./course { Course, left_by_layer }
+import ./amounts {
+  Amounts, amounts, more_is_worth_no_less, no_amounts, nothing_is_worth_nothing, total_is_limited,
+  worth_adds_up,
+}
+import ./contract
+import ./course { Course, choice_is_reached, left_amounts, left_by_layer, paid_amounts }
 import ./cover { max_layers }
 import ./outlook { PerLayer }
 import ./season_basis { SeasonBasis }
+import ./settlement { Basis }
+import ./units { Hour }
 
 // Prices are fractions of this, so that the limits are exact.
 pub const full_price = 1 << 20
@@ -18,17 +27,29 @@ pub type Price = Int where 0 <= it <= full_price
 // One for each layer.
 pub type Prices = List<Price> where it.size <= max_layers
 
-pub fn value(prices: Prices, amounts: PerLayer) -> i128 {
+pub fn value(prices: Prices, paid: PerLayer) -> i128 {
+  claim result == amounts(paid).worth(prices)
+
   var total = i128(0)
-  for i, price in prices { total += i128(price) * amounts[i] }
+  for i, price in prices {
+    invariant total == range_list(0, i).sum(slot => prices[slot] * amounts(paid).at(slot))
+
+    total += i128(price) * paid[i]
+  }
 
   total
 }
 
 // For each position, the value of the most valuable windows from there on.
 pub fn forecast(course: Course, prices: Prices) -> List<i128> {
+  claim is_forecast(course, prices, result)
+
   var most_from = List.filled(course.size() + 1, i128(0))
   for at in reverse 0..course.size() {
+    invariant every later in at..course.shares.size {
+      is_forecast_at(course, prices, most_from, later)
+    }
+
     with_window = value(prices, course.shares[at]) + most_from[course.next(at)]
     most_from[at] = max(with_window, most_from[at + 1])
   }
@@ -45,15 +66,24 @@ pub data Bound {
 }
 
 pub fn Bound.new(season: SeasonBasis, prices: Prices) -> Bound {
+  claim result.holds_for(season)
+
   left = left_by_layer(season.cover)
   var most = List<i128>(), slope = arrays.map(left, amount => -amount)
   for turn in 0..season.storms.size {
+    invariant most.size == turn
+    invariant every done, each in most { none_is_worth_over(alone(season, done), prices, each) }
+
     course = Course(season.basis(turn, season.cover))
     most_from = forecast(course, prices)
+    proof forecast_limits_storm(course, alone(season, turn), prices, most_from)
     most.push(most_from[0])
     add_most_valuable(edit slope, course, most_from)
   }
 
+  prove every slot in 0..max_layers { amounts(left).at(slot) == cover_left(season).at(slot) }
+  prove left.sum() == cover_left(season).total()
+  prove amounts(left).worth(prices) == cover_left(season).worth(prices)
   unpriced = i128(full_price) * left.sum() - value(prices, left)
   Bound { prices, unpriced, total: unpriced + most.sum(), most, slope }
 }

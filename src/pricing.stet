@@ -12,6 +12,8 @@ const most_scattered = 96
 // Tries up to `max_tries` sets of prices. Returns the useful bounds, with the lowest first, and how
 // many it tried.
 pub fn find_bounds(season: SeasonBasis, max_tries: Int) -> (List<Bound>, Int) {
+  claim every bound in result.0 { bound.holds_for(season) }
+
   layer_count = season.cover.layers.size
   scattered = min(most_scattered, max_tries / 4)
   var region = Ellipsoid(layer_count), bounds = List<Bound>(), tries_left = max_tries - scattered
@@ -43,6 +45,8 @@ pub fn find_bounds(season: SeasonBasis, max_tries: Int) -> (List<Bound>, Int) {
 
 // The first bound is the lowest so far, and those after it are the first that were tried.
 fn keep(edit bounds: List<Bound>, take bound: Bound) {
+  claim every kept in bounds { (old bounds).has(kept) or kept == old bound }
+
   bounds.push(bound)
   if bounds[bounds.size - 1].total < bounds[0].total { bounds.swap(0, bounds.size - 1) }
   bounds.truncate(first_tries_kept)
