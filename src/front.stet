@@ -14,9 +14,20 @@ pub type Front {
   pub readonly visits: Int = 0,  // a measure of the work so far
 }
 
-pub fn Front.new(layer_count: Size) -> Front { Front { layer_count } }
+pub fn Front.new(layer_count: Size) -> Front {
+  claim result.members.is_empty()
+
+  Front { layer_count }
+}
 
 pub fn Front.matches_or_beats(edit self, paid: PerLayer) -> Bool {
+  claim @members == old @members
+  claim if result {
+    any member in @members {
+      every i in 0..max_layers { member[i] >= paid[i] }
+    }
+  }
+
   @to_visit.clear()
   if not @nodes.is_empty() { @to_visit.push(0) }
   while @to_visit.pop() is some(at) {
@@ -32,6 +43,8 @@ pub fn Front.matches_or_beats(edit self, paid: PerLayer) -> Bool {
 }
 
 pub fn Front.add(edit self, paid: PerLayer) {
+  claim @members == old @members + [paid]
+
   added = @nodes.size
   @members.push(paid)
   @nodes.push(Node { most: paid })

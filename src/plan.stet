@@ -53,6 +53,7 @@ pub type Plan {
   pub readonly at_most: Money,         // No lawful windows recover more.
 }
   claim @choice.is_right_for(@basis) and @choice.recovered >= @storm_by_storm
+  claim contract.no_plan_recovers_over(@basis, @at_most.units)
 
 pub fn Plan.new(season: Name, one_by_one: StormByStorm) -> Plan {
   claim if succeeds { result.season == season and result.basis == one_by_one.basis }
@@ -105,4 +106,10 @@ fn tidy_windows(season: SeasonBasis, positions: [List<Size>]) -> List<Windows> {
   choices
 }
 
-pub fn Plan.is_best(self) -> Bool { @choice.recovered == @at_most }
+pub fn Plan.is_best(self) -> Bool {
+  claim if result {
+    contract.no_plan_recovers_over(@basis, @choice.recovered.units)
+  }
+
+  @choice.recovered == @at_most
+}

@@ -5,14 +5,24 @@
 // that might be part of a better plan, and then combines the menus. As in search.stet, it keeps
 // only its `width` most promising partial plans, and wider sweeps follow until nothing that was
 // left out could have won. prices.stet has the limits that show which plans can't.
-import ./course { Course, left_by_layer }
+part menu_proof
+
+import ./amounts { Amounts, amounts, more_is_worth_no_less, no_amounts, total_is_limited }
+import ./contract
+import ./course { Course, choice_is_reached, left_by_layer }
 import ./cover { max_layers }
 import ./outlook { PerLayer }
-import ./prices { Bound, forecast, prices_around, value }
+import ./prices {
+  Bound, Prices, alone, any_order_adds_up, bound_is_a_limit, bound_limits_choices, cover_left,
+  forecast, full_price, is_forecast, one_more_is_paid, paid_alone, paid_together, prices_around,
+  value,
+}
 import ./pricing
 import ./season_basis { SeasonBasis }
-import ./sieve { Part, Shortlist, Sieve, Trail, max_width }
-import ./units { Money }
+import ./sieve {
+  Part, Shortlist, Sieve, Trail, has_cover, is_limit, leaves_room, less_is_served, max_width,
+}
+import ./units { Hour, Money }
 
 // The search's quota, in steps that each take about a nanosecond. It isn't a time, so that answers
 // repeat.
@@ -34,23 +44,34 @@ pub fn find_better(
   limit: Money,
   effort: Int = usual_effort,
 ) -> Found {
+  proved require contract.no_plan_recovers_over(season, limit.units)
+  claim contract.no_plan_recovers_over(season, result.at_most.units)
+
   bound_effort = effort_of_a_bound(season)
   if bound_effort > effort { return Found { positions: none, at_most: limit } }
 
   // This is enough where that plan uses up every layer, or none.
   var bounds: List<Bound> = [Bound(season, prices_around(season, to_beat))]
+  proof bound_is_a_limit(bounds[0], season)
   var best_total = to_beat.sum(), at_most = min(limit.units, bounds[0].at_most())
   var effort_left = effort - bound_effort
   if best_total < at_most {
     (priced, tries) = pricing.find_bounds(season, effort_left / 3 / bound_effort)
     effort_left -= tries * bound_effort
-    for bound in priced { at_most = min(at_most, bound.at_most()) }
+    for bound in priced {
+      invariant contract.no_plan_recovers_over(season, at_most)
+
+      proof bound_is_a_limit(bound, season)
+      at_most = min(at_most, bound.at_most())
+    }
 
     bounds = priced + bounds
   }
 
   var best_trail: Frozen<Trail>? = none, width = 1
   while best_total < at_most and effort_left > 0 {
+    invariant contract.no_plan_recovers_over(season, at_most)
+
     var sieve = Sieve(left_by_layer(season.cover), bounds, best_total, at_most, effort_left)
     if sweep(edit sieve, season, bounds, width) {
       at_most = min(at_most, max(sieve.most_left_out, sieve.best_total))
@@ -82,42 +103,112 @@ data Menu { turn: Size, parts: List<Part> }
 
 // Returns false if the effort ran out.
 fn sweep(edit sieve: Sieve, season: SeasonBasis, bounds: [Bound], width: Size) -> Bool {
+  proved require is_set_up(sieve, season, bounds)
+  claim sieve.follows(old sieve)
+  claim if result { contract.no_plan_recovers_over(season, sieve.accounted()) }
+
   var menus = List<Menu>()
   for turn in 0..season.storms.size {
+    invariant sieve.follows(old sieve) and menus.size == turn
+    invariant every done, menu in menus {
+      menu.turn == done and menu.stands_in(season, sieve.accounted())
+    }
+
     course = Course(season.basis(turn, season.cover))
     others = bounds.map(bound => bound.total - bound.most[turn])
     room = max_held / (season.storms.size + min(course.window_hours, course.size()))
-    menus.push(make_menu(edit sieve, turn, course, others, min(width, room)) else return false)
+    menu = make_menu(edit sieve, turn, course, others, min(width, room)) else return false
+    proof menu_stands_in(sieve, season, bounds, course, others, menu)
+    menus.push(menu)
   }
 
   // The bounds are tightest once the storms that make the most difference have been decided.
+  spec in_turn = menus
   menus.sort_by_int(menu => -menu.spread())
-  combine(edit sieve, menus, bounds.map(bound => bound.unpriced), width)
+  unpriced = bounds.map(bound => bound.unpriced)
+  last = combine(edit sieve, menus, unpriced, width, proof_only(season)) else return false
+  prove in_turn.map(menu => menu.turn) == range_list(0, season.storms.size)
+  prove is_permutation(menus.map(menu => menu.turn), in_turn.map(menu => menu.turn))
+  proof all_are_accounted_for(sieve, season, bounds, menus, last)
+  true
 }
 
 // Goes through the storm's starts in order, and either skips each one or puts a window there.
 // `others` is the part of each bound that doesn't come from this storm.
 fn make_menu(edit sieve: Sieve, turn: Size, course: Course, others: [i128], width: Size) -> Menu? {
+  proved require others.size == sieve.prices.size
+  claim sieve.follows(old sieve)
+  claim if result is some(menu) {
+    menu.turn == turn and menu.is_complete(sieve, course, others)
+  }
+
   sieve.spend(2 * (course.size() + 20) * sieve.effort_to_value())
   if sieve.effort_left < 0 { return none }
 
-  // The shortlist at a position has the plans that are free to start a window there.
-  forecasts = sieve.prices.map(each_price => forecast(course, each_price))
-  var lists = List.filled_by(course.size() + 1, at => Shortlist {
-    headroom: List.filled_by(forecasts.size, i => others[i] + forecasts[i][at]),
-  })
-
+  var lists = empty_lists(sieve.prices, course, others)
   sieve.begin(edit lists[0])
+  proof begins_on_track(sieve, course, lists)
   for at in 0..course.size() {
-    ready = replace(edit lists[at], Shortlist { headroom: [] })
-    window = Part { paid: course.shares[at], trail: Frozen.of(Trail.window(turn, at)) }
-    sieve.pass_on(ready, window, edit lists[course.next(at)], width)
-    sieve.pass_on(ready, Part {}, edit lists[at + 1], width)
-    sieve.narrow(edit lists[at + 1], width)
+    invariant sieve.follows(old sieve) and are_ready(sieve, course, others, lists, at)
+    invariant are_on_track(sieve, course, lists, at)
+
+    advance(edit sieve, turn, course, edit lists, at, width, proof_only(others))
     if sieve.effort_left < 0 { return none }
   }
 
-  Menu { turn, parts: lists[course.size()].candidates.map(candidate => candidate.part) }
+  menu = Menu { turn, parts: lists[course.size()].candidates.map(candidate => candidate.part) }
+  proof ends_complete(sieve, course, others, lists, menu)
+  menu
+}
+
+// The shortlist at a position will have the plans that are free to start a window there.
+fn empty_lists(prices: [Prices], course: Course, others: [i128]) -> List<Shortlist> {
+  proved require others.size == prices.size
+  claim have_room(prices, course, others, result, 0)
+  claim every list in result { list.candidates.is_empty() }
+
+  forecasts = prices.map(each_price => forecast(course, each_price))
+  lists = List.filled_by(course.size() + 1, at => Shortlist {
+    headroom: List.filled_by(forecasts.size, i => others[i] + forecasts[i][at]),
+  })
+
+  prove every i in 0..prices.size { is_forecast(course, prices[i], forecasts[i]) }
+  prove every at, list in lists {
+    list.headroom.size == prices.size
+      and every i in 0..prices.size { list.headroom[i] == others[i] + forecasts[i][at] }
+  }
+
+  prove every each_price in prices { amounts(Part {}.paid).worth(each_price) == 0 }
+  prove lists[course.size()].headroom == others
+  lists
+}
+
+fn advance(
+  edit sieve: Sieve,
+  turn: Size,
+  course: Course,
+  edit lists: List<Shortlist>,
+  at: Size,
+  width: Size,
+  others: ProofOnly<[i128]>,
+) {
+  proved require at < course.shares.size and are_ready(sieve, course, others, lists, at)
+  proved require are_on_track(sieve, course, lists, at)
+  claim sieve.follows(old sieve) and are_ready(sieve, course, others, lists, at + 1)
+  claim are_on_track(sieve, course, lists, at + 1)
+
+  next = course.next(at)
+  ready = replace(edit lists[at], Shortlist { headroom: [] })
+  window = Part { paid: course.shares[at], trail: Frozen.of(Trail.window(turn, at)) }
+  sieve.pass_on(ready, window, edit lists[next], width)
+  sieve.pass_on(ready, Part {}, edit lists[at + 1], width)
+  sieve.narrow(edit lists[at + 1], width)
+
+  prove every later in at + 1..lists.size { sieve.keeps((old lists)[later], lists[later]) }
+  prove sieve.feeds(ready, amounts(course.shares[at]), lists[next])
+  prove sieve.feeds(ready, amounts(Part {}.paid), lists[at + 1])
+  prove are_on_track(sieve, course, old lists, at)
+  proof all_stay_on_track(sieve, course, old lists, lists, at)
 }
 
 // How far apart the menu's payments are, over all the layers.
@@ -131,34 +222,92 @@ fn Menu.spread(self) -> Int {
   spread
 }
 
-// The value of the menu's most valuable part, at each of the sieve's prices.
-fn Menu.most(self, sieve: Sieve) -> List<i128> {
-  sieve.prices.map(each_price => @parts.map(part => value(each_price, part.paid)).max() else 0)
+// The headroom before a part is chosen from this menu, given the headroom after.
+fn Menu.headroom(self, prices: [Prices], after: [i128]) -> List<i128> {
+  proved require after.size == prices.size
+  claim result.size == prices.size and @fits(prices, result, after)
+
+  List.filled_by(prices.size, i => after[i] + @most(prices[i]))
 }
 
-// Tries a part from each menu. Returns false if the effort ran out.
-fn combine(edit sieve: Sieve, menus: [Menu], unpriced: [i128], width: Size) -> Bool {
-  var headroom = copy unpriced
-  for menu in menus {
-    sieve.spend(2 * (menu.parts.size + 5) * sieve.effort_to_value())
-    for i, most in menu.most(sieve) { headroom[i] += most }
+fn Menu.most(self, prices: Prices) -> i128 {
+  claim every part in @parts { result >= amounts(part.paid).worth(prices) }
+
+  @parts.map(part => value(prices, part.paid)).max() else 0
+}
+
+// Tries a part from each menu, and returns the plans that are left, or none if the effort ran out.
+fn combine(
+  edit sieve: Sieve,
+  menus: [Menu],
+  unpriced: List<i128>,
+  width: Size,
+  season: ProofOnly<SeasonBasis>,
+) -> Shortlist? {
+  proved require unpriced.size == sieve.prices.size and has_cover_of(sieve, season)
+  claim sieve.follows(old sieve)
+  claim if result is some(last) {
+    last.headroom == unpriced
+      and sieve.vouches_for(last)
+      and has_combined(sieve, season, menus, last)
   }
 
-  var ready = Shortlist { headroom }
-  sieve.begin(edit ready)
-  for menu in menus {
-    most = menu.most(sieve)
-    var next = Shortlist { headroom: List.filled_by(most.size, i => ready.headroom[i] - most[i]) }
-    for part in menu.parts {
-      sieve.pass_on(ready, part, edit next, width)
-      if sieve.effort_left < 0 { return false }
+  var headrooms = List.filled(menus.size + 1, unpriced)
+  for at in reverse 0..menus.size {
+    invariant sieve.follows(old sieve)
+    invariant headrooms.size == menus.size + 1 and headrooms[menus.size] == unpriced
+    invariant every headroom in headrooms { headroom.size == unpriced.size }
+    invariant every later in at..menus.size {
+      menus[later].fits(sieve.prices, headrooms[later], headrooms[later + 1])
     }
 
-    sieve.narrow(edit next, width)
+    sieve.spend((menus[at].parts.size + 10) * sieve.effort_to_value())
+    headrooms[at] = menus[at].headroom(sieve.prices, headrooms[at + 1])
+  }
+
+  var ready = Shortlist { headroom: headrooms[0] }
+  sieve.begin(edit ready)
+  proof begins_combining(sieve, season, menus[..0], ready)
+  for at, menu in menus {
+    invariant sieve.follows(old sieve)
+      and sieve.vouches_for(ready)
+      and ready.headroom == headrooms[at]
+    invariant has_combined(sieve, season, menus[..at], ready)
+
+    next = try add_menu(edit sieve, ready, menu, headrooms[at + 1], width)
+    proof goes_on_combining(sieve, season, menus[..at + 1], ready, next)
     ready = next
   }
 
-  true
+  ready
+}
+
+fn add_menu(
+  edit sieve: Sieve,
+  ready: Shortlist,
+  menu: Menu,
+  headroom: List<i128>,
+  width: Size,
+) -> Shortlist? {
+  proved require menu.fits(sieve.prices, ready.headroom, headroom)
+  claim sieve.follows(old sieve)
+  claim if result is some(next) {
+    next.headroom == headroom
+      and sieve.vouches_for(next)
+      and every part in menu.parts { sieve.feeds(ready, amounts(part.paid), next) }
+  }
+
+  var next = Shortlist { headroom }
+  for done, part in menu.parts {
+    invariant sieve.follows(old sieve) and sieve.vouches_for(next) and next.headroom == headroom
+    invariant every i in 0..done { sieve.feeds(ready, amounts(menu.parts[i].paid), next) }
+
+    sieve.pass_on(ready, part, edit next, width)
+    if sieve.effort_left < 0 { return none }
+  }
+
+  sieve.narrow(edit next, width)
+  next
 }
 
 fn positions_in(trail: Frozen<Trail>, storms: Size) -> List<List<Size>> {

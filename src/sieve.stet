@@ -1,5 +1,8 @@
 // Keeps the partial plans that are worth going on with, and accounts for those that it drops.
+part sieve_proof
+
 import arrays
+import ./amounts { Amounts, amounts, more_is_worth_no_less, no_amounts, worth_adds_up }
 import ./cover { max_layers }
 import ./front { Front }
 import ./outlook { PerLayer }
@@ -43,6 +46,7 @@ pub type Sieve {
   pub readonly most_left_out: Int = 0,
   pub readonly effort_left: Int,
 }
+  claim @best_total >= 0 and not @order.is_empty() and every amount in @left { amount >= 0 }
 
 // Some plan recovers `best_total`, and none recovers over `at_most`, which no bound is below.
 pub fn Sieve.new(
@@ -52,6 +56,9 @@ pub fn Sieve.new(
   at_most: Int,
   effort: Int,
 ) -> Sieve {
+  require best_total >= 0, not bounds.is_empty(), every amount in left { amount >= 0 }
+  claim result.left == left and result.prices == bounds.map(bound => bound.prices)
+
   aim = at_most - 1 - (at_most - best_total) / 32
   Sieve {
     left,
@@ -66,7 +73,11 @@ pub fn Sieve.new(
   }
 }
 
-pub fn Sieve.spend(edit self, effort: Int) { @effort_left -= effort }
+pub fn Sieve.spend(edit self, effort: Int) {
+  claim identical(self, Sieve { ..old self, effort_left: @effort_left })
+
+  @effort_left -= effort
+}
 
 // The work of valuing one set of payments at all the prices.
 pub fn Sieve.effort_to_value(self) -> Int { @prices.size * @effort_per_price() }
@@ -75,21 +86,56 @@ fn Sieve.effort_per_price(self) -> Int { 3 + @layer_count }
 
 // Adds `extra` to each of the candidates in `from`, and offers it to the next shortlist.
 pub fn Sieve.pass_on(edit self, from: Shortlist, extra: Part, edit to: Shortlist, width: Size) {
-  for candidate in from.candidates {
-    var paid = candidate.part.paid
-    for i in 0..max_layers { paid[i] = min(paid[i] + extra.paid[i], @left[i]) }
+  proved require @vouches_for(to)
+  proved require leaves_room(@prices, from.headroom, amounts(extra.paid), to.headroom)
+  claim @follows(old self) and @vouches_for(to)
+  claim @keeps(old to, to) and @feeds(from, amounts(extra.paid), to)
 
-    if paid.sum() > @best_total {
-      @best_total = paid.sum()
-      @best_trail = join(candidate.part.trail, extra.trail)
+  for done, candidate in from.candidates {
+    invariant @follows(old self) and @vouches_for(to) and to.headroom == (old to).headroom
+    invariant (old to).candidates.is_prefix_of(to.candidates)
+    invariant every i in 0..done {
+      @has_placed(
+        to,
+        amounts(from.candidates[i].part.paid).plus(amounts(extra.paid), amounts(@left)),
+      )
     }
 
-    (at_most, promise) = @weigh(paid, to.headroom) else continue
-    part = Part { paid, trail: join(candidate.part.trail, extra.trail) }
-    to.candidates.push(Candidate { part, at_most, promise })
+    @offer(candidate.part, extra, edit to)
   }
 
+  proof placing_feeds(self, from, amounts(extra.paid), to)
+  proof adding_keeps(self, old to, to)
   if to.candidates.size > 2 * width + 1_000 { @narrow(edit to, width) }
+}
+
+fn Sieve.offer(edit self, part: Part, extra: Part, edit to: Shortlist) {
+  proved require @vouches_for(to)
+  claim @follows(old self) and @vouches_for(to) and to.headroom == (old to).headroom
+  claim (old to).candidates.is_prefix_of(to.candidates)
+  claim @has_placed(to, amounts(part.paid).plus(amounts(extra.paid), amounts(@left)))
+  claim every paid: Amounts {
+    if (old self).has_placed(old to, paid) { @has_placed(to, paid) }
+  }
+
+  var paid = part.paid
+  for i in 0..max_layers { paid[i] = min(paid[i] + extra.paid[i], @left[i]) }
+
+  prove paid.sum() == amounts(paid).total()
+  if paid.sum() > @best_total {
+    @best_total = paid.sum()
+    @best_trail = join(part.trail, extra.trail)
+  }
+
+  spec wanted = amounts(part.paid).plus(amounts(extra.paid), amounts(@left))
+  prove amounts(paid).covers(wanted)
+  (at_most, promise) = @weigh(paid, to.headroom) else {
+    proof less_has_the_limit(@prices, to.headroom, amounts(paid), @best_total, wanted, @best_total)
+    return
+  }
+
+  longer = Part { paid, trail: join(part.trail, extra.trail) }
+  to.candidates.push(Candidate { part: longer, at_most, promise })
 }
 
 // Returns a limit on the plans that begin with these payments, and how promising they are, unless
@@ -99,12 +145,24 @@ pub fn Sieve.pass_on(edit self, from: Shortlist, extra: Part, edit to: Shortlist
 // be used up. So the promise is the least share of any bound's room over `aim` that they still
 // have.
 fn Sieve.weigh(edit self, paid: PerLayer, headroom: [i128]) -> (Int, F64)? {
+  claim @follows(old self) and @best_total == old @best_total
+  claim is_limit(@prices, headroom, amounts(paid), result?.0 else @best_total)
+
   var at_most = Int.max_value(), promise = F64.infinity()
   @effort_left -= 20
   for rank in 0..@order.size {
+    invariant @order == old @order
+    invariant if rank == 0 {
+      at_most == Int.max_value()
+    } else {
+      is_limit(@prices, headroom, amounts(paid), at_most)
+    }
+
     i = @order[rank]
     @effort_left -= @effort_per_price()
     limit = Int((value(@prices[i], paid) + headroom[i]) / full_price)
+    prove amounts(paid).worth(@prices[i]) + headroom[i] < full_price * (limit + 1)
+    prove is_limit(@prices, headroom, amounts(paid), max(limit, @best_total))
     if limit <= @best_total {
       @order.swap(rank, rank / 2)
       return none
@@ -119,12 +177,19 @@ fn Sieve.weigh(edit self, paid: PerLayer, headroom: [i128]) -> (Int, F64)? {
 
 // Keeps up to `width` candidates that no other matches or beats in every layer.
 pub fn Sieve.narrow(edit self, edit list: Shortlist, width: Size) {
+  proved require @vouches_for(list)
+  claim @follows(old self) and @vouches_for(list) and @keeps(old list, list)
+
   var offered = replace(edit list.candidates, []), kept = Front(@layer_count)
   offered.sort_by(candidate => (-candidate.promise, -candidate.part.paid.sum()))
   @effort_left -= 200 + 200 * offered.size
   if offered.size > width { list.candidates = @pick_varied(offered, edit kept, width) }
 
-  for candidate in offered {
+  for done, candidate in offered {
+    invariant @follows(old self) and @vouches_for(list) and list.headroom == (old list).headroom
+    invariant kept.members == list.candidates.map(each => each.part.paid)
+    invariant @accounts_for(offered[..done], list.candidates)
+
     is_full = list.candidates.size >= width or @is_spent_by(kept)
     if candidate.at_most <= @best_total or (is_full and candidate.at_most <= @most_left_out) {
       continue
@@ -140,6 +205,7 @@ pub fn Sieve.narrow(edit self, edit list: Shortlist, width: Size) {
   }
 
   @effort_left -= effort_of_visit * kept.visits
+  proof narrowing_keeps(self, old list, list)
 }
 
 fn Sieve.is_spent_by(self, kept: Front) -> Bool { effort_of_visit * kept.visits > @effort_left }
@@ -152,8 +218,19 @@ fn Sieve.pick_varied(
   edit kept: Front,
   width: Size,
 ) -> List<Candidate> {
+  proved require kept.members.is_empty()
+  claim @follows(old self) and kept.members == result.map(each => each.part.paid)
+  claim every each in result {
+    any candidate in offered { identical(each, candidate) }
+  }
+
   var picked = List<Candidate>()
   for candidate in offered {
+    invariant kept.members == picked.map(each => each.part.paid)
+    invariant every each in picked {
+      any other in offered { identical(each, other) }
+    }
+
     if picked.size >= width or @is_spent_by(kept) { break }
     nearly = arrays.map(candidate.part.paid, amount => amount - @spacing)
     if candidate.at_most > @best_total and not kept.matches_or_beats(nearly) {
@@ -168,6 +245,17 @@ fn Sieve.pick_varied(
 
 // Offers the plan that has no windows yet.
 pub fn Sieve.begin(edit self, edit list: Shortlist) {
-  (at_most, promise) = @weigh([0; max_layers], list.headroom) else return
-  list.candidates.push(Candidate { part: Part {}, at_most, promise })
+  proved require @vouches_for(list)
+  claim @follows(old self) and @vouches_for(list) and list.headroom == (old list).headroom
+  claim every mark: Int {
+    if mark >= @accounted() { list.serves(@prices, mark, no_amounts()) }
+  }
+
+  @offer(Part {}, Part {}, edit list)
+  spec nothing = amounts(Part {}.paid)
+  prove every mark: Int {
+    if mark >= @accounted() { list.serves(@prices, mark, no_amounts()) }
+  } by {
+    placed_is_served(self, list, nothing.plus(nothing, amounts(@left)), mark, no_amounts())
+  }
 }
