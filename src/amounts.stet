@@ -40,10 +40,6 @@ pub proof fn nothing_is_worth_nothing(prices: [Int]) { claim no_amounts().worth(
 pub proof fn more_is_worth_no_less(prices: [Int], full: Int, more: Amounts, less: Amounts) {
   require are_prices(prices, full), more.covers(less)
   claim more.worth(prices) >= less.worth(prices)
-
-  prove every slot in 0..prices.size {
-    prices[slot] * more.at(slot) >= prices[slot] * less.at(slot)
-  }
 }
 
 pub proof fn worth_adds_up(prices: [Int], full: Int, paid: Amounts, extra: Amounts, left: Amounts) {

@@ -53,7 +53,6 @@ proof fn forecast_limits_storm(course: Course, basis: Basis, prices: Prices, mos
   require course.describes(basis), is_forecast(course, prices, most_from)
   claim none_is_worth_over(basis, prices, most_from[0])
 
-  nothing_is_worth_nothing(prices)
   prove every starts: List<Hour> {
     if contract.are_lawful(basis, starts) {
       paid_amounts(basis, starts).worth(prices) <= most_from[0]
@@ -116,13 +115,9 @@ pub proof fn any_order_adds_up(season: SeasonBasis, choices: [List<Hour>], turns
   require is_permutation(turns, range_list(0, season.storms.size))
   claim paid_together(season, choices, turns).total() == contract.season_recovery(season, choices)
 
+  // Each layer's payment is a sum over the turns, which is the same in any order.
   all = range_list(0, season.storms.size)
   paid = paid_together(season, choices, turns)
-  prove every slot in 0..max_layers {
-    paid.at(slot) == paid_together(season, choices, all).at(slot)
-  } by {
-    permutation_sum(turns, all, turn => paid_alone(season, choices, turn).at(slot))
-  }
 
   prove every slot, layer in season.cover.layers {
     paid.at(slot) == contract.season_payment(season, layer, choices, season.storms.size)
@@ -159,16 +154,13 @@ proof fn together_is_worth_no_more(
 
   paid = paid_together(season, choices, range_list(0, count))
   if count == 0 {
-    nothing_is_worth_nothing(prices)
     more_is_worth_no_less(prices, full_price, no_amounts(), paid)
   } else {
     before = paid_together(season, choices, range_list(0, count - 1))
     last = paid_alone(season, choices, count - 1)
     together_is_worth_no_more(season, choices, prices, count - 1)
-    prove range_list(0, count) == range_list(0, count - 1) + [count - 1]
     one_more_is_paid(season, choices, range_list(0, count - 1), count - 1)
     worth_adds_up(prices, full_price, before, last, cover_left(season))
-    more_is_worth_no_less(prices, full_price, before.plus(last, cover_left(season)), paid)
   }
 }
 

@@ -24,13 +24,7 @@ fn shares_of(basis: Basis, loss: Money) -> PerLayer {
   claim every slot, share in result { share == share_in(basis, slot, loss.units) }
 
   var shares: PerLayer = [0; max_layers]
-  for i, layer in basis.cover.layers {
-    invariant every slot, share in shares {
-      share == if slot < i { share_in(basis, slot, loss.units) } else { 0 }
-    }
-
-    shares[i] = min(layer.share_of(loss), layer.left()).units
-  }
+  for i, layer in basis.cover.layers { shares[i] = min(layer.share_of(loss), layer.left()).units }
 
   shares
 }

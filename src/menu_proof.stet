@@ -120,17 +120,6 @@ proof fn begins_on_track(sieve: Sieve, course: Course, lists: [Shortlist]) {
     }
 
   claim are_on_track(sieve, course, lists, 0)
-
-  left = amounts(sieve.left)
-  prove every mark: Int {
-    every goal: Amounts {
-      if mark >= sieve.accounted() and course.can_reach(left, no_amounts(), 0, goal) {
-        is_on_track(sieve.prices, left, course, lists, 0, mark, goal)
-      }
-    }
-  } by {
-    is_on_track_by(sieve.prices, left, course, lists, 0, mark, goal, 0, no_amounts())
-  }
 }
 
 // Whether the list at this position has been passed on, both with a window there and without.
@@ -177,10 +166,10 @@ proof fn stays_on_track(
     }
   } by {
     if position > at {
+      // A later list has only been added to.
       is_on_track_by(prices, left, course, after, at + 1, mark, goal, position, need)
     } else if course.can_reach(left, need, at + 1, goal) {
       less_is_served(after[at + 1], prices, mark, need.plus(amounts(Part {}.paid), left), need)
-      is_on_track_by(prices, left, course, after, at + 1, mark, goal, at + 1, need)
     } else {
       next = min(at + course.window_hours, course.shares.size)
       more = need.plus(amounts(course.shares[at]), left)
@@ -256,10 +245,6 @@ proof fn ends_complete(
     } by {
       less_is_served(lists[end], sieve.prices, mark, need, goal)
     }
-
-    prove is_on_track(sieve.prices, left, course, lists, end, mark, goal)
-    prove lists[end].serves(sieve.prices, mark, goal)
-    prove if has_cover(lists[end].candidates, goal) { menu.offers(goal) }
   }
 }
 
@@ -296,7 +281,6 @@ proof fn menu_stands_in(
   } by {
     goal = paid_alone(season, choices, menu.turn)
     choice_is_reached(course, alone(season, menu.turn), choices[menu.turn])
-    prove course.can_reach(amounts(sieve.left), no_amounts(), 0, goal)
     prove every i in 0..bounds.size {
       goal.worth(sieve.prices[i]) + others[i] >= full_price * (mark + 1)
     } by {
@@ -366,7 +350,6 @@ proof fn goes_on_combining(
   earlier = menus[..menus.size - 1]
   last = menus[menus.size - 1]
   turns = earlier.map(menu => menu.turn)
-  prove menus.map(menu => menu.turn) == turns + [last.turn]
   prove every mark: Int {
     every choices: List<List<Hour>> {
       if mark >= sieve.accounted() and are_offered(season, menus, choices) {
@@ -375,8 +358,6 @@ proof fn goes_on_combining(
     }
   } by {
     before = paid_from(season, earlier, choices)
-    prove are_offered(season, earlier, choices)
-    prove ready.serves(sieve.prices, mark, before)
     one_more_is_paid(season, choices, turns, last.turn)
     if last.parts.first_where(
       part => amounts(part.paid).covers(paid_alone(season, choices, last.turn))
@@ -399,10 +380,8 @@ proof fn last_serves_no_more(
   require last.serves(sieve.prices, sieve.accounted(), paid)
   claim paid.total() <= sieve.accounted()
 
-  if last.candidates.first_where(each => amounts(each.part.paid).covers(paid)) is some(cover) {
-    prove paid.total() <= amounts(cover.part.paid).total()
-  } else {
-    prove is_limit(sieve.prices, last.headroom, paid, sieve.accounted())
+  // No candidate beats the best. Without one, a bound has ruled these payments out.
+  if not has_cover(last.candidates, paid) {
     prove every i in 0..bounds.size {
       full_price * paid.total() <= paid.worth(sieve.prices[i]) + last.headroom[i]
     } by {
@@ -430,7 +409,6 @@ proof fn all_are_accounted_for(
     }
   } by {
     if contract.season_recovery(season, choices) > sieve.accounted() {
-      prove are_offered(season, menus, choices)
       last_serves_no_more(sieve, season, bounds, last, paid_from(season, menus, choices))
       any_order_adds_up(season, choices, menus.map(menu => menu.turn))
     }

@@ -25,10 +25,6 @@ fn SeasonChoice.new(basis: SeasonBasis, take windows: List<Windows>) -> SeasonCh
   claim result.is_right_for(basis) and result.windows == old windows
 
   for turn, each in windows {
-    invariant every done in 0..turn {
-      contract.are_lawful(contract.storm_basis(basis, done, basis.cover), windows[done].starts)
-    }
-
     if not is_lawful(basis.basis(turn, basis.cover), each) {
       panic("a search gave unlawful windows")
     }

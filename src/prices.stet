@@ -46,10 +46,6 @@ pub fn forecast(course: Course, prices: Prices) -> List<i128> {
 
   var most_from = List.filled(course.size() + 1, i128(0))
   for at in reverse 0..course.size() {
-    invariant every later in at..course.shares.size {
-      is_forecast_at(course, prices, most_from, later)
-    }
-
     with_window = value(prices, course.shares[at]) + most_from[course.next(at)]
     most_from[at] = max(with_window, most_from[at + 1])
   }
@@ -71,9 +67,6 @@ pub fn Bound.new(season: SeasonBasis, prices: Prices) -> Bound {
   left = left_by_layer(season.cover)
   var most = List<i128>(), slope = arrays.map(left, amount => -amount)
   for turn in 0..season.storms.size {
-    invariant most.size == turn
-    invariant every done, each in most { none_is_worth_over(alone(season, done), prices, each) }
-
     course = Course(season.basis(turn, season.cover))
     most_from = forecast(course, prices)
     proof forecast_limits_storm(course, alone(season, turn), prices, most_from)

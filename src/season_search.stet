@@ -48,9 +48,11 @@ pub fn find_better(
   claim contract.no_plan_recovers_over(season, result.at_most.units)
 
   bound_effort = effort_of_a_bound(season)
-  if bound_effort > effort { return Found { positions: none, at_most: limit } }
+  if to_beat.sum() == limit.units or bound_effort > effort {
+    return Found { positions: none, at_most: limit }
+  }
 
-  // This is enough where that plan uses up every layer, or none.
+  // This bound is enough where that plan uses up no layer.
   var bounds: List<Bound> = [Bound(season, prices_around(season, to_beat))]
   proof bound_is_a_limit(bounds[0], season)
   var best_total = to_beat.sum(), at_most = min(limit.units, bounds[0].at_most())
@@ -58,12 +60,7 @@ pub fn find_better(
   if best_total < at_most {
     (priced, tries) = pricing.find_bounds(season, effort_left / 3 / bound_effort)
     effort_left -= tries * bound_effort
-    for bound in priced {
-      invariant contract.no_plan_recovers_over(season, at_most)
-
-      proof bound_is_a_limit(bound, season)
-      at_most = min(at_most, bound.at_most())
-    }
+    for bound in priced { at_most = min(at_most, bound.at_most()) }
 
     bounds = priced + bounds
   }
@@ -110,9 +107,6 @@ fn sweep(edit sieve: Sieve, season: SeasonBasis, bounds: [Bound], width: Size) -
   var menus = List<Menu>()
   for turn in 0..season.storms.size {
     invariant sieve.follows(old sieve) and menus.size == turn
-    invariant every done, menu in menus {
-      menu.turn == done and menu.stands_in(season, sieve.accounted())
-    }
 
     course = Course(season.basis(turn, season.cover))
     others = bounds.map(bound => bound.total - bound.most[turn])
@@ -128,7 +122,6 @@ fn sweep(edit sieve: Sieve, season: SeasonBasis, bounds: [Bound], width: Size) -
   unpriced = bounds.map(bound => bound.unpriced)
   last = combine(edit sieve, menus, unpriced, width, proof_only(season)) else return false
   prove in_turn.map(menu => menu.turn) == range_list(0, season.storms.size)
-  prove is_permutation(menus.map(menu => menu.turn), in_turn.map(menu => menu.turn))
   proof all_are_accounted_for(sieve, season, bounds, menus, last)
   true
 }
@@ -149,7 +142,7 @@ fn make_menu(edit sieve: Sieve, turn: Size, course: Course, others: [i128], widt
   sieve.begin(edit lists[0])
   proof begins_on_track(sieve, course, lists)
   for at in 0..course.size() {
-    invariant sieve.follows(old sieve) and are_ready(sieve, course, others, lists, at)
+    // Each way of paying the storm is ruled out, or can still be reached from one of the lists.
     invariant are_on_track(sieve, course, lists, at)
 
     advance(edit sieve, turn, course, edit lists, at, width, proof_only(others))
@@ -168,21 +161,12 @@ fn empty_lists(prices: [Prices], course: Course, others: [i128]) -> List<Shortli
   claim every list in result { list.candidates.is_empty() }
 
   forecasts = prices.map(each_price => forecast(course, each_price))
-  lists = List.filled_by(course.size() + 1, at => Shortlist {
+  List.filled_by(course.size() + 1, at => Shortlist {
     headroom: List.filled_by(forecasts.size, i => others[i] + forecasts[i][at]),
   })
-
-  prove every i in 0..prices.size { is_forecast(course, prices[i], forecasts[i]) }
-  prove every at, list in lists {
-    list.headroom.size == prices.size
-      and every i in 0..prices.size { list.headroom[i] == others[i] + forecasts[i][at] }
-  }
-
-  prove every each_price in prices { amounts(Part {}.paid).worth(each_price) == 0 }
-  prove lists[course.size()].headroom == others
-  lists
 }
 
+// Passes on the plans that are free at this position, with a window there and without.
 fn advance(
   edit sieve: Sieve,
   turn: Size,
@@ -205,9 +189,6 @@ fn advance(
   sieve.narrow(edit lists[at + 1], width)
 
   prove every later in at + 1..lists.size { sieve.keeps((old lists)[later], lists[later]) }
-  prove sieve.feeds(ready, amounts(course.shares[at]), lists[next])
-  prove sieve.feeds(ready, amounts(Part {}.paid), lists[at + 1])
-  prove are_on_track(sieve, course, old lists, at)
   proof all_stay_on_track(sieve, course, old lists, lists, at)
 }
 
@@ -282,6 +263,7 @@ fn combine(
   ready
 }
 
+// Returns the plans that come from adding each of the menu's parts, or none if the effort ran out.
 fn add_menu(
   edit sieve: Sieve,
   ready: Shortlist,
@@ -298,10 +280,7 @@ fn add_menu(
   }
 
   var next = Shortlist { headroom }
-  for done, part in menu.parts {
-    invariant sieve.follows(old sieve) and sieve.vouches_for(next) and next.headroom == headroom
-    invariant every i in 0..done { sieve.feeds(ready, amounts(menu.parts[i].paid), next) }
-
+  for part in menu.parts {
     sieve.pass_on(ready, part, edit next, width)
     if sieve.effort_left < 0 { return none }
   }

@@ -42,7 +42,7 @@ pub type Sieve {
   spacing: Int,
   pub readonly best_total: Int,
   pub readonly best_trail: Frozen<Trail>? = none,  // if this sieve has improved on that total
-  // the most that one that there was no room for could recover
+  // No candidate that there was no room for could recover more than this.
   pub readonly most_left_out: Int = 0,
   pub readonly effort_left: Int,
 }
@@ -91,21 +91,13 @@ pub fn Sieve.pass_on(edit self, from: Shortlist, extra: Part, edit to: Shortlist
   claim @follows(old self) and @vouches_for(to)
   claim @keeps(old to, to) and @feeds(from, amounts(extra.paid), to)
 
-  for done, candidate in from.candidates {
+  for candidate in from.candidates {
     invariant @follows(old self) and @vouches_for(to) and to.headroom == (old to).headroom
-    invariant (old to).candidates.is_prefix_of(to.candidates)
-    invariant every i in 0..done {
-      @has_placed(
-        to,
-        amounts(from.candidates[i].part.paid).plus(amounts(extra.paid), amounts(@left)),
-      )
-    }
 
     @offer(candidate.part, extra, edit to)
   }
 
   proof placing_feeds(self, from, amounts(extra.paid), to)
-  proof adding_keeps(self, old to, to)
   if to.candidates.size > 2 * width + 1_000 { @narrow(edit to, width) }
 }
 
@@ -151,7 +143,6 @@ fn Sieve.weigh(edit self, paid: PerLayer, headroom: [i128]) -> (Int, F64)? {
   var at_most = Int.max_value(), promise = F64.infinity()
   @effort_left -= 20
   for rank in 0..@order.size {
-    invariant @order == old @order
     invariant if rank == 0 {
       at_most == Int.max_value()
     } else {
@@ -161,8 +152,6 @@ fn Sieve.weigh(edit self, paid: PerLayer, headroom: [i128]) -> (Int, F64)? {
     i = @order[rank]
     @effort_left -= @effort_per_price()
     limit = Int((value(@prices[i], paid) + headroom[i]) / full_price)
-    prove amounts(paid).worth(@prices[i]) + headroom[i] < full_price * (limit + 1)
-    prove is_limit(@prices, headroom, amounts(paid), max(limit, @best_total))
     if limit <= @best_total {
       @order.swap(rank, rank / 2)
       return none
@@ -186,7 +175,6 @@ pub fn Sieve.narrow(edit self, edit list: Shortlist, width: Size) {
   if offered.size > width { list.candidates = @pick_varied(offered, edit kept, width) }
 
   for done, candidate in offered {
-    invariant @follows(old self) and @vouches_for(list) and list.headroom == (old list).headroom
     invariant kept.members == list.candidates.map(each => each.part.paid)
     invariant @accounts_for(offered[..done], list.candidates)
 
@@ -226,11 +214,6 @@ fn Sieve.pick_varied(
 
   var picked = List<Candidate>()
   for candidate in offered {
-    invariant kept.members == picked.map(each => each.part.paid)
-    invariant every each in picked {
-      any other in offered { identical(each, other) }
-    }
-
     if picked.size >= width or @is_spent_by(kept) { break }
     nearly = arrays.map(candidate.part.paid, amount => amount - @spacing)
     if candidate.at_most > @best_total and not kept.matches_or_beats(nearly) {

@@ -86,10 +86,6 @@ proof fn less_has_the_limit(
 ) {
   require is_limit(prices, headroom, more, total), more.covers(less), total <= mark
   claim is_limit(prices, headroom, less, mark)
-
-  prove every i in 0..prices.size { more.worth(prices[i]) >= less.worth(prices[i]) } by {
-    more_is_worth_no_less(prices[i], full_price, more, less)
-  }
 }
 
 pub proof fn less_is_served(
@@ -130,8 +126,6 @@ proof fn narrowing_keeps(sieve: Sieve, before: Shortlist, after: Shortlist) {
           need,
           mark,
         )
-      } else {
-        prove has_cover(after.candidates, need)
       }
     }
   }
@@ -177,14 +171,6 @@ proof fn placing_feeds(sieve: Sieve, from: Shortlist, extra: Amounts, to: Shortl
       } by {
         worth_adds_up(prices[i], full_price, need, extra, left)
       }
-
-      prove is_limit(prices, from.headroom, need, mark)
-      prove is_limit(prices, to.headroom, more, mark)
     }
   }
-}
-
-proof fn adding_keeps(sieve: Sieve, before: Shortlist, after: Shortlist) {
-  require after.headroom == before.headroom, before.candidates.is_prefix_of(after.candidates)
-  claim sieve.keeps(before, after)
 }

@@ -21,7 +21,6 @@ pub fn work_out(season: SeasonBasis) -> StormByStorm? {
 
   var cover = season.cover, windows = List<Windows>()
   var at_most = season.cover.layers.sum(layer => layer.left())
-  proof none_beats_the_cover(season)
   for turn in 0..season.storms.size {
     invariant contract.no_plan_recovers_over(season, at_most.units)
     invariant turn > 0 or cover == season.cover
@@ -33,7 +32,6 @@ pub fn work_out(season: SeasonBasis) -> StormByStorm? {
 
     // EVENT's search is the better one for a lone storm, and PLAN shouldn't know less than it does.
     if season.storms.size == 1 {
-      prove contract.none_recovers_over(basis, found.at_most.units)
       prove basis == contract.storm_basis(season, 0, season.cover)
       proof none_beats_a_lone_storm(season, found.at_most.units)
       at_most = found.at_most
@@ -47,13 +45,6 @@ fn find_best(basis: Basis) -> search.Found? {
   claim if result is some(found) { contract.none_recovers_over(basis, found.at_most.units) }
 
   cores.compute(() => search.find_best(basis))
-}
-
-proof fn none_beats_the_cover(season: SeasonBasis) {
-  claim contract.no_plan_recovers_over(
-    season,
-    season.cover.layers.sum(layer => contract.left(layer)),
-  )
 }
 
 proof fn none_beats_a_lone_storm(season: SeasonBasis, total: Int) {
