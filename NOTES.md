@@ -1,7 +1,7 @@
 # Notes
 
 ## Open questions about the spec
-None.
+- An ordinary season is meant to get "the best" within a few seconds, but a rare one can't have both: about 1 in 1,000 of those whose layers are all near their yearly limits. The time wins, and the reply says that the search was cut short. Would you rather wait longer for those?
 
 ## Rules that must always hold
 1. A storm's windows never overlap.
@@ -34,7 +34,7 @@ None.
 - A plan never recovers less than storm by storm, which is EVENT and `CONFIRM 1` on each open storm in the order of STORMS. If it recovers no more, it has exactly those windows. Otherwise each of its windows pays something and starts at a loss unless the next is in the way, and a storm has no window only if none would pay anything at its turn. The same losses and cover always give the same plan.
 - PLAN takes no more than a few seconds beyond what those EVENTs would, and doesn't hold up other analysts. An ordinary season, of up to twenty storms with 200 hourly losses each on four layers, gets "the best".
 - PLAN is refused as `missing` with no season in use, or no open storm. BOOK is refused as `usage` without a season's name, and as `missing` if there's no plan, the plan is for another season, or the season is gone.
-- BOOK is refused as `stale` if the length of window, the cover, which storms are open, or the hours and amounts of their losses aren't as they were at PLAN. The losses' references don't matter, and BOOK works again if the change is undone. A refused BOOK keeps the plan.
+- BOOK is refused as `stale` if the length of window, the cover, which storms are open, or the hours and amounts of their losses aren't as they were at PLAN. The losses' references don't matter, and BOOK works again if the change is undone. It's refused as `full` if memory is short, as CONFIRM is. A refused BOOK keeps the plan.
 - A plan lasts until it's booked, the connection ends, or that connection sends PLAN, NEW or USE, even one that fails. Event mode and a plan don't end each other, and after BOOK event mode is out of date.
 - A mistyped command leaves the season in use, and keeps event mode and any plan. Until the next EVENT, a CONFIRM that names no storm is then refused as `usage`. Outside event mode, CONFIRM is refused as `missing`, typo or not. A refused CONFIRM keeps event mode and its choices.
 - Confirming is final. A confirmed storm can't gain or lose a loss, and only DROP removes it.

@@ -1,6 +1,6 @@
 # Storm Loss Window Console
 
-A TCP console that groups timed storm losses into contract events and passes them through layers of reinsurance. It finds the windows that recover the most for a storm, lets you try others, and books the one that you confirm against the year's cover.
+A TCP console that groups timed storm losses into contract events and passes them through layers of reinsurance. It finds the windows that recover the most for a storm, lets you try others, and books the one that you confirm against the year's cover. It can also plan a whole season's windows together, and book them at once.
 
 ## Running it
 
@@ -63,6 +63,24 @@ OK confirmed ida: choice 1 recovers 48,000,000.00 and retains 20,000,000.00
 OK choice 1 recovers 20,000,000.00 and retains 30,000,000.00 (the best)
 ```
 
+## Planning a season
+
+One storm's best can spend cover that a later one needs. With the same layers, say that ida loses 15m at hour 100, 15m at 150 and 30m at 200, and zoe loses 30m at 900. Ida's best would use up the low layer, and zoe would get nothing.
+
+```
+> PLAN
+  storm       hours             loss            low            top      recovered       retained
+  ida         150-221  45,000,000.00  20,000,000.00  15,000,000.00  35,000,000.00  10,000,000.00
+  ida         outside  15,000,000.00           0.00           0.00           0.00  15,000,000.00
+  zoe         900-971  30,000,000.00  20,000,000.00           0.00  20,000,000.00  10,000,000.00
+  zoe         outside           0.00           0.00           0.00           0.00           0.00
+  total                90,000,000.00  40,000,000.00  15,000,000.00  55,000,000.00  35,000,000.00
+  cover left                                   0.00  15,000,000.00
+OK the plan recovers 55,000,000.00 and retains 35,000,000.00, 15,000,000.00 more than storm by storm (the best)
+> BOOK gulf
+OK booked 2 storms: the plan recovers 55,000,000.00 and retains 35,000,000.00
+```
+
 ## Commands
 
 ```
@@ -84,6 +102,8 @@ SCAN                                       in event mode, chart one window's rec
 CHOICES                                    in event mode, compare the choices so far
 CONFIRM choice [storm]                     in event mode, book a choice for good, if it's on this storm
 LEAVE                                      leave event mode
+PLAN                                       find the windows that recover the most for all the open storms
+BOOK season                                confirm every storm in the plan, for good
 REPORT storm                               show how a confirmed storm was settled
 HELP                                       show this list
 QUIT                                       close the connection
@@ -100,6 +120,9 @@ QUIT                                       close the connection
 - `CONFIRM 1 ida` is refused as `missing` if event mode is on another storm. After an `ERR unknown` in event mode, CONFIRM has to name its storm, until the next EVENT.
 - Event mode keeps the figures that it began with. If a change since EVENT means that CONFIRM would be refused, TRY, SCAN and CHOICES add the line `stale: these figures are out of date` before their OK.
 - The search has a quota of work, which lasts for about a second or two. It can run out on a storm that goes on for weeks, when layers are close to their yearly limits. Then the reply says "the best found", and gives a total that no lawful choice can exceed.
+- PLAN pays the open storms in the order in which STORMS lists them, each from what the earlier ones left, and saves nothing. *Storm by storm* is what EVENT and `CONFIRM 1` on each of them would recover.
+- PLAN takes as long as those EVENTs, and then its own search has a quota of two or three seconds. Twenty storms with 200 hourly losses each on four layers usually take under a tenth of a second. **A few such seasons are still cut short,** when several layers are close to their yearly limits at once: 5 of 6,000 were, in a trial in which most were made to be hard. Each of those plans was within 0.6% of the limit that it gave.
+- BOOK is refused as `stale` if the length of window, the cover, the open storms or their losses have changed since PLAN.
 
 ## What's proved
 
@@ -117,15 +140,23 @@ The proofs cover any layers, losses and windows. They take the store's word for 
 - If the server finds a choice to be the best, no lawful choice recovers more. If the search is cut short, no lawful choice recovers more than the total that it gives. How often it finds the best, and how close it comes otherwise, are only tested.
 - Any lawful choice can be tried, if each of its windows holds some loss. A choice's number never comes to mean other windows, until event mode ends.
 - SCAN works out the same loss and recovery for each start as trying that start does, lists no start before the first loss, and leaves out no lawful start that holds a loss.
-- No command asks the store for a change, except NEW, DROP, LAYER, UNLAYER, LOSS, UNLOSS, CONFIRM and the END of a batch. Those only succeed once the store has said that the change is saved.
+- No command asks the store for a change, except NEW, DROP, LAYER, UNLAYER, LOSS, UNLOSS, CONFIRM, BOOK and the END of a batch. Those only succeed once the store has said that the change is saved.
+
+**Plans**
+- A plan works on each of the season's open storms once, with all of its saved losses, the season's length of window and the cover that's left. Their order is only tested.
+- Each storm's figures are what the contract gives for its windows, from the cover that the storm before it left, so they're the same as trying and confirming would give. The recovered and retained amounts add up exactly to the open storms' losses.
+- If the server finds a plan to be the best, no lawful windows for the open storms recover more in all. If the search is cut short, none recover more than the total that it gives. How often it finds the best is only tested.
+- A plan's windows are lawful. That's checked on every PLAN, and it's only tested that they pass.
+- A plan never recovers less than the windows that were found storm by storm, and has exactly those if it recovers no more. That they're the ones that EVENT would offer is only tested.
 
 **Confirming, and what's saved**
 - CONFIRM books the choice that it names, with the figures that were worked out for it. A booking changes nothing else but the cover. Unless the store fails or memory is short, the booking is accepted exactly when the storm is still open, and the length of window, the storm's losses and the cover are as they were at EVENT.
 - The check behind the `stale` line finds figures out of date exactly when booking them would be refused, apart from a failing store or short memory. That TRY, SCAN and CHOICES then print the line is only tested.
 - A CONFIRM that names a storm never books another. A refused CONFIRM keeps event mode and its choices. Reading the name, and noticing a typo that makes it necessary, are only tested.
+- BOOK books the connection's plan, and only if it names that plan's season. One change settles all of the plan's storms with the figures that were worked out for them, or none, and changes nothing else but the cover. It's only accepted if the length of window, the cover, the open storms and their losses are as they were at PLAN. A refused BOOK keeps the plan. That it works again once a change is undone, and when a plan ends, are only tested.
 - A loss that's accepted is saved under its reference, and sending it again changes nothing. A batch that's accepted has all its losses saved, and changes nothing else.
 - These hold for every change, including any command that's added later:
-  - A new settlement has no window that starts before its storm's first loss. It's what the contract gives, to the cent, for windows of the season's length, the storm's saved losses and the cover that was left. Each layer then has that much less.
+  - A new settlement has no window that starts before its storm's first loss. It's what the contract gives, to the cent, for windows of the season's length, the storm's saved losses and the cover that was left. Each layer then has that much less. Storms that are booked together are each paid from what the one before left.
   - A season never comes to have two storms that differ only in case, unless it was saved with both.
   - A confirmed storm's settlement and losses never change, and nor do the terms of its season's layers or the length of window, short of dropping the season. So a storm is booked only once.
 
@@ -138,9 +169,10 @@ That a confirmed storm's settlement, losses and terms never change is also check
 ## What's only tested
 
 - That the search finds the best windows within its quota, and which it offers when several tie. It's compared with trying every lawful choice on thousands of storms, which go up to 16 layers or 40 losses, and include some at each end of the season and some that last all of it. It also has to finish on year-long storms that have room for five or six windows.
+- That PLAN finds the best windows within its quota, and that each pays something, starts at a loss unless the next is in the way, and passes no storm over. It's compared with trying every lawful choice on thousands of small seasons. It also has to finish on 120 seasons of twenty storms, and on the largest ones, and to end in time without holding up a colleague when it's cut short.
 - Reading commands and batches, keeping track of the season in use, passing each command's arguments on, and printing. That includes putting each figure in its place, and the words "the best".
 - What NEW, DROP, LAYER, UNLAYER and UNLOSS do beyond the rules above, that a valid loss is accepted, and the totals in STORMS.
-- Analysts who act at the same time, such as two who confirm, or one who enters a loss as another confirms.
+- Analysts who act at the same time, such as two who confirm or book, or one who enters a loss as another confirms.
 - That whatever was answered OK survives a crash, a power failure or a failing disk.
 - That a storm that was confirmed with an early window, before those were forbidden, still opens as it was booked, and that a season that was saved with both spellings of a storm still works.
 - That a server that's short of memory says so, even to six analysts who submit at once, and can still drop any season.

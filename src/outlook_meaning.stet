@@ -3,7 +3,7 @@ part of outlook
 
 // Whether these are the losses at each start from `first` on, which are all lawful, and no other
 // lawful start holds any.
-pub spec fn are_losses_by_start(basis: Basis, first: Int, losses: [Money]) -> Bool {
+spec fn are_losses_by_start(basis: Basis, first: Int, losses: [Money]) -> Bool {
   0 <= first
     and first + losses.size <= hours_in_season
     and (every at, loss in losses { loss.units == contract.loss_from(basis, first + at) })
