@@ -6,7 +6,6 @@
 // So any prices give a limit, and the right ones give one that's close.
 part bound_proof
 
-import arrays
 import ./amounts {
   Amounts, amounts, more_is_worth_no_less, no_amounts, nothing_is_worth_nothing, total_is_limited,
   worth_adds_up,
@@ -65,7 +64,9 @@ pub fn Bound.new(season: SeasonBasis, prices: Prices) -> Bound {
   claim result.holds_for(season)
 
   left = left_by_layer(season.cover)
-  var most = List<i128>(), slope = arrays.map(left, amount => -amount)
+  var most = List<i128>(), slope = left
+  for edit amount in slope { amount = -amount }
+
   for turn in 0..season.storms.size {
     course = Course(season.basis(turn, season.cover))
     most_from = forecast(course, prices)

@@ -1,7 +1,6 @@
 // Keeps the partial plans that are worth going on with, and accounts for those that it drops.
 part sieve_proof
 
-import arrays
 import ./amounts { Amounts, amounts, more_is_worth_no_less, no_amounts, worth_adds_up }
 import ./cover { max_layers }
 import ./front { Front }
@@ -215,7 +214,9 @@ fn Sieve.pick_varied(
   var picked = List<Candidate>()
   for candidate in offered {
     if picked.size >= width or @is_spent_by(kept) { break }
-    nearly = arrays.map(candidate.part.paid, amount => amount - @spacing)
+    var nearly = candidate.part.paid
+    for edit amount in nearly { amount -= @spacing }
+
     if candidate.at_most > @best_total and not kept.matches_or_beats(nearly) {
       kept.add(candidate.part.paid)
       picked.push(candidate)
