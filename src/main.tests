@@ -1082,3 +1082,16 @@ test "a season that was saved with both spellings of a storm keeps both" {
       .ends_with("OK confirmed zoe: choice 1 recovers 20,000,000.00 and retains 13,000,000.00")
   })
 }
+
+test "seasons that an earlier build saved can be planned and booked" {
+  with_old_data(() => {
+    expect send("ann", "USE split\nPLAN\nBOOK split")
+      .ends_with("OK booked 2 storms: the plan recovers 35,000,000.00 and retains 20,000,000.00")
+    expect send("ann", "REPORT Zoe").contains("OK Zoe recovered 15,000,000.00 ")
+
+    early = send("ann", "USE early\nREPORT ida")
+    expect send("ann", "LOSS c zoe 900 25m\nPLAN\nBOOK early")
+      .ends_with("OK booked 1 storm: the plan recovers 15,000,000.00 and retains 10,000,000.00")
+    expect send("ann", "USE early\nREPORT ida") == early
+  })
+}
