@@ -1,12 +1,12 @@
 # Notes
 
 ## Open questions about the spec
-None.
+- SPREAD's ticket makes each loss the amount divided by the hours, rounded to the cent. Where that isn't exact, equal losses would break rule 3: 100.00 over three hours would enter 99.99, and 0.05 over ten would enter 0.10, and could recover twice what was lost. So the rule wins, and the odd cents go one each to the earliest hours, as in 33.34, 33.33 and 33.33. Is that where you want them?
 
 ## Rules that must always hold
 1. A storm's windows never overlap.
 2. No loss counts toward two events, even if I send it twice.
-3. What I recover and what I retain add up to the losses that I entered, to the cent, and I never recover more than I lost.
+3. What I recover and what I retain add up to the losses that I entered, to the cent, and I never recover more than I lost. That includes a figure that I entered with SPREAD.
 4. No layer pays more for an event than its event limit, or more than it has left for the year.
 5. When the server calls a choice of windows the best, no lawful choice recovers more for that storm.
 6. Confirming a storm books exactly the figures that I was shown, once, and takes them from the cover for later storms. Trying windows changes nothing.
@@ -16,6 +16,8 @@ None.
 10. When the server calls a plan the best, no lawful windows for the open storms recover more in all.
 11. BOOK books all of a plan's storms or none, even after a crash or when a colleague confirms at the same moment.
 12. A plan's figures are exactly what trying and confirming its windows, one storm at a time in its order, would give. Planning changes nothing.
+13. A SPREAD enters all of its losses or none, even after a crash.
+14. Sending the same SPREAD twice in a row enters nothing more.
 
 ## Other rules
 - A season is one contract year, and all its storms have the same length of window.
@@ -39,6 +41,8 @@ None.
 - A mistyped command leaves the season in use, and keeps event mode and any plan. Until the next EVENT, a CONFIRM that names no storm is then refused as `usage`. Outside event mode, CONFIRM is refused as `missing`, typo or not. A refused CONFIRM keeps event mode and its choices.
 - Confirming is final. A confirmed storm can't gain or lose a loss, and only DROP removes it.
 - A loss's reference is unique in its season. Sending exactly the same loss again is accepted and changes nothing.
+- A SPREAD is accepted or refused just as a batch of its losses would be, but a refusal names no row. Like LOSS, it's refused as `usage` before the season is looked at. That includes a last hour before the first, and a reference that would be too long at any of its hours.
+- A SPREAD enters a loss for every hour, even one of 0.00 when there are fewer cents than hours. The hour in a reference has no leading zeros, however it was typed.
 - Names are case-sensitive, and have up to 40 letters, digits, or any of `- _ .`.
 - A loss is refused as `exists`, with the existing spelling, if its storm is new to the season and differs only in case from one that the season has, or from an earlier row of its batch. A spelling is free again once its last loss is removed.
 - A season that was saved with both spellings, before that was refused, keeps both as separate storms, for as long as each has a loss.
