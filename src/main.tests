@@ -973,6 +973,140 @@ test "whatever fails, a plan is booked whole or not at all" {
   })
 }
 
+// ## Spreading a figure
+
+fn with_two_layers(scenario: fn()) {
+  with_server(() => {
+    expect not send("ann", two_layers).contains("ERR")
+    scenario()
+  })
+}
+
+test "a spread enters a loss for each hour, and they survive a crash" {
+  with_two_layers(() => {
+    expect send("ann", "HELP").contains("  SPREAD reference storm first-hour last-hour amount  ")
+    expect send("ann", "SPREAD a ida 100 103 10m") == "OK entered 4 losses, and already had 0"
+
+    kill()
+    start([])
+    expect send("bo", "USE gulf").starts_with("OK")
+    expect send("bo", "LIST ida") == """
+        reference  hour        amount
+        a.100       100  2,500,000.00
+        a.101       101  2,500,000.00
+        a.102       102  2,500,000.00
+        a.103       103  2,500,000.00
+      OK 4 losses of 10,000,000.00 in all
+      """
+  })
+}
+
+test "a spread figure falls in more than one window" {
+  with_two_layers(() => {
+    expect send("ann", "SPREAD flood ida 100 219 60m") == "OK entered 120 losses, and already had 0"
+    expect send("ann", "LIST ida").count(" 500,000.00\n") == 120
+
+    best = send("ann", "EVENT ida")
+    expect row_labels(best) == ["100-171", "172-243", "outside", "total", "cover"]
+    expect best.ends_with("recovers 40,000,000.00 and retains 20,000,000.00 (the best)")
+    expect send("ann", "TRY 100").contains("OK choice 2 recovers 26,000,000.00 ")
+  })
+}
+
+test "what's recovered and retained adds up to a spread figure that doesn't divide exactly" {
+  with_server(() => {
+    expect not send("ann", "NEW gulf 72\nLAYER all 0 60 60").contains("ERR")
+    expect send("ann", "SPREAD a ida 1 3 100\nEVENT ida")
+      .ends_with("recovers 60.00 and retains 40.00 (the best)")
+    expect send("ann", "SPREAD b zoe 1 10 0.05\nEVENT zoe")
+      .ends_with("recovers 0.05 and retains 0.00 (the best)")
+    expect send("ann", "SPREAD b zoe 1 10 0.05") == "OK entered 0 losses, and already had 10"
+  })
+}
+
+test "a spread that's sent again enters only what's missing" {
+  with_two_layers(() => {
+    spread = "SPREAD a ida 100 103 10m"
+    expect send("ann", spread) == "OK entered 4 losses, and already had 0"
+    expect send("ann", spread) == "OK entered 0 losses, and already had 4"
+    expect send("ann", "spread a ida 0100 0103 10,000k") == "OK entered 0 losses, and already had 4"
+    expect send("ann", "UNLOSS a.101") == "OK removed loss a.101"
+    expect send("ann", spread) == "OK entered 1 loss, and already had 3"
+
+    before = send("ann", "LIST ida")
+    expect send("ann", "SPREAD a ida 100 103 20m")
+      == "ERR exists: there's already a different loss a.100"
+    expect send("ann", "LIST ida") == before
+  })
+}
+
+test "a spread that clashes enters nothing, and its refusal names no row" {
+  with_two_layers(() => {
+    expect send("ann", "LOSS b.202 ida 5 1m").starts_with("OK")
+    expect send("ann", "SPREAD b ida 200 203 4m")
+      == "ERR exists: there's already a different loss b.202"
+    expect send("ann", "SPREAD c Ida 300 301 2m")
+      == "ERR exists: there's already a storm ida, which differs from Ida only in case"
+    expect send("ann", "LIST ida").ends_with("OK 1 loss of 1,000,000.00 in all")
+  })
+}
+
+test "a spread needs a season, hours in order and references that fit" {
+  with_two_layers(() => {
+    long = "r".repeat(36)
+    for (arguments, why) in [
+      ("a ida 103 100 10m", "the last hour can't be before the first"),
+      ("a ida 8783 8784 2", "an hour is a whole number from 0 to 8783"),
+      ("a ida 100 10m", "SPREAD reference storm first-hour last-hour amount"),
+      ("{long} ida 999 1000 2m", "a reference is up to 40 characters, with its dot and hour"),
+      ("a/b ida 1 2 2m", "a name is up to 40 letters, digits, or any of - _ ."),
+    ] {
+      expect send("ann", "SPREAD {arguments}") == "ERR usage: {why}"
+    }
+
+    // The limit is on the whole figure, though each share would be within it.
+    expect send("ann", "SPREAD a ida 1 2 1001b").starts_with("ERR usage: an amount looks like")
+    expect send("ann", "STORMS").ends_with(" of 0.00 entered")
+
+    expect send("ann", "SPREAD {long} ida 998 999 2m") == "OK entered 2 losses, and already had 0"
+    one = "SPREAD one zoe 7 7 0.01"
+    expect send("ann", one) == "OK entered 1 loss, and already had 0"
+    expect send("ann", "LIST zoe") == """
+        reference  hour  amount
+        one.7         7    0.01
+      OK 1 loss of 0.01 in all
+      """
+
+    expect send("bo", one) == "ERR missing: choose a season first, with NEW or USE"
+    expect send("bo", "DROP gulf").starts_with("OK")
+    expect send("ann", one) == "ERR missing: there's no season gulf"
+  })
+}
+
+test "a spread can't be a row of a batch, but a row's reference can still be SPREAD" {
+  with_two_layers(() => {
+    expect send("ann", "SUBMIT\nSPREAD a ida 100 103 10m\nEND")
+      == "ERR usage: row 1: reference storm hour amount"
+    expect send("ann", "SUBMIT\nSPREAD ida 100 1\nEND") == "OK entered 1 loss, and already had 0"
+    expect send("ann", "STORMS").ends_with(" of 1.00 entered")
+  })
+}
+
+test "a spread puts figures and plans out of date, and can't add to a confirmed storm" {
+  with_two_layers(() => {
+    expect not send("ann", "SPREAD a ida 100 103 40m\nEVENT ida").contains("ERR")
+    make_plan("ann")
+    expect send("ann", "SPREAD b ida 104 105 2m").starts_with("OK")
+    expect send("ann", "CONFIRM 1").starts_with("ERR stale")
+    expect send("ann", "BOOK gulf").starts_with("ERR stale")
+
+    expect send("ann", "EVENT ida\nCONFIRM 1")
+      .ends_with("OK confirmed ida: choice 1 recovers 32,000,000.00 and retains 10,000,000.00")
+    expect send("ann", "SPREAD c ida 300 301 2m") == "ERR final: storm ida has been confirmed"
+    expect send("ann", "SPREAD b ida 104 105 2m") == "OK entered 0 losses, and already had 2"
+  })
+}
+
 // ## Dropping a season
 
 test "a dropped season leaves nothing behind, and takes nothing else with it" {
@@ -1002,6 +1136,7 @@ test "each kind of change is still there after a power failure that follows its 
       "UNLAYER top",
       "LOSS f ida 1 1",
       "SUBMIT\nf ida 1 1\nEND",
+      "SPREAD f ida 1 3 1",
       "UNLOSS a",
       "EVENT ida\nCONFIRM 1",
       "PLAN\nBOOK gulf",

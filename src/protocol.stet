@@ -1,6 +1,7 @@
 // Parses a line into a command.
 import ./cover { Layer }
 import ./refusal { Refusal }
+import ./spread { Spread }
 import ./state { Entry }
 import ./units {
   Amount, Hour, Loss, Money, Name, WindowHours, hours_in_season, max_amount, max_name_size,
@@ -17,6 +18,7 @@ pub table Verb | arguments: Str                        | purpose: Str {
   cover        | ""                                    | "show the layers, and what each has left"
   loss         | "reference storm hour amount"         | "enter a loss"
   submit       | ""                                    | "enter many losses, one to a line, until END"
+  spread       | "reference storm first-hour last-hour amount" | "enter one figure as a loss for each hour"
   unloss       | "reference"                           | "remove a loss"
   storms       | ""                                    | "list the storms, with the season's totals"
   list         | "storm"                               | "list a storm's losses"
@@ -45,6 +47,7 @@ pub type Command =
   | show_cover
   | add_loss(Entry)
   | submit
+  | spread(Spread)
   | remove_loss(reference: Name)
   | list_storms
   | list_losses(storm: Name)
@@ -75,6 +78,8 @@ pub fn parse_command(verb: Verb, arguments: [Str]) -> Command {
     (:loss, [reference, storm, hour, amount]) =>
       :add_loss(parse_entry(reference, storm, hour, amount))
     (:submit, []) => :submit
+    (:spread, [reference, storm, first, last, amount]) =>
+      :spread(parse_spread(reference, storm, first, last, amount))
     (:unloss, [reference]) => :remove_loss(parse_name(reference))
     (:storms, []) => :list_storms
     (:list, [storm]) => :list_losses(parse_name(storm))
@@ -111,6 +116,16 @@ pub fn parse_entry(reference: Str, storm: Str, hour: Str, amount: Str) -> Entry 
     storm: parse_name(storm),
     loss: Loss { hour: parse_hour(hour), amount: parse_amount(amount) },
   }
+}
+
+fn parse_spread(reference: Str, storm: Str, first: Str, last: Str, amount: Str) -> Spread {
+  Spread(
+    parse_name(reference),
+    parse_name(storm),
+    parse_hour(first),
+    parse_hour(last),
+    parse_amount(amount),
+  )
 }
 
 fn parse_name(word: Str) -> Name {

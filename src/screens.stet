@@ -66,6 +66,10 @@ pub fn cover(shown: Cover) -> Text {
   grid(rows) + ok("{show(shown.layers.sum(layer => layer.left()))} of cover is left")
 }
 
+pub fn losses_entered(added: Int, sent: Int) -> Text {
+  ok("entered {added.with_noun("loss", "losses")}, and already had {sent - added}")
+}
+
 pub fn losses(entries: [Entry]) -> Text {
   var rows: List<List<Text>> = [["reference", "hour", "amount"]]
   for entry in entries {

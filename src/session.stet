@@ -11,6 +11,7 @@ import ./refusal { Refusal }
 import ./scan
 import ./screens
 import ./search
+import ./spread { Spread }
 import ./state { State, database }
 import ./storm_by_storm { StormByStorm }
 import ./study { Study }
@@ -77,6 +78,7 @@ spec fn is_change(command: Command) -> Bool {
     | :add_layer(_)
     | :remove_layer(_)
     | :add_loss(_)
+    | :spread(_)
     | :remove_loss(_)
     | :confirm(_, _)
     | :book(_)
@@ -128,6 +130,7 @@ fn Session.run(edit self, command: Command) -> Text {
       @batch = Batch()
       ""
     }
+    :spread(spread) => @enter_spread(spread)
     :remove_loss(reference) => {
       season = @current_season()
       change(state => state.remove_loss(season, reference))
@@ -194,7 +197,19 @@ fn Session.submit(self, take finished: Batch) -> Text {
     change(spare_bytes: other_batches, state => state.add_losses(season, entries))
   })
 
-  screens.ok("entered {added.with_noun("loss", "losses")}, and already had {entries.size - added}")
+  screens.losses_entered(added, entries.size)
+}
+
+fn Session.enter_spread(self, spread: Spread) -> Text {
+  season = @current_season()
+  batch_memory.in_turn(() => {
+    // These are only made in their turn, so a spread that's waiting holds no uncounted memory.
+    entries = spread.entries()
+    batches = batch_memory.bytes_besides([])
+    added =
+      change(spare_bytes: batches, state => state.add_losses(season, entries, are_rows: false))
+    screens.losses_entered(added, entries.size)
+  })
 }
 
 fn Session.enter_event(edit self, storm: Name) -> Text {

@@ -300,8 +300,8 @@ pub fn State.add_loss(edit self, season: Name, entry: Entry, is_known_storm: Boo
   true
 }
 
-// Returns how many of them were new.
-pub fn State.add_losses(edit self, season: Name, entries: [Entry]) -> Int {
+// Returns how many of them were new. If the analyst sent them as rows, a refusal says which.
+pub fn State.add_losses(edit self, season: Name, entries: [Entry], are_rows: Bool = true) -> Int {
   claim if succeeds {
     every entry in entries { @losses.row((season, entry.reference)) == some(entry) }
   }
@@ -329,7 +329,7 @@ pub fn State.add_losses(edit self, season: Name, entries: [Entry]) -> Int {
     is_known_storm = not known_storms.add(entry.storm)
     is_new = @add_loss(season, entry, is_known_storm) catch refusal {
       // A season that has been dropped is no fault of the row's.
-      fail if @seasons.has(season) { refusal.in_row(at + 1) } else { refusal }
+      fail if are_rows and @seasons.has(season) { refusal.in_row(at + 1) } else { refusal }
     }
 
     if is_new { added += 1 }
