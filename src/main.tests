@@ -1107,6 +1107,85 @@ test "a spread puts figures and plans out of date, and can't add to a confirmed 
   })
 }
 
+// The batch that an analyst would write by hand.
+fn by_hand(reference: Str, storm: Str, first: Int, last: Int, cents: Int) -> Text {
+  var rows = "", left = cents
+  for hour in first..=last {
+    share = left.ceil_div(last - hour + 1)
+    left -= share
+    rows.add("{reference}.{hour} {storm} {hour} {share / 100}.{(share % 100).zero_pad(2)}\n")
+  }
+
+  "SUBMIT\n{rows}END"
+}
+
+fn without_row(reply: Str) -> Text {
+  (reason, rest) = reply.cut_text(" row ")
+  if rest?.cut(':').1 is some(message) { "{reason}{message}" } else { reply }
+}
+
+test "a spread is accepted or refused just as a batch of its losses is" {
+  with_server(() => {
+    var rng = random.new(17), outcomes = Set<Text>()
+    storms = ["ida", "ida", "Ida", "zoe"]
+    others = ["UNLOSS a.9", "LOSS b.10 zoe 10 1", "EVENT zoe\nCONFIRM 1"]
+    for round in 0..40 {
+      expect send("ann", "NEW spread-{round} 72").starts_with("OK")
+      expect send("bo", "NEW batch-{round} 72").starts_with("OK")
+      for _ in 0..8 {
+        reference = ["a", "b", "c"][rng.below(3)]
+        storm = storms[rng.below(storms.size)]
+        first = 7 + rng.below(4)
+        last = first + rng.below(3)
+        whole = 1 + rng.below(2)
+        line = "SPREAD {reference} {storm} {first} {last} {whole}"
+        reply = send("ann", line)
+        expect (line, reply)
+          == (line, without_row(send("bo", by_hand(reference, storm, first, last, whole * 100))))
+        outcomes.add(reply.first_bytes(9))
+
+        look = "{others[rng.below(others.size)]}\nLIST ida\nLIST Ida\nLIST zoe"
+        expect send("ann", look) == send("bo", look)
+      }
+    }
+
+    expect outcomes.keys().sorted() == ["ERR exist", "ERR final", "OK entere"]
+  })
+}
+
+test "whatever fails, a spread is saved whole or not at all, and a retry counts it once" {
+  with_two_layers(() => {
+    spread = "SPREAD a ida 100 102 100"
+    reply = simulate(() => send("ann", spread))
+
+    retry = send("bo", "USE gulf\n{spread}")
+    was_saved = retry.ends_with("OK entered 0 losses, and already had 3")
+    was_dropped = retry.ends_with("OK entered 3 losses, and already had 0")
+    expect was_saved or (was_dropped and not reply.starts_with("OK"))
+    expect send("bo", "STORMS").ends_with(" of 100.00 entered")
+  })
+}
+
+test "of spreads that are sent at once, the same one counts once, and clashing ones don't mix" {
+  with_two_layers(() => {
+    for who in ["bo", "cy"] { expect send(who, "USE gulf").starts_with("OK") }
+
+    same = "SPREAD a ida 100 102 100"
+    requests = [("ann", same), ("bo", same), ("cy", "SPREAD a ida 99 100 8")]
+    replies = simulate(only: [], () => tasks.map(requests, ((who, line)) => send(who, line)))
+
+    clash = "ERR exists: there's already a different loss a.100"
+    if replies[2] == clash {
+      expect replies[..2].sorted()
+        == ["OK entered 0 losses, and already had 3", "OK entered 3 losses, and already had 0"]
+      expect send("ann", "LIST ida").ends_with("OK 3 losses of 100.00 in all")
+    } else {
+      expect replies == [clash, clash, "OK entered 2 losses, and already had 0"]
+      expect send("ann", "LIST ida").ends_with("OK 2 losses of 8.00 in all")
+    }
+  })
+}
+
 // ## Dropping a season
 
 test "a dropped season leaves nothing behind, and takes nothing else with it" {
