@@ -201,6 +201,14 @@ fn Session.submit(self, take finished: Batch) -> Text {
 }
 
 fn Session.enter_spread(self, spread: Spread) -> Text {
+  // All of its losses are entered, in the season in use, by a single change.
+  claim before State.add_losses(_, season, entries, _) {
+    season == @season and entries == spread.entries()
+  }
+
+  claim if succeeds { State.add_losses returned _ }
+  claim saved_state.Database.change.calls.size <= 1
+
   season = @current_season()
   batch_memory.in_turn(() => {
     // These are only made in their turn, so a spread that's waiting holds no uncounted memory.

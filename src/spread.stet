@@ -29,6 +29,18 @@ fn reference_at(reference: Name, hour: Hour) -> Name? { Name.of("{reference}.{ho
 // A loss for each hour. Rounding them all alike would lose cents or invent them, so any odd cents
 // go one each to the earliest hours.
 pub fn Spread.entries(self) -> List<Entry> {
+  // No cent is lost or invented.
+  claim result.sum(entry => entry.loss.amount.units) == @amount.units
+
+  // Each hour has one loss, which is less than a cent from an exact share.
+  claim result.size == @last - @first + 1
+  claim every i, entry in result {
+    entry.reference == "{@reference}.{@first + i}"
+      and entry.storm == @storm
+      and entry.loss.hour == @first + i
+      and -result.size < entry.loss.amount.units * result.size - @amount.units < result.size
+  }
+
   shares = @amount.split_by_weights(List.filled(@last - @first + 1, 1))
     else panic("a spread has at least one hour")
 

@@ -306,6 +306,11 @@ pub fn State.add_losses(edit self, season: Name, entries: [Entry], are_rows: Boo
     every entry in entries { @losses.row((season, entry.reference)) == some(entry) }
   }
 
+  // Sending the same losses again enters nothing more.
+  claim if every entry in entries { (old @losses).row((season, entry.reference)) == some(entry) } {
+    every key: LossKey { @losses.row(key) == (old @losses).row(key) }
+  }
+
   // No loss is changed or removed, and none is added but these.
   claim every key: LossKey {
     @losses.row(key) == (old @losses).row(key)
