@@ -84,29 +84,30 @@ OK booked 2 storms: the plan recovers 55,000,000.00 and retains 35,000,000.00
 ## Commands
 
 ```
-NEW season hours                           start a season whose events last this many hours
-USE season                                 go back to a season
-SEASONS                                    list the seasons
-DROP season                                delete a season, with all that's in it
-LAYER name threshold ceiling yearly-limit  add a layer of cover
-UNLAYER name                               remove a layer
-COVER                                      show the layers, and what each has left
-LOSS reference storm hour amount           enter a loss
-SUBMIT                                     enter many losses, one to a line, until END
-UNLOSS reference                           remove a loss
-STORMS                                     list the storms, with the season's totals
-LIST storm                                 list a storm's losses
-EVENT storm                                enter event mode, and find the storm's best windows
-TRY start...                               in event mode, try windows that start at these hours
-SCAN                                       in event mode, chart one window's recovery at each start
-CHOICES                                    in event mode, compare the choices so far
-CONFIRM choice [storm]                     in event mode, book a choice for good, if it's on this storm
-LEAVE                                      leave event mode
-PLAN                                       find the windows that recover the most for all the open storms
-BOOK season                                confirm every storm in the plan, for good
-REPORT storm                               show how a confirmed storm was settled
-HELP                                       show this list
-QUIT                                       close the connection
+NEW season hours                                    start a season whose events last this many hours
+USE season                                          go back to a season
+SEASONS                                             list the seasons
+DROP season                                         delete a season, with all that's in it
+LAYER name threshold ceiling yearly-limit           add a layer of cover
+UNLAYER name                                        remove a layer
+COVER                                               show the layers, and what each has left
+LOSS reference storm hour amount                    enter a loss
+SUBMIT                                              enter many losses, one to a line, until END
+SPREAD reference storm first-hour last-hour amount  enter one figure as a loss for each hour
+UNLOSS reference                                    remove a loss
+STORMS                                              list the storms, with the season's totals
+LIST storm                                          list a storm's losses
+EVENT storm                                         enter event mode, and find the storm's best windows
+TRY start...                                        in event mode, try windows that start at these hours
+SCAN                                                in event mode, chart one window's recovery at each start
+CHOICES                                             in event mode, compare the choices so far
+CONFIRM choice [storm]                              in event mode, book a choice for good, if it's on this storm
+LEAVE                                               leave event mode
+PLAN                                                find the windows that recover the most for all the open storms
+BOOK season                                         confirm every storm in the plan, for good
+REPORT storm                                        show how a confirmed storm was settled
+HELP                                                show this list
+QUIT                                                close the connection
 ```
 
 - A reply ends with a line that starts with `OK`, or with `ERR` and a reason. Any lines before that are indented.
@@ -117,6 +118,7 @@ QUIT                                       close the connection
 - A layer pays the part of an event's loss between its threshold and its ceiling, until its yearly limit is used up.
 - Names are case-sensitive, but a season that has a storm `zoe` refuses a loss for a new storm `Zoe`.
 - Each line after SUBMIT is `reference storm hour amount`. There's one reply, at END, and the batch is entered whole or not at all. If one row is why it's refused, the reply says `row N:`, counting from 1 and skipping blank lines.
+- `SPREAD flood ida 100 102 100` enters the ordinary losses flood.100, flood.101 and flood.102, of 33.34, 33.33 and 33.33. They always add up to the figure, since any odd cents go one each to the earliest hours. It's answered as a batch of those losses would be, but a refusal names no row. It can't be a row after SUBMIT.
 - `CONFIRM 1 ida` is refused as `missing` if event mode is on another storm. After an `ERR unknown` in event mode, CONFIRM has to name its storm, until the next EVENT.
 - Event mode keeps the figures that it began with. If a change since EVENT means that CONFIRM would be refused, TRY, SCAN and CHOICES add the line `stale: these figures are out of date` before their OK.
 - The search has a quota of work, which lasts for about a second or two. It can run out on a storm that goes on for weeks, when layers are close to their yearly limits. Then the reply says "the best found", and gives a total that no lawful choice can exceed.
@@ -140,7 +142,7 @@ The proofs cover any layers, losses and windows. They take the store's word for 
 - If the server finds a choice to be the best, no lawful choice recovers more. If the search is cut short, no lawful choice recovers more than the total that it gives. How often it finds the best, and how close it comes otherwise, are only tested.
 - Any lawful choice can be tried, if each of its windows holds some loss. A choice's number never comes to mean other windows, until event mode ends.
 - SCAN works out the same loss and recovery for each start as trying that start does, lists no start before the first loss, and leaves out no lawful start that holds a loss.
-- No command asks the store for a change, except NEW, DROP, LAYER, UNLAYER, LOSS, UNLOSS, CONFIRM, BOOK and the END of a batch. Those only succeed once the store has said that the change is saved.
+- No command asks the store for a change, except NEW, DROP, LAYER, UNLAYER, LOSS, SPREAD, UNLOSS, CONFIRM, BOOK and the END of a batch. Those only succeed once the store has said that the change is saved.
 
 **Plans**
 - A plan works on each of the season's open storms once, with all of its saved losses, the season's length of window and the cover that's left. Their order is only tested.
@@ -155,6 +157,7 @@ The proofs cover any layers, losses and windows. They take the store's word for 
 - A CONFIRM that names a storm never books another. A refused CONFIRM keeps event mode and its choices. Reading the name, and noticing a typo that makes it necessary, are only tested.
 - BOOK books the connection's plan, and only if it names that plan's season. One change settles all of the plan's storms with the figures that were worked out for them, or none, and changes nothing else but the cover. It's only accepted if the length of window, the cover, the open storms and their losses are as they were at PLAN. A refused BOOK keeps the plan. That it works again once a change is undone, and when a plan ends, are only tested.
 - A loss that's accepted is saved under its reference, and sending it again changes nothing. A batch that's accepted has all its losses saved, and changes nothing else.
+- A SPREAD has one loss for each of its hours, under its reference, a dot and that hour. Each is less than a cent from an exact share, and they add up exactly to the figure. If it's accepted, one change has saved them all in the season in use, and sending it again enters nothing more.
 - These hold for every change, including any command that's added later:
   - A new settlement has no window that starts before its storm's first loss. It's what the contract gives, to the cent, for windows of the season's length, the storm's saved losses and the cover that was left. Each layer then has that much less. Storms that are booked together are each paid from what the one before left.
   - A season never comes to have two storms that differ only in case, unless it was saved with both.
@@ -172,7 +175,8 @@ That a confirmed storm's settlement, losses and terms never change is also check
 - That PLAN finds the best windows within its quota, and that each pays something, starts at a loss unless the next is in the way, and passes no storm over. It's compared with trying every lawful choice on thousands of small seasons. It also has to finish on 120 seasons of twenty storms, and on the largest ones, and to end in time without holding up a colleague when it's cut short.
 - Reading commands and batches, keeping track of the season in use, passing each command's arguments on, and printing. That includes putting each figure in its place, and the words "the best".
 - What NEW, DROP, LAYER, UNLAYER and UNLOSS do beyond the rules above, that a valid loss is accepted, and the totals in STORMS.
-- Analysts who act at the same time, such as two who confirm or book, or one who enters a loss as another confirms.
-- That whatever was answered OK survives a crash, a power failure or a failing disk.
+- Which hours get a SPREAD's odd cents, and when it's refused. Its replies are compared with those to batches of the same losses.
+- Analysts who act at the same time, such as two who confirm, book or spread, or one who enters a loss as another confirms.
+- That whatever was answered OK survives a crash, a power failure or a failing disk, and that none of those leaves part of a batch, a SPREAD or a BOOK.
 - That a storm that was confirmed with an early window, before those were forbidden, still opens as it was booked, and that a season that was saved with both spellings of a storm still works.
 - That a server that's short of memory says so, even to six analysts who submit at once, and can still drop any season.
