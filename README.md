@@ -128,7 +128,10 @@ QUIT                                                close the connection
 
 ## What's proved
 
-The proofs cover any layers, losses and windows. They take the store's word for what it saves and reads back, and they don't rule out a panic, which would close that one connection. src/contract.stet has the contract that they compare the code with.
+The proofs cover any layers, losses and windows, and compare the code with the contract in src/contract.stet. All of them leave out three things:
+- Reading what you type, passing it on to the proved code and printing the answer are only tested.
+- They take the store's word for what it saves and reads back.
+- A command could still panic or run out of memory, which closes its connection with no ERR.
 
 **The figures for a choice of windows**
 - A storm's windows never overlap, and no hour is in two of them.
@@ -152,12 +155,13 @@ The proofs cover any layers, losses and windows. They take the store's word for 
 - A plan never recovers less than the windows that were found storm by storm, and has exactly those if it recovers no more. That they're the ones that EVENT would offer is only tested.
 
 **Confirming, and what's saved**
-- CONFIRM books the choice that it names, with the figures that were worked out for it. A booking changes nothing else but the cover. Unless the store fails or memory is short, the booking is accepted exactly when the storm is still open, and the length of window, the storm's losses and the cover are as they were at EVENT.
-- The check behind the `stale` line finds figures out of date exactly when booking them would be refused, apart from a failing store or short memory. That TRY, SCAN and CHOICES then print the line is only tested.
-- A CONFIRM that names a storm never books another. A refused CONFIRM keeps event mode and its choices. Reading the name, and noticing a typo that makes it necessary, are only tested.
+- CONFIRM books the choice that it names, with the figures that were worked out for it. A booking changes nothing else but the cover. It's only accepted if the storm is still open, and the length of window, the cover and the hours and amounts of the storm's losses are as they were at EVENT. It may also be refused if a loss has been entered again under another reference.
+- Event mode's figures count as `stale` exactly when a change since EVENT would have their booking refused.
+- A CONFIRM that names a storm never books another. A refused CONFIRM keeps event mode and its choices. Noticing a typo, after which it has to name its storm, is only tested.
 - BOOK books the connection's plan, and only if it names that plan's season. One change settles all of the plan's storms with the figures that were worked out for them, or none, and changes nothing else but the cover. It's only accepted if the length of window, the cover, the open storms and their losses are as they were at PLAN. A refused BOOK keeps the plan. That it works again once a change is undone, and when a plan ends, are only tested.
-- A loss that's accepted is saved under its reference, and sending it again changes nothing. A batch that's accepted has all its losses saved, and changes nothing else.
-- A SPREAD has one loss for each of its hours, under its reference, a dot and that hour. Each is less than a cent from an exact share, and they add up exactly to the figure. If it's accepted, one change has saved them all in the season in use, and sending it again enters nothing more.
+- A loss that's accepted is saved under its reference. A batch that's accepted has all its losses saved, and changes nothing else.
+- A SPREAD has one loss for each of its hours, under its reference, a dot and that hour. Each is less than a cent from an exact share, and they add up exactly to the figure. If it's accepted, one change has saved them all in the season in use.
+- Sending exactly the same loss, batch or SPREAD again enters nothing more, as long as none of its losses has been removed. **A SPREAD that reuses a reference for other hours isn't a repeat,** so its new hours are added to the old ones.
 - These hold for every change, including any command that's added later:
   - A new settlement has no window that starts before its storm's first loss. It's what the contract gives, to the cent, for windows of the season's length, the storm's saved losses and the cover that was left. Each layer then has that much less. Storms that are booked together are each paid from what the one before left.
   - A season never comes to have two storms that differ only in case, unless it was saved with both.
