@@ -1186,6 +1186,60 @@ test "of spreads that are sent at once, the same one counts once, and clashing o
   })
 }
 
+// ## A figure that's sent again
+
+fn expect_in_the_way(line: Str, reference: Str) {
+  reply = send("ann", line)
+  expect (line, reply.starts_with("ERR exists: "), reply.contains(" loss {reference},"))
+    == (line, true, true)
+}
+
+test "a spread figure can't be entered again with other hours, another storm or as one loss" {
+  with_two_layers(() => {
+    expect send("ann", "SPREAD a ida 100 103 20m").starts_with("OK")
+    expect_in_the_way("SPREAD a ida 200 203 20m", "a.100")
+    expect_in_the_way("SPREAD a ida 102 105 20m", "a.100")
+    expect_in_the_way("SPREAD a zoe 300 303 20m", "a.100")
+    expect_in_the_way("SPREAD a ida 100 101 10m", "a.102")
+    expect_in_the_way("LOSS a ida 100 20m", "a.100")
+    expect send("ann", "SUBMIT\nb ida 1 1\na ida 100 20m\nEND")
+      == "ERR exists: row 2: there's already a loss a.100, which is a piece of a"
+    expect send("ann", "STORMS").ends_with(" of 20,000,000.00 entered")
+    expect send("ann", "EVENT ida").contains("OK choice 1 recovers 10,000,000.00 ")
+  })
+}
+
+test "a spread can be repeated, lengthened, or moved once its pieces are removed" {
+  with_two_layers(() => {
+    spread = "SPREAD a ida 100 103 20m"
+    expect send("ann", "{spread}\n{spread}").ends_with("OK entered 0 losses, and already had 4")
+    expect send("ann", "UNLOSS a.101\n{spread}").ends_with("OK entered 1 loss, and already had 3")
+    expect send("ann", "SPREAD a ida 100 107 40m") == "OK entered 4 losses, and already had 4"
+    expect send("ann", "LIST ida").ends_with("OK 8 losses of 40,000,000.00 in all")
+
+    for hour in 100..=107 { expect send("ann", "UNLOSS a.{hour}").starts_with("OK") }
+
+    expect send("ann", "SPREAD a ida 200 203 20m") == "OK entered 4 losses, and already had 0"
+  })
+}
+
+test "a loss can't be spread until it's removed, and only a loss at its own hour is a piece" {
+  with_two_layers(() => {
+    spread = "SPREAD flood ida 100 103 20m"
+    expect send("ann", "LOSS flood ida 100 20m").starts_with("OK")
+    expect_in_the_way(spread, "flood")
+    expect send("ann", "UNLOSS flood\n{spread}").ends_with("OK entered 4 losses, and already had 0")
+    expect send("ann", "EVENT ida").contains("OK choice 1 recovers 10,000,000.00 ")
+
+    for reference in ["b.1", "b.x", "b.0500", "c.1"] {
+      expect send("ann", "LOSS {reference} ida 500 1").starts_with("OK")
+    }
+
+    expect send("ann", "SPREAD b ida 600 601 2") == "OK entered 2 losses, and already had 0"
+    expect send("ann", "LOSS c ida 500 1") == "OK entered loss c"
+  })
+}
+
 // ## Dropping a season
 
 test "a dropped season leaves nothing behind, and takes nothing else with it" {
