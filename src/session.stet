@@ -206,17 +206,15 @@ fn Session.enter_spread(self, spread: Spread) -> Text {
     season == @season and entries == spread.entries()
   }
 
-  claim if succeeds { State.add_losses returned _ }
+  claim before State.add_spread(_, season, entered) { season == @season and entered == spread }
+  claim if succeeds { State.add_spread returned _ }
   claim saved_state.Database.change.calls.size <= 1
 
   season = @current_season()
   batch_memory.in_turn(() => {
-    // These are only made in their turn, so a spread that's waiting holds no uncounted memory.
-    entries = spread.entries()
     batches = batch_memory.bytes_besides([])
-    added =
-      change(spare_bytes: batches, state => state.add_losses(season, entries, are_rows: false))
-    screens.losses_entered(added, entries.size)
+    added = change(spare_bytes: batches, state => state.add_spread(season, spread))
+    screens.losses_entered(added, spread.last - spread.first + 1)
   })
 }
 

@@ -8,6 +8,7 @@ import ./plan { Plan }
 import ./refusal { Refusal }
 import ./season_basis { SeasonBasis, SeasonPreview, Storm, starts_of }
 import ./settlement { Basis, Preview, Settlement }
+import ./spread { Spread }
 import ./units { Hour, Loss, Money, Name, WindowHours }
 import ./windows { Windows }
 
@@ -280,6 +281,12 @@ pub fn State.add_loss(edit self, season: Name, entry: Entry, is_known_storm: Boo
   }
 
   claim if succeeds and result { @confirmed.row((season, entry.storm)) is none }
+
+  // A figure that has been spread isn't counted again as one loss.
+  claim if succeeds and result {
+    every other: LossKey { (old self).piece_at(other, season, entry.reference) is none }
+  }
+
   claim splits_no_storm(old self, self)
   claim @losses.differs_only_at(old @losses, key)
   claim identical(@seasons, old @seasons) and identical(@confirmed, old @confirmed)
@@ -348,6 +355,35 @@ pub fn State.remove_loss(edit self, season: Name, reference: Name) {
     @losses.get((season, reference)) else fail Refusal(:missing, "there's no loss {reference}")
   @check_unconfirmed(season, entry.storm)
   @losses.remove((season, reference))
+}
+
+// ## Spreads
+// A loss is a *piece* of `a` if its reference is `a`, a dot and its own hour, however it was
+// entered.
+
+// The piece of `whole` that's saved under this key, if there is one.
+spec fn State.piece_at(self, key: LossKey, season: Name, whole: Name) -> Entry? {
+  entry = try @losses.row(key)
+  if key.0 == season and key.1 == "{whole}.{entry.loss.hour}" { entry } else { none }
+}
+
+// Returns how many of its losses were new.
+pub fn State.add_spread(edit self, season: Name, spread: Spread) -> Int {
+  spec entries = spread.entries()
+  claim if succeeds {
+    every entry in entries { @losses.row((season, entry.reference)) == some(entry) }
+  }
+
+  // The figure counts once: it has no pieces but those, and isn't also there as one loss.
+  claim if succeeds {
+    every key: LossKey {
+      if @piece_at(key, season, spread.reference) is some(piece) { entries.has(piece) }
+    }
+  }
+
+  claim if succeeds { @losses.row((season, spread.reference)) is none }
+
+  @add_losses(season, spread.entries(), are_rows: false)
 }
 
 // ## Storms
