@@ -1,7 +1,7 @@
 # Notes
 
 ## Open questions about the spec
-- SPREAD's ticket makes each loss the amount divided by the hours, rounded to the cent. Where that isn't exact, equal losses would break rule 3: 100.00 over three hours would enter 99.99, and 0.05 over ten would enter 0.10, and could recover twice what was lost. So the rule wins, and the odd cents go one each to the earliest hours, as in 33.34, 33.33 and 33.33. Is that where you want them?
+- Should a piece be refused when it's sent by LOSS or in a batch? The ticket doesn't list that, so `LOSS a.100 ida 100 20m` is accepted even if the season has a loss `a`, or a SPREAD of `a` over other hours.
 
 ## Rules that must always hold
 1. A storm's windows never overlap.
@@ -18,6 +18,7 @@
 12. A plan's figures are exactly what trying and confirming its windows, one storm at a time in its order, would give. Planning changes nothing.
 13. A SPREAD enters all of its losses or none, even after a crash.
 14. Sending the same SPREAD twice in a row enters nothing more.
+15. Just after a SPREAD is accepted, the pieces of its reference add up to exactly its figure, and no loss has that reference itself. A loss is a *piece* of `a` if its reference is `a`, a dot and its own hour, as SPREAD writes it, however it was entered.
 
 ## Other rules
 - A season is one contract year, and all its storms have the same length of window.
@@ -41,7 +42,10 @@
 - A mistyped command leaves the season in use, and keeps event mode and any plan. Until the next EVENT, a CONFIRM that names no storm is then refused as `usage`. Outside event mode, CONFIRM is refused as `missing`, typo or not. A refused CONFIRM keeps event mode and its choices.
 - Confirming is final. A confirmed storm can't gain or lose a loss, and only DROP removes it.
 - A loss's reference is unique in its season. Sending exactly the same loss again is accepted and changes nothing.
-- A SPREAD is accepted or refused just as a batch of its losses would be, but a refusal names no row. Like LOSS, it's refused as `usage` before the season is looked at. That includes a last hour before the first, and a reference that would be too long at any of its hours.
+- A new loss `a` is refused as `exists` if the season has a piece of `a`, even from an earlier row of its batch. That comes before `final` and `full`.
+- A SPREAD of `a` is refused as `exists` if the season has a loss `a`, or a piece of `a` outside its hours. A season that already has both keeps both, and their losses can be sent again, but by rule 15 that SPREAD can't.
+- Otherwise a SPREAD is accepted or refused just as a batch of its losses would be, but a refusal names no row. Like LOSS, it's refused as `usage` before the season is looked at. That includes a last hour before the first, and a reference that would be too long at any of its hours.
+- A SPREAD's odd cents go one each to its earliest hours, as in 33.34, 33.33 and 33.33.
 - A SPREAD enters a loss for every hour, even one of 0.00 when there are fewer cents than hours. The hour in a reference has no leading zeros, however it was typed.
 - Names are case-sensitive, and have up to 40 letters, digits, or any of `- _ .`.
 - A loss is refused as `exists`, with the existing spelling, if its storm is new to the season and differs only in case from one that the season has, or from an earlier row of its batch. A spelling is free again once its last loss is removed.

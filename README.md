@@ -119,6 +119,8 @@ QUIT                                                close the connection
 - Names are case-sensitive, but a season that has a storm `zoe` refuses a loss for a new storm `Zoe`.
 - Each line after SUBMIT is `reference storm hour amount`. There's one reply, at END, and the batch is entered whole or not at all. If one row is why it's refused, the reply says `row N:`, counting from 1 and skipping blank lines.
 - `SPREAD flood ida 100 102 100` enters the ordinary losses flood.100, flood.101 and flood.102, of 33.34, 33.33 and 33.33. They always add up to the figure, since any odd cents go one each to the earliest hours. It's answered as a batch of those losses would be, but a refusal names no row. It can't be a row after SUBMIT.
+- Those losses are *pieces* of flood, as is any loss whose reference is `flood`, a dot and its own hour. So that a figure counts once, a new loss `flood` is refused as `exists` while the season has a piece of it. So is a SPREAD of flood, if the season has a loss `flood`, or a piece outside the SPREAD's hours. **A figure that's sent again under another reference can't be noticed,** and counts twice.
+- **To correct a SPREAD,** UNLOSS each of its pieces, which `LIST storm` shows, and then send the right one. To spread a figure that was entered by LOSS, UNLOSS that first.
 - `CONFIRM 1 ida` is refused as `missing` if event mode is on another storm. After an `ERR unknown` in event mode, CONFIRM has to name its storm, until the next EVENT.
 - Event mode keeps the figures that it began with. If a change since EVENT means that CONFIRM would be refused, TRY, SCAN and CHOICES add the line `stale: these figures are out of date` before their OK.
 - The search has a quota of work, which lasts for about a second or two. It can run out on a storm that goes on for weeks, when layers are close to their yearly limits. Then the reply says "the best found", and gives a total that no lawful choice can exceed.
@@ -161,7 +163,8 @@ The proofs cover any layers, losses and windows, and compare the code with the c
 - BOOK books the connection's plan, and only if it names that plan's season. One change settles all of the plan's storms with the figures that were worked out for them, or none, and changes nothing else but the cover. It's only accepted if the length of window, the cover, the open storms and their losses are as they were at PLAN. A refused BOOK keeps the plan. That it works again once a change is undone, and when a plan ends, are only tested.
 - A loss that's accepted is saved under its reference. A batch that's accepted has all its losses saved, and changes nothing else.
 - A SPREAD has one loss for each of its hours, under its reference, a dot and that hour. Each is less than a cent from an exact share, and they add up exactly to the figure. If it's accepted, one change has saved them all in the season in use.
-- Sending exactly the same loss, batch or SPREAD again enters nothing more, as long as none of its losses has been removed. **A SPREAD that reuses a reference for other hours isn't a repeat,** so its new hours are added to the old ones.
+- Sending exactly the same loss, batch or SPREAD again enters nothing more, as long as none of its losses has been removed.
+- Just after a SPREAD is accepted, its own losses are the only pieces of its reference, and no loss has that reference itself. A new loss is never entered while the season has a piece of it.
 - These hold for every change, including any command that's added later:
   - A new settlement has no window that starts before its storm's first loss. It's what the contract gives, to the cent, for windows of the season's length, the storm's saved losses and the cover that was left. Each layer then has that much less. Storms that are booked together are each paid from what the one before left.
   - A season never comes to have two storms that differ only in case, unless it was saved with both.
@@ -179,7 +182,7 @@ That a confirmed storm's settlement, losses and terms never change is also check
 - That PLAN finds the best windows within its quota, and that each pays something, starts at a loss unless the next is in the way, and passes no storm over. It's compared with trying every lawful choice on thousands of small seasons. It also has to finish on 120 seasons of twenty storms, and on the largest ones, and to end in time without holding up a colleague when it's cut short.
 - Reading commands and batches, keeping track of the season in use, passing each command's arguments on, and printing. That includes putting each figure in its place, and the words "the best".
 - What NEW, DROP, LAYER, UNLAYER and UNLOSS do beyond the rules above, that a valid loss is accepted, and the totals in STORMS.
-- Which hours get a SPREAD's odd cents, and when it's refused. Its replies are compared with those to batches of the same losses.
+- Which hours get a SPREAD's odd cents, and that a SPREAD or a loss is refused no more often than the rules say. A SPREAD's replies are compared with those to batches of the same losses.
 - Analysts who act at the same time, such as two who confirm, book or spread, or one who enters a loss as another confirms.
 - That whatever was answered OK survives a crash, a power failure or a failing disk, and that none of those leaves part of a batch, a SPREAD or a BOOK.
 - That a storm that was confirmed with an early window, before those were forbidden, still opens as it was booked, and that a season that was saved with both spellings of a storm still works.

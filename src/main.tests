@@ -1124,7 +1124,17 @@ fn without_row(reply: Str) -> Text {
   if rest?.cut(':').1 is some(message) { "{reason}{message}" } else { reply }
 }
 
-test "a spread is accepted or refused just as a batch of its losses is" {
+// Whether one of ann's storms has a piece of this reference outside these hours.
+fn has_stray_piece(reference: Str, first: Int, last: Int) -> Bool {
+  send("ann", "LIST ida\nLIST Ida\nLIST zoe").lines().any(line => {
+    line.words().list() is [name, digits, _]
+      and name == "{reference}.{digits}"
+      and digits.to_int() is some(hour)
+      and not (first <= hour <= last)
+  })
+}
+
+test "a spread is accepted or refused just as a batch of its losses is, unless it has other pieces" {
   with_server(() => {
     var rng = random.new(17), outcomes = Set<Text>()
     storms = ["ida", "ida", "Ida", "zoe"]
@@ -1139,9 +1149,15 @@ test "a spread is accepted or refused just as a batch of its losses is" {
         last = first + rng.below(3)
         whole = 1 + rng.below(2)
         line = "SPREAD {reference} {storm} {first} {last} {whole}"
+        is_moved = has_stray_piece(reference, first, last)
         reply = send("ann", line)
-        expect (line, reply)
-          == (line, without_row(send("bo", by_hand(reference, storm, first, last, whole * 100))))
+        if is_moved {
+          expect reply.starts_with("ERR exists: ") and reply.ends_with(" outside those hours")
+        } else {
+          expect (line, reply)
+            == (line, without_row(send("bo", by_hand(reference, storm, first, last, whole * 100))))
+        }
+
         outcomes.add(reply.first_bytes(9))
 
         look = "{others[rng.below(others.size)]}\nLIST ida\nLIST Ida\nLIST zoe"
@@ -1166,6 +1182,10 @@ test "whatever fails, a spread is saved whole or not at all, and a retry counts 
   })
 }
 
+fn stray_piece(reference: Str) -> Text {
+  "ERR exists: there's already a loss {reference}, a piece of a outside those hours"
+}
+
 test "of spreads that are sent at once, the same one counts once, and clashing ones don't mix" {
   with_two_layers(() => {
     for who in ["bo", "cy"] { expect send(who, "USE gulf").starts_with("OK") }
@@ -1174,12 +1194,12 @@ test "of spreads that are sent at once, the same one counts once, and clashing o
     requests = [("ann", same), ("bo", same), ("cy", "SPREAD a ida 99 100 8")]
     replies = simulate(only: [], () => tasks.map(requests, ((who, line)) => send(who, line)))
 
-    clash = "ERR exists: there's already a different loss a.100"
-    if replies[2] == clash {
+    if replies[2] == stray_piece("a.101") {
       expect replies[..2].sorted()
         == ["OK entered 0 losses, and already had 3", "OK entered 3 losses, and already had 0"]
       expect send("ann", "LIST ida").ends_with("OK 3 losses of 100.00 in all")
     } else {
+      clash = stray_piece("a.99")
       expect replies == [clash, clash, "OK entered 2 losses, and already had 0"]
       expect send("ann", "LIST ida").ends_with("OK 2 losses of 8.00 in all")
     }
@@ -1237,6 +1257,33 @@ test "a loss can't be spread until it's removed, and only a loss at its own hour
 
     expect send("ann", "SPREAD b ida 600 601 2") == "OK entered 2 losses, and already had 0"
     expect send("ann", "LOSS c ida 500 1") == "OK entered loss c"
+  })
+}
+
+test "of a loss and a spread that are sent at once with one reference, one is entered" {
+  with_two_layers(() => {
+    expect send("bo", "USE gulf").starts_with("OK")
+    requests = [("ann", "LOSS a ida 100 20m"), ("bo", "SPREAD a ida 100 103 20m")]
+    replies = simulate(only: [], () => tasks.map(requests, ((who, line)) => send(who, line)))
+    expect replies.map(reply => reply.first_bytes(10)).sorted() == ["ERR exists", "OK entered"]
+    expect send("ann", "STORMS").ends_with(" of 20,000,000.00 entered")
+  })
+}
+
+test "a season that has both a loss and its pieces keeps both, and takes repeats of each loss" {
+  with_two_layers(() => {
+    both = "SUBMIT\na ida 100 20m\na.100 ida 100 20m\nEND"
+    expect send("ann", both) == "OK entered 2 losses, and already had 0"
+
+    kill()
+    start([])
+    expect send("bo", "USE gulf\n{both}").ends_with("OK entered 0 losses, and already had 2")
+    expect send("bo", "LOSS a ida 100 20m") == "OK already had loss a"
+    expect send("bo", "SPREAD a ida 100 100 20m")
+      == "ERR exists: there's already a loss a, which isn't spread"
+    expect send("bo", "STORMS").ends_with(" of 40,000,000.00 entered")
+    expect send("bo", "UNLOSS a\nSUBMIT\nb.1 ida 1 1\nb ida 1 1\nEND")
+      .ends_with("ERR exists: row 2: there's already a loss b.1, which is a piece of b")
   })
 }
 

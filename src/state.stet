@@ -298,6 +298,10 @@ pub fn State.add_loss(edit self, season: Name, entry: Entry, is_known_storm: Boo
     fail Refusal(:exists, "there's already a different loss {entry.reference}")
   }
 
+  if @find_piece(season, entry.reference, _ => true) is some(piece) {
+    fail Refusal(:exists, "there's already a loss {piece}, which is a piece of {entry.reference}")
+  }
+
   @check_unconfirmed(season, entry.storm)
   if @losses.count_under(season) >= max_losses_per_season {
     fail Refusal(:full, "a season can have {max_losses_per_season} losses")
@@ -367,6 +371,31 @@ spec fn State.piece_at(self, key: LossKey, season: Name, whole: Name) -> Entry? 
   if key.0 == season and key.1 == "{whole}.{entry.loss.hour}" { entry } else { none }
 }
 
+// Returns the reference of a piece of `whole` that's at one of the wanted hours.
+fn State.find_piece(self, season: Name, whole: Name, is_wanted: pure fn(Hour) -> Bool) -> Name? {
+  claim (result is none) == every key: LossKey {
+    if @piece_at(key, season, whole) is some(piece) { not is_wanted(piece.loss.hour) }
+  }
+
+  stem = try Name.of("{whole}.")
+  for row in @losses.all().under(season).with_prefix((season, stem)) {
+    invariant every key: LossKey {
+      if @piece_at(key, season, whole) is some(piece) and is_wanted(piece.loss.hour) {
+        _rest.rows_left().has(key)
+      }
+    }
+
+    reference = row.key().1
+    hour = row.value().loss.hour
+    if is_wanted(hour) and reference == "{whole}.{hour}" {
+      prove @piece_at(row.key(), season, whole) == some(row.value())
+      return reference
+    }
+  }
+
+  none
+}
+
 // Returns how many of its losses were new.
 pub fn State.add_spread(edit self, season: Name, spread: Spread) -> Int {
   spec entries = spread.entries()
@@ -382,6 +411,15 @@ pub fn State.add_spread(edit self, season: Name, spread: Spread) -> Int {
   }
 
   claim if succeeds { @losses.row((season, spread.reference)) is none }
+
+  whole = spread.reference
+  if @losses.has((season, whole)) {
+    fail Refusal(:exists, "there's already a loss {whole}, which isn't spread")
+  }
+
+  if @find_piece(season, whole, hour => hour < spread.first or hour > spread.last) is some(piece) {
+    fail Refusal(:exists, "there's already a loss {piece}, a piece of {whole} outside those hours")
+  }
 
   @add_losses(season, spread.entries(), are_rows: false)
 }
