@@ -54,6 +54,21 @@ def check_ordinary_seasons():
     assert gains > 60, gains
 
 
+def check_late_losses():
+    """Each storm's own best wastes the low layer, and it has one more loss months later."""
+    analyst = Analyst()
+    for storms, further_layers, late in [(20, 4, 1_000), (20, 4, 0), (30, 2, 1_000), (50, 0, 1_000)]:
+        layers = [("10m", "30m", f"{25 * storms}m"), ("30m", "60m", f"{10 * storms}m")]
+        layers += [(f"{60 + 10 * i}m", f"{70 + 10 * i}m", "10m") for i in range(further_layers)]
+        losses = [(100, "15m"), (150, "15m"), (200, "30m"), (8000, late)]
+        load(analyst, "late", 72, layers, [(f"s{i}", *loss) for i in range(storms) for loss in losses])
+        outcome = f"recovers {storms * 35_000_000:,}.00 and retains {storms * (25_000_000 + late):,}.00"
+        verdict = analyst.do("PLAN")[-1]
+        assert verdict.startswith(f"OK the plan {outcome}, ") and verdict.endswith("(the best)"), verdict
+        assert storms != 20 or ", 80,000,000.00 more than storm by storm " in verdict, verdict
+        analyst.do("DROP late")
+
+
 def load_most_storms(analyst):
     """The most storms, each with a window that all of the most layers pay for."""
     layers = [(f"{i}m", f"{i + 1}m", TRILLION) for i in range(16)]
@@ -153,7 +168,7 @@ def check_full_server():
 
 
 with running_server():
-    run(check_ordinary_seasons, check_longest_search, check_largest_amounts)
+    run(check_ordinary_seasons, check_late_losses, check_longest_search, check_largest_amounts)
     run(check_hard_season, check_lone_storm, check_most_storms)
 
 with running_server():
