@@ -1,5 +1,5 @@
 import random
-import ./seasons { plain_best, small_season_of }
+import ./seasons { plain_best, small_season_of, with_lulls }
 import ./windows { Windows }
 
 fn recovery(season: SeasonBasis, found: Found) -> Money {
@@ -41,4 +41,20 @@ test "a search that's cut short still gives valid windows and a true limit" {
   }
 
   expect cut_short > 400
+}
+
+test "months between a storm's losses make no difference, however little effort there is" {
+  set_time_limit(120s)
+  var rng = random.new(26)
+  for round in 0..60 {
+    season = small_season_of(edit rng, storms: 2 + round % 3, layer_count: 1 + round % 4)
+    brief = with_lulls(season, 10)
+    long = with_lulls(season, 1_000 + rng.below(3_000))
+    for effort in [10_000, 100_000, 1_000_000, usual_effort] {
+      one = find_better(brief, nothing, loose_limit, effort)
+      other = find_better(long, nothing, loose_limit, effort)
+      expect (recovery(long, other), other.at_most) == (recovery(brief, one), one.at_most)
+      if effort == usual_effort { expect recovery(long, other) == plain_best(brief) }
+    }
+  }
 }

@@ -64,3 +64,13 @@ pub fn small_season_of(edit rng: random.Rng, storms: Int, layer_count: Int) -> S
     }),
   }
 }
+
+// The same small season, but each storm's losses come in three bursts, with this many hours
+// between.
+pub fn with_lulls(take season: SeasonBasis, hours: Int) -> SeasonBasis {
+  for edit storm in season.storms {
+    for i, edit loss in storm.losses { loss.hour += i % 3 * (small_season + hours) }
+  }
+
+  season
+}
