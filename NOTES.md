@@ -35,7 +35,7 @@
 - Event mode works on the storm's losses and the cover as they were at EVENT. If either has changed since, CONFIRM is refused as `stale`. Event mode keeps choice 1 and the latest 99 others, until it's left or the connection ends.
 - The `stale` line is there exactly when a change since EVENT would have CONFIRM refused. That includes a storm that a colleague has confirmed, a storm whose losses have all been removed and a dropped season, where CONFIRM gets `final` or `missing`. It goes away if the change is undone. A refused TRY doesn't have it.
 - A plan never recovers less than storm by storm, which is EVENT and `CONFIRM 1` on each open storm in the order of STORMS. If it recovers no more, it has exactly those windows. Otherwise each of its windows pays something and starts at a loss unless the next is in the way, and a storm has no window only if none would pay anything at its turn. The same losses and cover always give the same plan.
-- PLAN takes no more than a few seconds beyond what those EVENTs would, and doesn't hold up other analysts. An ordinary season, of up to twenty storms with 200 hourly losses each on four layers, almost always gets "the best". When it can't in that time, the time wins, and the reply says that the search was cut short.
+- PLAN takes no more than a few seconds beyond what those EVENTs would, and doesn't hold up other analysts. An ordinary season, of up to twenty storms with 200 hourly losses each on four layers, almost always gets "the best". Months between a storm's losses don't alone make a plan poorer. When PLAN can't find the best in that time, the time wins, and the reply says that the search was cut short.
 - PLAN is refused as `missing` with no season in use, or no open storm. BOOK is refused as `usage` without a season's name, and as `missing` if there's no plan, the plan is for another season, or the season is gone.
 - BOOK is refused as `stale` if the length of window, the cover, which storms are open, or the hours and amounts of their losses aren't as they were at PLAN. The losses' references don't matter, and BOOK works again if the change is undone. It's refused as `full` if memory is short, as CONFIRM is. A refused BOOK keeps the plan.
 - A plan lasts until it's booked, the connection ends, or that connection sends PLAN, NEW or USE, even one that fails. Event mode and a plan don't end each other, and after BOOK event mode is out of date.

@@ -125,7 +125,7 @@ QUIT                                                close the connection
 - Event mode keeps the figures that it began with. If a change since EVENT means that CONFIRM would be refused, TRY, SCAN and CHOICES add the line `stale: these figures are out of date` before their OK.
 - The search has a quota of work, which lasts for about a second or two. It can run out on a storm that goes on for weeks, when layers are close to their yearly limits. Then the reply says "the best found", and gives a total that no lawful choice can exceed.
 - PLAN pays the open storms in the order in which STORMS lists them, each from what the earlier ones left, and saves nothing. *Storm by storm* is what EVENT and `CONFIRM 1` on each of them would recover.
-- PLAN takes as long as those EVENTs, and then its own search has a quota of two or three seconds. Twenty storms with 200 hourly losses each on four layers usually take under a tenth of a second. **A few such seasons are still cut short,** when several layers are close to their yearly limits at once: 5 of 6,000 were, in a trial in which most were made to be hard. Each of those plans was within 0.6% of the limit that it gave.
+- PLAN takes as long as those EVENTs, and then its own search has a quota of two or three seconds. Twenty storms with 200 hourly losses each on four layers usually take under a tenth of a second. **A few such seasons are still cut short,** when several layers are close to their yearly limits at once: 5 of 1,500 were, in a trial in which they were made to be hard, and 16 of 100 with each storm's losses scattered over the year. Each of those plans was within 0.2% of the limit that it gave. A lull between a storm's losses uses none of the quota, however long it is.
 - BOOK is refused as `stale` if the length of window, the cover, the open storms or their losses have changed since PLAN.
 
 ## What's proved
@@ -179,7 +179,7 @@ That a confirmed storm's settlement, losses and terms never change is also check
 ## What's only tested
 
 - That the search finds the best windows within its quota, and which it offers when several tie. It's compared with trying every lawful choice on thousands of storms, which go up to 16 layers or 40 losses, and include some at each end of the season and some that last all of it. It also has to finish on year-long storms that have room for five or six windows.
-- That PLAN finds the best windows within its quota, and that each pays something, starts at a loss unless the next is in the way, and passes no storm over. It's compared with trying every lawful choice on thousands of small seasons. It also has to finish on 120 seasons of twenty storms, and on the largest ones, and to end in time without holding up a colleague when it's cut short.
+- That PLAN finds the best windows within its quota, and that each pays something, starts at a loss unless the next is in the way, and passes no storm over. It's compared with trying every lawful choice on thousands of small seasons, and has to do as well with months between a storm's losses as with hours. It also has to finish on 120 seasons of twenty storms, and on the largest ones, and to end in time without holding up a colleague when it's cut short.
 - Reading commands and batches, keeping track of the season in use, passing each command's arguments on, and printing. That includes putting each figure in its place, and the words "the best".
 - What NEW, DROP, LAYER, UNLAYER and UNLOSS do beyond the rules above, that a valid loss is accepted, and the totals in STORMS.
 - Which hours get a SPREAD's odd cents, and that a SPREAD or a loss is refused no more often than the rules say. A SPREAD's replies are compared with those to batches of the same losses.

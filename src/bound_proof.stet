@@ -1,7 +1,7 @@
 // Why no lawful windows recover more than a bound says.
 part of prices
 
-// The forecast is no less than it is for skipping each position, or for taking it.
+// The forecast is no less than it is for skipping each stop, or for taking it.
 pub spec fn is_forecast(course: Course, prices: Prices, most_from: [i128]) -> Bool {
   most_from.size == course.shares.size + 1
     and most_from[course.shares.size] == 0
@@ -12,9 +12,7 @@ spec fn is_forecast_at(course: Course, prices: Prices, most_from: [i128], at: In
   require most_from.size == course.shares.size + 1, 0 <= at < course.shares.size
 
   most_from[at] >= most_from[at + 1]
-    and most_from[at]
-      >= most_from[min(at + course.window_hours, course.shares.size)]
-        + amounts(course.shares[at]).worth(prices)
+    and most_from[at] >= most_from[course.after(at)] + amounts(course.shares[at]).worth(prices)
 }
 
 proof fn forecast_limits_goal(
@@ -37,7 +35,7 @@ proof fn forecast_limits_goal(
     forecast_limits_goal(course, prices, most_from, left, paid, from + 1, goal)
   } else {
     shares = amounts(course.shares[from])
-    next = min(from + course.window_hours, course.shares.size)
+    next = course.after(from)
     forecast_limits_goal(course, prices, most_from, left, paid.plus(shares, left), next, goal)
     worth_adds_up(prices, full_price, paid, shares, left)
   }

@@ -1,26 +1,25 @@
-// What a window at each of a storm's starts is worth to each layer. As in outlook.stet, amounts are
-// in cents, and the useful starts are numbered from 0, as positions. A season's search needs no
-// more of a storm than this, which is much quicker to make than an Outlook.
+// What a window at each stop on a storm's route is worth to each layer, in cents. A season's search
+// needs no more of a storm than this. It's much larger than the route, so it's made for each use.
 part course_proof
 
 import ./amounts { Amounts, amounts, no_amounts }
 import ./contract
 import ./cover { Cover, max_layers }
-import ./outlook { PerLayer, left_in, loss_by_start, payment_in, share_in }
+import ./outlook { PerLayer, left_in, payment_in, share_in }
+import ./route { Route, pays_nothing }
 import ./settlement { Basis }
-import ./units { Hour, Money, WindowHours, hours_in_season }
+import ./units { Hour, Money }
 
-pub data Course { window_hours: WindowHours, first_start: Int, shares: List<PerLayer> }
+pub type Course { pub readonly route: Route, pub readonly shares: List<PerLayer> }
+  claim @shares.size == @route.stops.size
 
-pub fn Course.new(basis: Basis) -> Course {
-  claim result.describes(basis)
+pub fn Course.new(basis: Basis, route: Route) -> Course {
+  claim if route.describes(basis) { result.describes(basis) }
 
-  (first_start, window_loss) = loss_by_start(basis)
-  shares = window_loss.map(loss => shares_of(basis, loss))
-  Course { window_hours: basis.window_hours, first_start, shares }
+  Course { route, shares: route.stops.map(stop => shares_of(basis, stop.loss)) }
 }
 
-fn shares_of(basis: Basis, loss: Money) -> PerLayer {
+pub fn shares_of(basis: Basis, loss: Money) -> PerLayer {
   claim every slot, share in result { share == share_in(basis, slot, loss.units) }
 
   var shares: PerLayer = [0; max_layers]
@@ -31,8 +30,12 @@ fn shares_of(basis: Basis, loss: Money) -> PerLayer {
 
 pub fn Course.size(self) -> Size { @shares.size }
 
-// Where the next window can start, after one at this position.
-pub fn Course.next(self, at: Size) -> Size { min(at + @window_hours, @size()) }
+// Where the next window can start, after one at this stop.
+pub fn Course.next(self, at: Size) -> Size {
+  claim result == @after(at)
+
+  @size() - @route.stops[at].later
+}
 
 pub fn left_by_layer(cover: Cover) -> PerLayer {
   claim cover.layers.size <= max_layers

@@ -1,20 +1,19 @@
 // Why every lawful choice of windows is a way through a storm's course.
 part of course
 
-// Whether each position has the contract's figures for the window that starts there, and no other
-// lawful start holds a loss.
+// Whether it follows a route for this storm, with the contract's figures for each stop's loss.
 pub spec fn Course.describes(self, basis: Basis) -> Bool {
-  @window_hours == basis.window_hours
-    and (every at in 0..@shares.size {
-      every slot in 0..max_layers {
-        @shares[at][slot] == share_in(basis, slot, contract.loss_from(basis, @first_start + at))
-      }
-    })
-    and every start in 0..hours_in_season {
-      @first_start <= start < @first_start + @shares.size
-        or not contract.has_struck_by(basis, start)
-        or contract.loss_from(basis, start) == 0
-    }
+  @route.describes(basis) and every at, stop in @route.stops {
+    every slot in 0..max_layers { @shares[at][slot] == share_in(basis, slot, stop.loss.units) }
+  }
+}
+
+// The first stop that's free after a window at this one.
+pub spec fn Course.after(self, at: Int) -> Int {
+  require 0 <= at < @shares.size
+  claim at < result <= @shares.size
+
+  @shares.size - @route.stops[at].later
 }
 
 pub spec fn left_amounts(basis: Basis) -> Amounts {
@@ -29,18 +28,13 @@ pub spec fn paid_amounts(basis: Basis, starts: [Hour]) -> Amounts {
   Amounts { slots: range_list(0, max_layers).map(slot => payment_in(basis, slot, starts)) }
 }
 
-// Whether these payments can grow to cover the goal, with more windows from this position on.
+// Whether these payments can grow to cover the goal, with more windows from this stop on.
 pub spec fn Course.can_reach(self, left: Amounts, paid: Amounts, from: Int, goal: Amounts) -> Bool {
   decreases @shares.size - from
 
   if from < 0 or from >= @shares.size { return paid.covers(goal) }
   @can_reach(left, paid, from + 1, goal)
-    or @can_reach(
-      left,
-      paid.plus(amounts(@shares[from]), left),
-      min(from + @window_hours, @shares.size),
-      goal,
-    )
+    or @can_reach(left, paid.plus(amounts(@shares[from]), left), @after(from), goal)
 }
 
 proof fn more_or_sooner_reaches(
@@ -64,7 +58,7 @@ proof fn more_or_sooner_reaches(
       more_or_sooner_reaches(course, left, more, later + 1, less, later + 1, goal)
     } else {
       shares = amounts(course.shares[later])
-      next = min(later + course.window_hours, course.shares.size)
+      next = course.after(later)
       more_or_sooner_reaches(
         course,
         left,
@@ -78,19 +72,19 @@ proof fn more_or_sooner_reaches(
   }
 }
 
-// The first position after all these windows.
-spec fn Course.position_after(self, starts: [Hour]) -> Int {
+// The first stop after all these windows.
+spec fn Course.stop_after(self, basis: Basis, starts: [Hour]) -> Int {
   last = starts.last() else return 0
-  max(0, min(last + @window_hours - @first_start, @shares.size))
+  @route.stop_at(last + basis.window_hours)
 }
 
-// By induction on the windows: each is at one of the positions, or holds no loss.
+// By induction on the windows: each gives way to a stop, or pays nothing.
 proof fn choice_leads_on(course: Course, basis: Basis, starts: [Hour], goal: Amounts) {
   require course.describes(basis), contract.are_lawful(basis, starts)
   require course.can_reach(
     left_amounts(basis),
     paid_amounts(basis, starts),
-    course.position_after(starts),
+    course.stop_after(basis, starts),
     goal,
   )
   decreases starts.size
@@ -98,11 +92,11 @@ proof fn choice_leads_on(course: Course, basis: Basis, starts: [Hour], goal: Amo
 
   left = left_amounts(basis)
   paid = paid_amounts(basis, starts)
-  next = course.position_after(starts)
+  next = course.stop_after(basis, starts)
   if starts.last() is some(last) {
     earlier = starts[..starts.size - 1]
     before = paid_amounts(basis, earlier)
-    at = last - course.first_start
+    at = course.route.stop_at(last)
     prove every slot in 0..max_layers {
       payment_in(basis, slot, starts) == min(
         payment_in(basis, slot, earlier) + share_in(basis, slot, contract.loss_from(basis, last)),
@@ -110,19 +104,35 @@ proof fn choice_leads_on(course: Course, basis: Basis, starts: [Hour], goal: Amo
       )
     }
 
-    if 0 <= at < course.shares.size {
+    if not pays_nothing(basis, contract.loss_from(basis, last)) {
       more_or_sooner_reaches(
         course,
         left,
         before.plus(amounts(course.shares[at]), left),
-        next,
+        course.after(at),
         paid,
         next,
         goal,
       )
-      more_or_sooner_reaches(course, left, before, course.position_after(earlier), before, at, goal)
+      more_or_sooner_reaches(
+        course,
+        left,
+        before,
+        course.stop_after(basis, earlier),
+        before,
+        at,
+        goal,
+      )
     } else {
-      more_or_sooner_reaches(course, left, before, course.position_after(earlier), paid, next, goal)
+      more_or_sooner_reaches(
+        course,
+        left,
+        before,
+        course.stop_after(basis, earlier),
+        paid,
+        next,
+        goal,
+      )
     }
 
     choice_leads_on(course, basis, earlier, goal)
@@ -140,7 +150,7 @@ pub proof fn choice_is_reached(course: Course, basis: Basis, starts: [Hour]) {
     course,
     left_amounts(basis),
     paid,
-    course.position_after(starts),
+    course.stop_after(basis, starts),
     paid,
     course.shares.size,
     paid,

@@ -19,7 +19,7 @@ spec fn is_set_up(sieve: Sieve, season: SeasonBasis, bounds: [Bound]) -> Bool {
 
 // ## Making a menu
 
-// From this position on, each list's headroom allows for skipping it, and for a window there.
+// From this stop on, each list's headroom allows for skipping it, and for a window there.
 spec fn have_room(
   prices: [Prices],
   course: Course,
@@ -32,7 +32,7 @@ spec fn have_room(
     and lists.size == size + 1
     and lists[size].headroom == others
     and every at in from..size {
-      next = min(at + course.window_hours, size)
+      next = course.after(at)
       leaves_room(prices, lists[at].headroom, amounts(Part {}.paid), lists[at + 1].headroom)
         and leaves_room(
           prices,
@@ -54,7 +54,7 @@ spec fn are_ready(
     and every list in lists { sieve.vouches_for(list) }
 }
 
-// Whether the list at this position serves these payments, and they can reach the goal from there.
+// Whether the list at this stop serves these payments, and they can reach the goal from there.
 spec fn leads_on(
   prices: [Prices],
   left: Amounts,
@@ -122,7 +122,7 @@ proof fn begins_on_track(sieve: Sieve, course: Course, lists: [Shortlist]) {
   claim are_on_track(sieve, course, lists, 0)
 }
 
-// Whether the list at this position has been passed on, both with a window there and without.
+// Whether the list at this stop has been passed on, both with a window there and without.
 spec fn has_advanced(
   sieve: Sieve,
   course: Course,
@@ -135,11 +135,7 @@ spec fn has_advanced(
     and before.size == size + 1
     and after.size == size + 1
     and (every later in at + 1..after.size { sieve.keeps(before[later], after[later]) })
-    and sieve.feeds(
-      before[at],
-      amounts(course.shares[at]),
-      after[min(at + course.window_hours, size)],
-    )
+    and sieve.feeds(before[at], amounts(course.shares[at]), after[course.after(at)])
     and sieve.feeds(before[at], amounts(Part {}.paid), after[at + 1])
 }
 
@@ -171,7 +167,7 @@ proof fn stays_on_track(
     } else if course.can_reach(left, need, at + 1, goal) {
       less_is_served(after[at + 1], prices, mark, need.plus(amounts(Part {}.paid), left), need)
     } else {
-      next = min(at + course.window_hours, course.shares.size)
+      next = course.after(at)
       more = need.plus(amounts(course.shares[at]), left)
       is_on_track_by(prices, left, course, after, at + 1, mark, goal, next, more)
     }

@@ -1,7 +1,7 @@
 // Windows for all of a season's open storms. Nothing here is saved.
 import ./contract
 import ./course { left_by_layer }
-import ./outlook { Outlook, PerLayer }
+import ./outlook { PerLayer, loss_by_start }
 import ./search
 import ./season_basis { SeasonBasis, starts_of }
 import ./season_search
@@ -88,10 +88,10 @@ fn tidy_windows(season: SeasonBasis, positions: [List<Size>]) -> List<Windows> {
   var cover = season.cover, choices = List<Windows>()
   for turn, found in positions {
     basis = season.basis(turn, cover)
-    outlook = Outlook(basis)
-    var starts = search.tidy_starts(outlook, found)
-    if starts.is_empty() and outlook.window_loss.find_max_by(loss => loss) is some(richest) {
-      starts = search.tidy_starts(outlook, [richest])
+    (first_start, window_loss) = loss_by_start(basis)
+    var starts = search.tidy_starts(basis, first_start, window_loss, found)
+    if starts.is_empty() and window_loss.find_max_by(loss => loss) is some(richest) {
+      starts = search.tidy_starts(basis, first_start, window_loss, [richest])
     }
 
     windows = Windows(basis.window_hours, starts)

@@ -14,6 +14,7 @@ import ./contract
 import ./course { Course, choice_is_reached, left_amounts, left_by_layer, paid_amounts }
 import ./cover { max_layers }
 import ./outlook { PerLayer }
+import ./route { Route, are_routes_of }
 import ./season_basis { SeasonBasis }
 import ./settlement { Basis }
 import ./units { Hour }
@@ -39,7 +40,7 @@ pub fn value(prices: Prices, paid: PerLayer) -> i128 {
   total
 }
 
-// For each position, the value of the most valuable windows from there on.
+// For each stop, the value of the most valuable windows from there on.
 pub fn forecast(course: Course, prices: Prices) -> List<i128> {
   claim is_forecast(course, prices, result)
 
@@ -60,7 +61,8 @@ pub data Bound {
   slope: PerLayer,   // how much more than it has left each layer would owe for those windows
 }
 
-pub fn Bound.new(season: SeasonBasis, prices: Prices) -> Bound {
+pub fn Bound.new(season: SeasonBasis, routes: [Route], prices: Prices) -> Bound {
+  proved require are_routes_of(season, routes)
   claim result.holds_for(season)
 
   left = left_by_layer(season.cover)
@@ -68,7 +70,7 @@ pub fn Bound.new(season: SeasonBasis, prices: Prices) -> Bound {
   for edit amount in slope { amount = -amount }
 
   for turn in 0..season.storms.size {
-    course = Course(season.basis(turn, season.cover))
+    course = Course(season.basis(turn, season.cover), routes[turn])
     most_from = forecast(course, prices)
     proof forecast_limits_storm(course, alone(season, turn), prices, most_from)
     most.push(most_from[0])

@@ -2,6 +2,7 @@
 // here can do no harm.
 import random
 import ./prices { Bound, Prices, full_price }
+import ./route { Route, are_routes_of }
 import ./season_basis { SeasonBasis }
 
 // The prices that suit the whole season don't suit a partial plan that has leaned on one layer. So
@@ -11,7 +12,8 @@ const most_scattered = 96
 
 // Tries up to `max_tries` sets of prices. Returns the useful bounds, with the lowest first, and how
 // many it tried.
-pub fn find_bounds(season: SeasonBasis, max_tries: Int) -> (List<Bound>, Int) {
+pub fn find_bounds(season: SeasonBasis, routes: [Route], max_tries: Int) -> (List<Bound>, Int) {
+  proved require are_routes_of(season, routes)
   claim every bound in result.0 { bound.holds_for(season) }
 
   layer_count = season.cover.layers.size
@@ -23,7 +25,7 @@ pub fn find_bounds(season: SeasonBasis, max_tries: Int) -> (List<Bound>, Int) {
     if tries_left <= 0 { break }
     var slope = region.center.map(price => price - price.clamp(0, 1))
     if slope.all(excess => excess == 0) {
-      bound = Bound(season, to_prices(region.center))
+      bound = Bound(season, routes, to_prices(region.center))
       slope = List.filled_by(layer_count, i => F64(bound.slope[i]))
       keep(edit bounds, bound)
       tries_left -= 1
@@ -37,7 +39,7 @@ pub fn find_bounds(season: SeasonBasis, max_tries: Int) -> (List<Bound>, Int) {
   for i in 0..scattered {
     reach = full_price >> (i % 4)
     near: Prices = best.map(price => (price + rng.between(-reach, reach)).clamp(0, full_price))
-    bounds.push(Bound(season, near))
+    bounds.push(Bound(season, routes, near))
   }
 
   (bounds.sorted_by(bound => bound.total), max_tries - tries_left)

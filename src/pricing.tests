@@ -1,4 +1,5 @@
 import ./cover { Cover, Layer }
+import ./route { routes_of }
 import ./season_basis { Storm }
 import ./seasons { plain_best, small_season_of }
 import ./units { Loss }
@@ -8,7 +9,7 @@ test "no prices give a limit that some lawful windows beat" {
   for round in 0..300 {
     season = small_season_of(edit rng, storms: 1 + round % 4, layer_count: round % 5)
     most = plain_best(season)
-    expect find_bounds(season, 200).0.all(bound => bound.at_most() >= most.units)
+    expect find_bounds(season, routes_of(season), 200).0.all(bound => bound.at_most() >= most.units)
   }
 }
 
@@ -22,5 +23,6 @@ test "the prices that are found give a lower limit than whole prices do" {
   losses = [Loss { hour: 0, amount: 1 }, Loss { hour: 2, amount: 20 }, Loss { hour: 4, amount: 20 }]
   storms: List<Storm> = List.filled_by(3, i => Storm { name: "s{i}", losses })
   season = SeasonBasis { window_hours: 3, cover: layers, storms }
-  expect (find_bounds(season, 1_000).0[0].at_most(), plain_best(season)) == (11_000, 110)
+  expect (find_bounds(season, routes_of(season), 1_000).0[0].at_most(), plain_best(season))
+    == (11_000, 110)
 }

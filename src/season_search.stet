@@ -18,6 +18,7 @@ import ./prices {
   value,
 }
 import ./pricing
+import ./route { Route, are_routes_of, routes_of }
 import ./season_basis { SeasonBasis }
 import ./sieve {
   Part, Shortlist, Sieve, Trail, has_cover, is_limit, leaves_room, less_is_served, max_width,
@@ -47,18 +48,20 @@ pub fn find_better(
   proved require contract.no_plan_recovers_over(season, limit.units)
   claim contract.no_plan_recovers_over(season, result.at_most.units)
 
-  bound_effort = effort_of_a_bound(season)
-  if to_beat.sum() == limit.units or bound_effort > effort {
-    return Found { positions: none, at_most: limit }
-  }
+  if to_beat.sum() == limit.units { return Found { positions: none, at_most: limit } }
+
+  // These take less work than the storms' own searches did, so they aren't counted.
+  routes = routes_of(season)
+  bound_effort = effort_of_a_bound(season, routes)
+  if bound_effort > effort { return Found { positions: none, at_most: limit } }
 
   // This bound is enough where that plan uses up no layer.
-  var bounds: List<Bound> = [Bound(season, prices_around(season, to_beat))]
+  var bounds: List<Bound> = [Bound(season, routes, prices_around(season, to_beat))]
   proof bound_is_a_limit(bounds[0], season)
   var best_total = to_beat.sum(), at_most = min(limit.units, bounds[0].at_most())
   var effort_left = effort - bound_effort
   if best_total < at_most {
-    (priced, tries) = pricing.find_bounds(season, effort_left / 3 / bound_effort)
+    (priced, tries) = pricing.find_bounds(season, routes, effort_left / 3 / bound_effort)
     effort_left -= tries * bound_effort
     for bound in priced { at_most = min(at_most, bound.at_most()) }
 
@@ -70,7 +73,7 @@ pub fn find_better(
     invariant contract.no_plan_recovers_over(season, at_most)
 
     var sieve = Sieve(left_by_layer(season.cover), bounds, best_total, at_most, effort_left)
-    if sweep(edit sieve, season, bounds, width) {
+    if sweep(edit sieve, season, routes, bounds, width) {
       at_most = min(at_most, max(sieve.most_left_out, sieve.best_total))
     }
 
@@ -86,21 +89,25 @@ pub fn find_better(
   Found { positions, at_most: Money.units(at_most) }
 }
 
-fn effort_of_a_bound(season: SeasonBasis) -> Int {
+fn effort_of_a_bound(season: SeasonBasis, routes: [Route]) -> Int {
   layer_count = season.cover.layers.size
-  1 + season.storms.sum(storm => {
-    hours = storm.losses.map(loss => loss.hour)
-    starts = (hours.max() else 0) - (hours.min() else 0) + 1
-    500 + 50 * layer_count + 10 * hours.size + starts * (15 + 3 * layer_count)
-  })
+  1
+    + season.storms.sum(storm => 500 + 50 * layer_count + 10 * storm.losses.size)
+    + routes.sum(route => route.stops.size * (15 + 3 * layer_count))
 }
 
 // The ways in which the storm with this turn could be paid.
 data Menu { turn: Size, parts: List<Part> }
 
 // Returns false if the effort ran out.
-fn sweep(edit sieve: Sieve, season: SeasonBasis, bounds: [Bound], width: Size) -> Bool {
-  proved require is_set_up(sieve, season, bounds)
+fn sweep(
+  edit sieve: Sieve,
+  season: SeasonBasis,
+  routes: [Route],
+  bounds: [Bound],
+  width: Size,
+) -> Bool {
+  proved require is_set_up(sieve, season, bounds) and are_routes_of(season, routes)
   claim sieve.follows(old sieve)
   claim if result { contract.no_plan_recovers_over(season, sieve.accounted()) }
 
@@ -108,9 +115,9 @@ fn sweep(edit sieve: Sieve, season: SeasonBasis, bounds: [Bound], width: Size) -
   for turn in 0..season.storms.size {
     invariant sieve.follows(old sieve) and menus.size == turn
 
-    course = Course(season.basis(turn, season.cover))
+    course = Course(season.basis(turn, season.cover), routes[turn])
     others = bounds.map(bound => bound.total - bound.most[turn])
-    room = max_held / (season.storms.size + min(course.window_hours, course.size()))
+    room = max_held / (season.storms.size + min(season.window_hours, course.size()))
     menu = make_menu(edit sieve, turn, course, others, min(width, room)) else return false
     proof menu_stands_in(sieve, season, bounds, course, others, menu)
     menus.push(menu)
@@ -126,7 +133,7 @@ fn sweep(edit sieve: Sieve, season: SeasonBasis, bounds: [Bound], width: Size) -
   true
 }
 
-// Goes through the storm's starts in order, and either skips each one or puts a window there.
+// Goes through the storm's stops in order, and either skips each one or puts a window there.
 // `others` is the part of each bound that doesn't come from this storm.
 fn make_menu(edit sieve: Sieve, turn: Size, course: Course, others: [i128], width: Size) -> Menu? {
   proved require others.size == sieve.prices.size
@@ -154,7 +161,7 @@ fn make_menu(edit sieve: Sieve, turn: Size, course: Course, others: [i128], widt
   menu
 }
 
-// The shortlist at a position will have the plans that are free to start a window there.
+// The shortlist at a stop will have the plans that are free to start a window there.
 fn empty_lists(prices: [Prices], course: Course, others: [i128]) -> List<Shortlist> {
   proved require others.size == prices.size
   claim have_room(prices, course, others, result, 0)
@@ -166,7 +173,7 @@ fn empty_lists(prices: [Prices], course: Course, others: [i128]) -> List<Shortli
   })
 }
 
-// Passes on the plans that are free at this position, with a window there and without.
+// Passes on the plans that are free at this stop, with a window there and without.
 fn advance(
   edit sieve: Sieve,
   turn: Size,
@@ -183,7 +190,8 @@ fn advance(
 
   next = course.next(at)
   ready = replace(edit lists[at], Shortlist { headroom: [] })
-  window = Part { paid: course.shares[at], trail: Frozen.of(Trail.window(turn, at)) }
+  position = course.route.stops[at].position
+  window = Part { paid: course.shares[at], trail: Frozen.of(Trail.window(turn, position)) }
   sieve.pass_on(ready, window, edit lists[next], width)
   sieve.pass_on(ready, Part {}, edit lists[at + 1], width)
   sieve.narrow(edit lists[at + 1], width)

@@ -57,7 +57,7 @@ def check_ordinary_seasons():
 def check_late_losses():
     """Each storm's own best wastes the low layer, and it has one more loss months later."""
     analyst = Analyst()
-    for storms, further_layers, late in [(20, 4, 1_000), (20, 4, 0), (30, 2, 1_000), (50, 0, 1_000)]:
+    for storms, further_layers, late in [(20, 4, 1_000), (20, 4, 0), (30, 2, 1_000), (50, 0, 1_000), (1_000, 4, 1_000)]:
         layers = [("10m", "30m", f"{25 * storms}m"), ("30m", "60m", f"{10 * storms}m")]
         layers += [(f"{60 + 10 * i}m", f"{70 + 10 * i}m", "10m") for i in range(further_layers)]
         losses = [(100, "15m"), (150, "15m"), (200, "30m"), (8000, late)]
