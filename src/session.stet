@@ -36,6 +36,11 @@ pub fn Session.respond(edit self, line: Str) -> Text {
   claim if succeeds { saved_state.Database.change never failed }
   claim never uses saved_state.Database.change except [Session.run, Session.submit]
 
+  // Nothing in a batch is carried out before its END.
+  claim if old @batch is not none and not batch.is_end(line.words().list()) {
+    saved_state.Database.change never called
+  }
+
   words = line.words().list()
   if words.is_empty() { return "" }
   if batch.is_end(words) and @batch.take() is some(finished) { return @submit(finished) }

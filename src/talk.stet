@@ -19,6 +19,11 @@ pub const options: listener.Options = listener.Options {
 }
 
 pub fn handle_connection(edit connection: listener.Connection) {
+  // A line that has no line ending is never carried out, since it may have a cut amount.
+  claim before Session.respond(_, line) {
+    any listener.Connection.read_line returned whole { line == whole.utf8_lossy() }
+  }
+
   var session = Session()
   while not session.is_over {
     connection.mark_idle()  // A shutdown doesn't wait for a connection that is between commands.

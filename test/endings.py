@@ -32,5 +32,29 @@ def check_unfinished_scripts():
     assert replies_to(f"{batch}END\n") == [USING, "OK entered 1 loss, and already had 0"]
 
 
+def check_every_cut():
+    """Wherever a script is cut, each whole command is carried out, and anything else gets one ERR."""
+    # Each step has its lines, its reply and the amount that it enters.
+    steps = [
+        ("USE gulf\n", USING, 0),
+        ("LOSS a ida 1 15\r\n", "OK entered loss a", 15),
+        (" SUBMIT\nb ida 2 200\n\nquit ida 3 3000\r\nEND\r\n", "OK entered 2 losses, and already had 0", 3200),
+        ("SPREAD c ida 4 5 40000\n", "OK entered 2 losses, and already had 0", 40_000),
+        ("SUBMIT\nd ida 9\nEND\n", "ERR usage: row 1: reference storm hour amount", 0),
+        ("QUIT\n", "OK goodbye", 0),
+    ]
+    analyst = Analyst()
+    for done, (lines, _, _) in enumerate(steps):
+        for size in range(len(lines)):
+            analyst.do("NEW gulf 72")
+            rest = lines[:size]
+            script = "".join(step[0] for step in steps[:done]) + rest
+            last = [CUT_BATCH] if "\n" in rest else [CUT_LINE] if rest.strip() else []
+            assert replies_to(script) == [step[1] for step in steps[:done]] + last, script
+            entered = sum(step[2] for step in steps[:done])
+            assert analyst.do("STORMS")[-1].endswith(f" of {entered:,}.00 entered"), script
+            analyst.do("DROP gulf")
+
+
 with running_server():
-    run(check_unfinished_scripts)
+    run(check_every_cut, check_unfinished_scripts)
