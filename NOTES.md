@@ -19,6 +19,7 @@
 13. A SPREAD enters all of its losses or none, even after a crash.
 14. Sending the same SPREAD twice in a row enters nothing more.
 15. Just after a SPREAD is accepted, the pieces of its reference add up to exactly its figure, and no loss has that reference itself. A loss is a *piece* of `a` if its reference is `a`, a dot and its own hour, as SPREAD writes it, however it was entered.
+16. Nothing of an unfinished line or batch is carried out.
 
 ## Other rules
 - A season is one contract year, and all its storms have the same length of window.
@@ -54,5 +55,7 @@
 - A season that's dropped and started again needs no new USE. Other analysts' later lines go into the new one.
 - Anyone who connects may DROP a season, and it can't be undone.
 - The connection is closed if its first line isn't a command, if a line is over 64 KB, after an hour of silence, and after `ERR down`, which says whether the change may have been saved.
+- A client that stops sending with a line or a batch unfinished gets one `ERR closing` line, which says what wasn't carried out. That includes one that's silent for an hour between a batch's rows, or takes five minutes over a line. Spaces alone aren't an unfinished line.
+- QUIT alone on a line in a batch gets that reply at once, in either case, and even if an earlier row was at fault.
 - The quotas are 1,000 seasons, each with up to 16 layers and 50,000 losses. No single amount can be over a trillion.
 - The seasons are held in memory, at 4 MB or more for 50,000 losses, so it can run out before those quotas do. A change that would add a season, a loss or a settlement is then refused as `full`, while there's still room to DROP a season. The setting `STET_MEMORY`, as in `STET_MEMORY=8G`, is how much the server may use. Near that limit, a batch can also be refused as `full` because of other batches that are arriving, and may fit once they've ended.

@@ -112,6 +112,7 @@ QUIT                                                close the connection
 
 - A reply ends with a line that starts with `OK`, or with `ERR` and a reason. Any lines before that are indented.
 - **A script must stop at its first ERR.** The server goes on with any lines that follow, and after a mistyped USE they'd go into the season that was already in use.
+- Every line needs its line ending, even the last. If a client stops sending in the middle of a line or a batch, or sends QUIT in a batch, none of that line or batch is carried out. It gets one `ERR closing` line that says so, and the connection is closed.
 - An hour is counted from the start of the season, from 0 to 8783. A 72-hour window that starts at 100 holds hours 100 to 171.
 - No window starts before its storm's first loss, which is its earliest loss above zero. TRY refuses one that does as `early`. A *lawful* choice has no such window, and none that overlap.
 - An amount is exact to the cent, and is written like `1250.50`, `1,250.50`, `250k`, `2.5m` or `1b`. A comma only marks thousands, so `1,250m` is 1.25 billion, and `0,250m` is refused.
@@ -161,6 +162,7 @@ The proofs cover any layers, losses and windows, and compare the code with the c
 - Event mode's figures count as `stale` exactly when a change since EVENT would have their booking refused.
 - A CONFIRM that names a storm never books another. A refused CONFIRM keeps event mode and its choices. Noticing a typo, after which it has to name its storm, is only tested.
 - BOOK books the connection's plan, and only if it names that plan's season. One change settles all of the plan's storms with the figures that were worked out for them, or none, and changes nothing else but the cover. It's only accepted if the length of window, the cover, the open storms and their losses are as they were at PLAN. A refused BOOK keeps the plan. That it works again once a change is undone, and when a plan ends, are only tested.
+- A command only comes from a line that the server library has read whole, and no line of a batch but END asks the store for a change.
 - A loss that's accepted is saved under its reference. A batch that's accepted has all its losses saved, and changes nothing else.
 - A SPREAD has one loss for each of its hours, under its reference, a dot and that hour. Each is less than a cent from an exact share, and they add up exactly to the figure. If it's accepted, one change has saved them all in the season in use.
 - Sending exactly the same loss, batch or SPREAD again enters nothing more, as long as none of its losses has been removed.
@@ -181,6 +183,7 @@ That a confirmed storm's settlement, losses and terms never change is also check
 - That the search finds the best windows within its quota, and which it offers when several tie. It's compared with trying every lawful choice on thousands of storms, which go up to 16 layers or 40 losses, and include some at each end of the season and some that last all of it. It also has to finish on year-long storms that have room for five or six windows.
 - That PLAN finds the best windows within its quota, and that each pays something, starts at a loss unless the next is in the way, and passes no storm over. It's compared with trying every lawful choice on thousands of small seasons, and has to do as well with months between a storm's losses as with hours. It also has to finish on 120 seasons of twenty storms, and on the largest ones, and to end in time without holding up a colleague when it's cut short.
 - Reading commands and batches, keeping track of the season in use, passing each command's arguments on, and printing. That includes putting each figure in its place, and the words "the best".
+- That a script that's cut short gets one ERR, and has just its whole commands carried out. One script is cut at every byte.
 - What NEW, DROP, LAYER, UNLAYER and UNLOSS do beyond the rules above, that a valid loss is accepted, and the totals in STORMS.
 - Which hours get a SPREAD's odd cents, and that a SPREAD or a loss is refused no more often than the rules say. A SPREAD's replies are compared with those to batches of the same losses.
 - Analysts who act at the same time, such as two who confirm, book or spread, or one who enters a loss as another confirms.

@@ -1,5 +1,6 @@
 // The losses that arrive between SUBMIT and END. They're entered together or not at all, so a
-// fault is kept until END, and the lines after it aren't taken for commands.
+// fault is kept until END, and the lines after it aren't taken for commands, apart from a lone
+// QUIT.
 import ./batch_memory { Block, rows_in_block }
 import ./protocol
 import ./refusal { Refusal }
@@ -14,6 +15,8 @@ pub type Batch {
 pub fn Batch.new() -> Batch { Batch {} }
 
 pub fn is_end(words: [Str]) -> Bool { words is [word] and word.equals_no_case_ascii("END") }
+
+pub fn is_quit(words: [Str]) -> Bool { words is [word] and word.equals_no_case_ascii("QUIT") }
 
 pub fn Batch.add_row(edit self, words: [Str]) {
   if @fault is not none { return }

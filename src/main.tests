@@ -174,7 +174,7 @@ test "a batch gets one reply, and can be sent again" {
 test "a batch with a fault enters nothing" {
   with_server(() => {
     expect send("ann", "NEW gulf 72").starts_with("OK")
-    expect send("ann", "SUBMIT\na ida 1 10\nb ida 2\nQUIT\nc ida 3 30\nEND")
+    expect send("ann", "SUBMIT\na ida 1 10\nb ida 2\nDROP gulf\nc ida 3 30\nEND")
       == "ERR usage: row 2: reference storm hour amount"
     expect send("ann", "SUBMIT\na ida 1 10\na zoe 1 10\nEND")
       == "ERR exists: row 2: there's already a different loss a"
@@ -182,6 +182,32 @@ test "a batch with a fault enters nothing" {
     expect send("bo", "USE gulf\nSUBMIT\na ida 1 10").starts_with("OK using")
     close("bo")
     expect send("ann", "STORMS").ends_with(" of 0.00 entered")
+  })
+}
+
+test "QUIT in a batch enters none of it, says so and closes the connection" {
+  with_low_layer(() => {
+    rows = each("", "a ida 1 10\n", "a ida 1\n")
+    farewell = write_bytes("ann", "SUBMIT\n{rows}{each("QUIT", " quit \r")}\nEND\nDROP gulf\n", 1s)
+    expect farewell.bytes()
+      == "ERR closing: the batch had no complete END line, so none of it was entered\n"
+    expect farewell.is_closed()
+    expect send("bo", "USE gulf\nSTORMS").ends_with(" of 0.00 entered")
+  })
+}
+
+test "a client that falls silent in a line or a batch is told what wasn't carried out" {
+  with_low_layer(() => {
+    (sent, dropped) = each(
+      ("LOSS a ida 1 1", "the last line had no line ending, so it wasn't carried out"),
+      ("SUBMIT\na ida 1 1\n", "the batch had no complete END line, so none of it was entered"),
+    )
+    expect write_bytes("ann", sent, 1s).bytes() == ""
+    wait(61m, jumps: 10)
+    farewell = write_bytes("ann", "", 1s)
+    expect farewell.bytes() == "ERR closing: the connection was idle for too long, and {dropped}\n"
+    expect farewell.is_closed()
+    expect send("bo", "USE gulf\nSTORMS").ends_with(" of 0.00 entered")
   })
 }
 

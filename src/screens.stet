@@ -16,6 +16,11 @@ pub fn ok(summary: Str) -> Text { "OK {summary}\n" }
 
 pub fn refused(refusal: Refusal) -> Text { "ERR {refusal.reason.name}: {refusal.message}\n" }
 
+pub fn closing(why: Str) -> Text { "ERR closing: {why}\n" }
+
+pub const unfinished_line = "the last line had no line ending, so it wasn't carried out"
+pub const unfinished_batch = "the batch had no complete END line, so none of it was entered"
+
 // Lines up the rows. The first `label_columns` are aligned left, and the figures after them right.
 fn grid(rows: [List<Text>], label_columns: Size = 1) -> Text {
   alignments = List.filled_by(rows[0].size, column => {

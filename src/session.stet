@@ -44,6 +44,11 @@ pub fn Session.respond(edit self, line: Str) -> Text {
   words = line.words().list()
   if words.is_empty() { return "" }
   if batch.is_end(words) and @batch.take() is some(finished) { return @submit(finished) }
+  if batch.is_quit(words) and @batch.take() is not none {
+    @is_over = true
+    return screens.closing(screens.unfinished_batch)
+  }
+
   if edit @batch is some(open) {
     open.add_row(words)
     return ""
@@ -67,6 +72,8 @@ pub fn Session.respond(edit self, line: Str) -> Text {
   if verb is :event { @has_mistyped = false }
   @run(protocol.parse_command(verb, words[1..]))
 }
+
+pub fn Session.is_in_batch(self) -> Bool { @batch is not none }
 
 // Returns the next part of the reply to PLAN, or none if there's no more to send.
 pub fn Session.next_page(edit self) -> Text? {

@@ -8,6 +8,7 @@ import ./screens
 import ./session { Session }
 
 const max_line_size = 64 << 10
+const too_idle = "the connection was idle for too long"
 
 pub const options: listener.Options = listener.Options {
   idle_timeout: 1h,  // An analyst may think for a while.
@@ -27,8 +28,14 @@ pub fn handle_connection(edit connection: listener.Connection) {
   var session = Session()
   while not session.is_over {
     connection.mark_idle()  // A shutdown doesn't wait for a connection that is between commands.
-    line = connection.read_line(max_line_size).utf8_lossy()
-    reply = session.respond(line) catch e {
+    line = connection.read_line(max_line_size) catch reason {
+      if reason is not :closed | :idle { fail reason }
+      dropped = what_is_dropped(session, connection.buffered()) else fail reason
+      why = if reason is :idle { "{too_idle}, and {dropped}" } else { "{dropped}" }
+      return connection.send(screens.closing(why))
+    }
+
+    reply = session.respond(line.utf8_lossy()) catch e {
       match e {
         Refusal(refusal) => screens.refused(refusal)
         error.Error(failure) => return connection.send(report_failed_save(failure))
@@ -43,6 +50,12 @@ pub fn handle_connection(edit connection: listener.Connection) {
   }
 }
 
+// What a client leaves undone if it sends no more, when this much hasn't been read.
+fn what_is_dropped(session: Session, unread: [u8]) -> Str? {
+  if session.is_in_batch() { return screens.unfinished_batch }
+  if unread.trim().is_empty() { none } else { screens.unfinished_line }
+}
+
 fn report_failed_save(failure: error.Error) -> Text {
   Log.line("can't save a change: {failure}")
   outcome = if failure.had_no_effect() { "wasn't saved" } else { "may not have been saved" }
@@ -52,11 +65,11 @@ fn report_failed_save(failure: error.Error) -> Text {
 pub fn send_goodbye(socket: net.Conn, reason: listener.EndReason) {
   why = match reason {
     :full => "the server is full"
-    :idle => "the connection was idle for too long"
+    :idle => too_idle
     :draining => "the server is stopping"
     :too_long => "the line is too long"
     :stopped(_) | :closed | :aborted => return
   }
 
-  _ = Net.write(socket, "ERR closing: {why}\n")
+  _ = Net.write(socket, screens.closing(why))
 }
