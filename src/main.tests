@@ -781,6 +781,27 @@ test "a plan lists the storms as STORMS does, and keeps EVENT's windows where ot
   })
 }
 
+test "a loss of nothing doesn't change which storm is paid" {
+  with_two_layers(() => {
+    losses = "LOSS a ida 100 30m\nLOSS b zoe 500 30m\nLOSS c max 900 30m"
+    expect not send("ann", "{losses}\nLOSS z max 0 0\nLOSS n nil 300 0").contains("ERR")
+    expect cells(send("ann", "STORMS")).map(row => row[..2].join(" "))
+      == ["ida 100-100", "nil 300-300", "zoe 500-500", "max 0-900"]
+    expect row_labels(send("ann", "PLAN"))
+      == ["ida", "ida", "nil", "zoe", "zoe", "max", "total", "cover"]
+
+    expect send("ann", "BOOK gulf").starts_with("OK booked 4 storms: ")
+    expect row_labels(send("ann", "STORMS")) == ["ida", "nil", "zoe", "max"]
+    for (storm, recovered) in [
+      ("ida", "20,000,000.00"),
+      ("zoe", "20,000,000.00"),
+      ("max", "0.00"),
+    ] {
+      expect send("ann", "REPORT {storm}").contains("OK {storm} recovered {recovered} ")
+    }
+  })
+}
+
 test "a plan needs a season with an open storm" {
   with_server(() => {
     expect send("ann", "PLAN") == "ERR missing: choose a season first, with NEW or USE"
