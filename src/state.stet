@@ -9,7 +9,7 @@ import ./refusal { Refusal }
 import ./season_basis { SeasonBasis, SeasonPreview, Storm, starts_of }
 import ./settlement { Basis, Preview, Settlement }
 import ./spread { Spread }
-import ./units { Hour, Loss, Money, Name, WindowHours }
+import ./units { Hour, Loss, Money, Name, WindowHours, hours_in_season }
 import ./windows { Windows }
 
 const max_seasons = 1_000
@@ -595,9 +595,26 @@ pub data StormSummary {
   split: Split? = none,  // once it's confirmed
 }
 
+spec fn State.has_struck_by(self, season: Name, storm: Name, hour: Int) -> Bool {
+  any key: LossKey {
+    key.0 == season
+      and @losses.row(key) is some(entry)
+      and entry.storm == storm
+      and entry.loss.amount > 0
+      and entry.loss.hour <= hour
+  }
+}
+
+// Whether `other` has a loss above zero before the first that `one` has.
+spec fn State.strikes_after(self, season: Name, one: Name, other: Name) -> Bool {
+  @has_struck_by(season, one, hours_in_season) and any hour: Int {
+    @has_struck_by(season, other, hour) and not @has_struck_by(season, one, hour)
+  }
+}
+
 // Returns the season's storms, in the order in which they strike.
 pub fn State.storms(self, season: Name) -> List<StormSummary> {
-  // Each is listed once.
+  // Each is listed once, and never ahead of one that struck before it.
   claim if succeeds {
     every name: Name {
       @has_storm(season, name) == any storm in result { storm.name == name }
@@ -606,7 +623,10 @@ pub fn State.storms(self, season: Name) -> List<StormSummary> {
 
   claim if succeeds {
     every later in 0..result.size {
-      every earlier in 0..later { result[earlier].name != result[later].name }
+      every earlier in 0..later {
+        result[earlier].name != result[later].name
+          and not @strikes_after(season, result[earlier].name, result[later].name)
+      }
     }
   }
 
@@ -667,6 +687,13 @@ spec fn State.has_open_storm(self, season: Name, storm: Storm) -> Bool {
 // as by hour, so that the basis doesn't depend on the losses' references.
 pub fn State.season_basis(self, season: Name) -> SeasonBasis {
   claim if succeeds { @has_season_basis(season, result) }
+  claim if succeeds {
+    every later, storm in result.storms {
+      every earlier in 0..later {
+        not @strikes_after(season, result.storms[earlier].name, storm.name)
+      }
+    }
+  }
 
   Season { window_hours, cover } = @season(season)
   var storms = List<Storm>()
