@@ -20,12 +20,14 @@
 14. Sending the same SPREAD twice in a row enters nothing more.
 15. Just after a SPREAD is accepted, the pieces of its reference add up to exactly its figure, and no loss has that reference itself. A loss is a *piece* of `a` if its reference is `a`, a dot and its own hour, as SPREAD writes it, however it was entered.
 16. Nothing of an unfinished line or batch is carried out.
+17. A loss of 0.00 never changes the order of storms that have losses above zero.
 
 ## Other rules
 - A season is one contract year, and all its storms have the same length of window.
 - A ceiling is the top of a layer, so its event limit is its ceiling less its threshold. Each layer also has a yearly limit.
 - Layers can't overlap, but may have gaps between them. They can't change once a storm has been confirmed.
 - Later storms are those that are confirmed later. So a storm at hour 5000 can use up the cover, for good, before one at hour 100.
+- STORMS and PLAN order storms by their first loss, then by name, whether or not they're confirmed. A storm with no loss above zero goes by its earliest loss. The hours that STORMS prints include losses of 0.00.
 - Within a storm, earlier events use up a layer's cover first.
 - Windows of different storms may overlap, since each loss belongs to one storm.
 - EVENT's best windows are the best for that storm alone, and save no cover for later ones. Of choices that tie, the server offers one with no window that adds nothing, and starts each window at a loss unless the next is in the way.

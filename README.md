@@ -125,6 +125,7 @@ QUIT                                                close the connection
 - `CONFIRM 1 ida` is refused as `missing` if event mode is on another storm. After an `ERR unknown` in event mode, CONFIRM has to name its storm, until the next EVENT.
 - Event mode keeps the figures that it began with. If a change since EVENT means that CONFIRM would be refused, TRY, SCAN and CHOICES add the line `stale: these figures are out of date` before their OK.
 - The search has a quota of work, which lasts for about a second or two. It can run out on a storm that goes on for weeks, when layers are close to their yearly limits. Then the reply says "the best found", and gives a total that no lawful choice can exceed.
+- STORMS lists the storms by their first loss above zero. One that has none goes by its earliest loss.
 - PLAN pays the open storms in the order in which STORMS lists them, each from what the earlier ones left, and saves nothing. *Storm by storm* is what EVENT and `CONFIRM 1` on each of them would recover.
 - PLAN takes as long as those EVENTs, and then its own search has a quota of two or three seconds. Twenty storms with 200 hourly losses each on four layers usually take under a tenth of a second. **A few such seasons are still cut short,** when several layers are close to their yearly limits at once: 5 of 1,500 were, in a trial in which they were made to be hard, and 16 of 100 with each storm's losses scattered over the year. Each of those plans was within 0.2% of the limit that it gave. A lull between a storm's losses uses none of the quota, however long it is.
 - BOOK is refused as `stale` if the length of window, the cover, the open storms or their losses have changed since PLAN.
@@ -151,7 +152,7 @@ The proofs cover any layers, losses and windows, and compare the code with the c
 - No command asks the store for a change, except NEW, DROP, LAYER, UNLAYER, LOSS, SPREAD, UNLOSS, CONFIRM, BOOK and the END of a batch. Those only succeed once the store has said that the change is saved.
 
 **Plans**
-- A plan works on each of the season's open storms once, with all of its saved losses, the season's length of window and the cover that's left. Their order is only tested.
+- A plan works on each of the season's open storms once, with all of its saved losses, the season's length of window and the cover that's left. Neither a plan nor STORMS puts a storm ahead of one whose first loss above zero is earlier. The order of ties, and of storms that have no such loss, is only tested.
 - Each storm's figures are what the contract gives for its windows, from the cover that the storm before it left, so they're the same as trying and confirming would give. The recovered and retained amounts add up exactly to the open storms' losses.
 - If the server finds a plan to be the best, no lawful windows for the open storms recover more in all. If the search is cut short, none recover more than the total that it gives. How often it finds the best is only tested.
 - A plan's windows are lawful. That's checked on every PLAN, and it's only tested that they pass.

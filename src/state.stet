@@ -591,6 +591,7 @@ pub data StormSummary {
   losses: Int = 0,
   first: Int,
   last: Int,
+  struck: Hour? = none,  // at its first loss above zero
   total: Money = 0,
   split: Split? = none,  // once it's confirmed
 }
@@ -612,7 +613,8 @@ spec fn State.strikes_after(self, season: Name, one: Name, other: Name) -> Bool 
   }
 }
 
-// Returns the season's storms, in the order in which they strike.
+// Returns the season's storms, in the order in which they strike. One that has no loss above zero
+// goes by its earliest loss.
 pub fn State.storms(self, season: Name) -> List<StormSummary> {
   // Each is listed once, and never ahead of one that struck before it.
   claim if succeeds {
@@ -634,9 +636,16 @@ pub fn State.storms(self, season: Name) -> List<StormSummary> {
   var storms = Map<Name, StormSummary>()
   for row in @losses.all().under(season) {
     invariant every name, storm in storms { storm.name == name and @has_storm(season, name) }
+    invariant every name, storm in storms {
+      if storm.struck is some(hour) { @has_struck_by(season, name, hour) }
+    }
+
     invariant every key: LossKey {
       if key.0 == season and @losses.row(key) is some(entry) {
-        storms.has(entry.storm) or _rest.rows_left().has(key)
+        _rest.rows_left().has(key)
+          or (storms.get(entry.storm) is some(storm)
+            and (entry.loss.amount == 0
+              or (storm.struck is some(hour) and hour <= entry.loss.hour)))
       }
     }
 
@@ -646,6 +655,7 @@ pub fn State.storms(self, season: Name) -> List<StormSummary> {
     storm.losses += 1
     storm.first = min(storm.first, loss.hour)
     storm.last = max(storm.last, loss.hour)
+    if loss.amount > 0 { storm.struck = min(storm.struck else loss.hour, loss.hour) }
     storm.total += loss.amount
   }
 
@@ -655,7 +665,7 @@ pub fn State.storms(self, season: Name) -> List<StormSummary> {
     storm.split = Split { recovered: settled.recovered(), retained: settled.retained() }
   }
 
-  storms.values().sorted_by(storm => (storm.first, storm.name[..]))
+  storms.values().sorted_by(storm => (storm.struck else storm.first, storm.name[..]))
 }
 
 // ## Plans
@@ -704,7 +714,10 @@ pub fn State.season_basis(self, season: Name) -> SeasonBasis {
     }
 
     invariant every later in 0..storms.size {
-      every earlier in 0..later { storms[earlier].name != storms[later].name }
+      every earlier in 0..later {
+        storms[earlier].name != storms[later].name
+          and not @strikes_after(season, storms[earlier].name, storms[later].name)
+      }
     }
 
     invariant every i in 0..done {
