@@ -1,6 +1,9 @@
 #!/usr/bin/env -S python3 -B
 """Has many analysts hold the largest plans, on a built server that's short of memory."""
 import itertools
+import random
+import time
+from concurrent.futures import ThreadPoolExecutor
 
 from harness import HOURS, MAX_LOSSES, TRILLION, Analyst, add_until_full, run, running_server
 
@@ -20,9 +23,9 @@ def fill(analyst):
     add_until_full(load(analyst, f"s{i}", storms=1) for i in itertools.count())
 
 
-def gets_plan(analyst):
+def gets_plan(analyst, season="big"):
     """Returns False if it's refused for want of memory."""
-    analyst.do("USE big")
+    analyst.do(f"USE {season}")
     reply = analyst.send("PLAN")[-1]
     assert reply.startswith(("OK the plan recovers ", "ERR full: ")), reply
     return reply.startswith("OK")
@@ -41,5 +44,60 @@ def check_plans_on_full_server():
     Analyst().do("DROP s0")
 
 
-with running_server(STET_MEMORY="320M"):
-    run(check_plans_on_full_server)
+def load_costliest_seasons():
+    """Big is the costliest to plan, booked to drop, and hard to search."""
+    loader, rng = Analyst(), random.Random(1)
+    for season in ["big", "booked"]:
+        assert load(loader, season, storms=MAX_LOSSES, layers=16).startswith("OK")
+    loader.do("PLAN")
+    loader.do("BOOK booked")
+
+    loader.do("NEW hard 67")
+    for i in range(4):
+        loader.do(f"LAYER l{i} {i}k {i + 1}k {10 * (4 - i)}m")
+    loader.submit((f"s{i}", 66 * j, rng.randrange(500, 3_000)) for i in range(375) for j in range(133))
+    loader.do("NEW small 72")
+    loader.do("LOSS a ida 1 1")
+    return loader
+
+
+def check_plans_before_filling():
+    """The plans come first, some with replies that aren't read, and losses take what room is left."""
+    loader, crowd = load_costliest_seasons(), [Analyst() for _ in range(15)]
+    for analyst in crowd[:3]:
+        analyst.do("USE big")
+        analyst.socket.sendall(b"PLAN\n")
+        assert analyst.replies.readline().startswith("  storm")
+    assert any([gets_plan(analyst) for analyst in crowd[3:]])
+    fill(loader)
+    loader.do("DROP booked")
+
+    # Plans that have ended leave their room to others.
+    for analyst in crowd[3:]:
+        analyst.do("USE small")
+    for _ in range(4):
+        assert gets_plan(loader)
+
+
+def check_plans_at_once():
+    """Whatever is being planned on a full server, each analyst is answered, and so is a DROP."""
+    loader, crowd = load_costliest_seasons(), [Analyst() for _ in range(12)]
+    fill(loader)
+    with ThreadPoolExecutor(len(crowd)) as pool:
+        assert all(pool.map(gets_plan, crowd, ["small"] * len(crowd)))
+        for seasons in [["big"], ["hard"], ["big", "hard", "s0"]]:
+            list(pool.map(gets_plan, crowd, itertools.cycle(seasons)))
+
+        for analyst in crowd:
+            analyst.do("USE small")
+        planned = pool.map(gets_plan, crowd, ["hard"] * len(crowd))
+        time.sleep(1)
+        loader.do("DROP booked")
+        list(planned)
+    for analyst in crowd:
+        analyst.do("COVER")
+
+
+for check in [check_plans_on_full_server, check_plans_before_filling, check_plans_at_once]:
+    with running_server(data=check.__name__, STET_MEMORY="320M"):
+        run(check)
