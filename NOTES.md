@@ -21,6 +21,7 @@
 15. Just after a SPREAD is accepted, the pieces of its reference add up to exactly its figure, and no loss has that reference itself. A loss is a *piece* of `a` if its reference is `a`, a dot and its own hour, as SPREAD writes it, however it was entered.
 16. Nothing of an unfinished line or batch is carried out.
 17. A loss of 0.00 never changes the order of storms that have losses above zero.
+18. DROP works whatever plans are held.
 
 ## Other rules
 - A season is one contract year, and all its storms have the same length of window.
@@ -61,3 +62,5 @@
 - QUIT alone on a line in a batch gets that reply at once, in either case, and even if an earlier row was at fault.
 - The quotas are 1,000 seasons, each with up to 16 layers and 50,000 losses. No single amount can be over a trillion.
 - The seasons are held in memory, at 4 MB or more for 50,000 losses, so it can run out before those quotas do. A change that would add a season, a loss or a settlement is then refused as `full`, while there's still room to DROP a season. The setting `STET_MEMORY`, as in `STET_MEMORY=8G`, is how much the server may use. Near that limit, a batch can also be refused as `full` because of other batches that are arriving, and may fit once they've ended.
+- Plans are held in memory too, at up to 9 MB each, and 20 MB until the reply has been sent. A PLAN that there's no memory for is refused as `full`, and keeps the connection. A full server keeps about 25 MB for plans. What they take beyond that leaves less room for changes, until they end.
+- When memory is short, a DROP waits for any PLANs that are being worked out, and batches, SPREADs and other PLANs wait for the DROP. That's the only way in which a PLAN holds anyone up.

@@ -128,6 +128,7 @@ QUIT                                                close the connection
 - STORMS lists the storms by their first loss above zero. One that has none goes by its earliest loss.
 - PLAN pays the open storms in the order in which STORMS lists them, each from what the earlier ones left, and saves nothing. *Storm by storm* is what EVENT and `CONFIRM 1` on each of them would recover.
 - PLAN takes as long as those EVENTs, and then its own search has a quota of two or three seconds. Twenty storms with 200 hourly losses each on four layers usually take under a tenth of a second. **A few such seasons are still cut short,** when several layers are close to their yearly limits at once: 5 of 1,500 were, in a trial in which they were made to be hard, and 16 of 100 with each storm's losses scattered over the year. Each of those plans was within 0.2% of the limit that it gave. A lull between a storm's losses uses none of the quota, however long it is.
+- A PLAN that the server has no memory for is refused as `full`, and ends any earlier plan as usual. To make room, DROP a season, or have a colleague end a plan with USE or QUIT.
 - BOOK is refused as `stale` if the length of window, the cover, the open storms or their losses have changed since PLAN.
 
 ## What's proved
@@ -135,7 +136,7 @@ QUIT                                                close the connection
 The proofs cover any layers, losses and windows, and compare the code with the contract in src/contract.stet. All of them leave out three things:
 - Reading what you type, passing it on to the proved code and printing the answer are only tested.
 - They take the store's word for what it saves and reads back.
-- A command could still panic or run out of memory, which closes its connection with no ERR.
+- A command could still panic or run out of memory, which closes its connection with no ERR. It's only tested that a PLAN that runs out of memory is refused instead.
 
 **The figures for a choice of windows**
 - A storm's windows never overlap, and no hour is in two of them.
@@ -190,4 +191,4 @@ That a confirmed storm's settlement, losses and terms never change is also check
 - Analysts who act at the same time, such as two who confirm, book or spread, or one who enters a loss as another confirms.
 - That whatever was answered OK survives a crash, a power failure or a failing disk, and that none of those leaves part of a batch, a SPREAD or a BOOK.
 - That a storm that was confirmed with an early window, before those were forbidden, still opens as it was booked, and that a season that was saved with both spellings of a storm still works.
-- That a server that's short of memory says so, even to six analysts who submit at once, and can still drop any season.
+- That a server that's short of memory says so, even to six analysts who submit at once, and can still drop any season. That includes a full server on which fifteen analysts ask for the largest plans and stay connected, or twelve ask at once.

@@ -1,6 +1,7 @@
 // Saving a batch takes several times the memory of its rows, and the server's own measure of its
 // room leaves out the batches that other connections are holding. So those are counted here, and
-// while one batch is being saved, no other is saved or grows by more than a block of rows.
+// while one batch is being saved, no other is saved or grows by more than a block of rows. DROP and
+// the start of a PLAN take the same turns, as plan_memory.stet explains.
 import semaphore
 import tasks
 import ./refusal { Refusal }
@@ -8,10 +9,10 @@ import ./refusal { Refusal }
 pub shared port Turn = semaphore.Semaphore
 
 pub fn in_turn<T: Owned, E>(work: fn() -> T fails E) -> T {
-  semaphore.with_permit(Turn, work) catch tasks.CancelReason(_) {
-    fail Refusal(:busy, "the batch was canceled, so send it again")
-  }
+  semaphore.with_permit(Turn, work) catch tasks.CancelReason(_) { fail canceled() }
 }
+
+pub fn canceled() -> Refusal { Refusal(:busy, "the command was canceled, so send it again") }
 
 pub const rows_in_block = 1_000
 

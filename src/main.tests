@@ -1,5 +1,6 @@
 // These tests run the real main on a simulated network, disk and clock.
 import random
+import runtime
 import tasks
 import server/scenarios {
   close, kill, power_loss, set_disk_fault, start, wait, write_bytes, write_file,
@@ -1017,6 +1018,38 @@ test "whatever fails, a plan is booked whole or not at all" {
     reply = simulate(() => send("ann", "BOOK gulf"))
     after = send("cy", books)
     expect after == booked or (after == open and not reply.starts_with("OK"))
+  })
+}
+
+test "when memory is short, a PLAN is refused until another plan has ended" {
+  with_two_storms(() => {
+    expect send("bo", "USE gulf\nEVENT ida").ends_with("(the best)")
+    expect send("cy", "USE gulf").starts_with("OK")
+    runtime.simulate_memory_shortage(true)
+    for who in ["ann", "ann", "ann", "cy"] { make_plan(who) }
+
+    expect send("bo", "PLAN")
+      == "ERR full: the server is short of memory for a plan, so DROP a season or end another plan"
+    expect send("bo", "BOOK gulf") == no_plan
+    expect send("bo", "CHOICES").ends_with("OK 1 choice for ida")
+
+    if each(true, false) { close("ann") } else { _ = send("ann", "USE gulf") }
+    make_plan("bo")
+    expect send("bo", "DROP gulf") == "OK dropped season gulf"
+  })
+}
+
+test "a DROP that races PLANs succeeds, and each of those gets a whole plan or a refusal" {
+  with_two_storms(() => {
+    for who in ["bo", "cy"] { expect send(who, "USE gulf").starts_with("OK") }
+
+    plan = send("ann", "PLAN")
+    requests = [("ann", "PLAN"), ("bo", "DROP gulf"), ("cy", "PLAN")]
+    replies = simulate(only: [], () => tasks.map(requests, ((who, line)) => send(who, line)))
+    expect replies[1] == "OK dropped season gulf"
+    for i in [0, 2] {
+      expect replies[i] == plan or replies[i] == "ERR missing: there's no season gulf"
+    }
   })
 }
 

@@ -9,7 +9,7 @@ pub type Reason =
   | early    // A window would start before its storm's first loss.
   | final    // It would change a storm that has been confirmed.
   | stale    // The cover or the losses have changed since the analyst saw them.
-  | busy     // A search or a batch was canceled, or the server had no time for it.
+  | busy     // A search or a change was canceled, or the server had no time for it.
   | full     // A quota has been reached, or memory is short.
 
 pub data Refusal { reason: Reason, message: Text }

@@ -1,11 +1,12 @@
 // Carries out one analyst's commands. A change is answered only once it's on disk.
 import cores
-import server/config
+import tasks
 import server/rules
 import server/saved_state
 import ./batch { Batch }
 import ./batch_memory
 import ./plan { Plan }
+import ./plan_memory { Room }
 import ./protocol { Command }
 import ./refusal { Refusal }
 import ./scan
@@ -22,6 +23,7 @@ pub type Session {
   batch: Batch? = none,              // between SUBMIT and END
   study: Study? = none,              // in event mode
   plan: Plan? = none,                // from PLAN until BOOK
+  room: Room? = none,                // for as long as there's a plan
   pages: screens.PlanPages? = none,  // while a plan is being shown
   has_sent_command: Bool = false,
   has_mistyped: Bool = false,  // since the last EVENT
@@ -68,7 +70,7 @@ pub fn Session.respond(edit self, line: Str) -> Text {
   // change the one that it meant to leave.
   if verb is :new | :use { @season = none }
   if verb is :new | :use | :event { @study = none }
-  if verb is :new | :use | :plan { @plan = none }
+  if verb is :new | :use | :plan { @end_plan() }
   if verb is :event { @has_mistyped = false }
   @run(protocol.parse_command(verb, words[1..]))
 }
@@ -78,8 +80,13 @@ pub fn Session.is_in_batch(self) -> Bool { @batch is not none }
 // Returns the next part of the reply to PLAN, or none if there's no more to send.
 pub fn Session.next_page(edit self) -> Text? {
   edit pages = @pages else return none
-  page = pages.next_page(@plan else panic("a plan outlasts its reply"))
-  if page is none { @pages = none }
+  plan = @plan else panic("a plan outlasts its reply")
+  page = pages.next_page(plan)
+  if page is none {
+    @pages = none
+    @room = Room.to_keep(plan)
+  }
+
   page
 }
 
@@ -114,7 +121,7 @@ fn Session.run(edit self, command: Command) -> Text {
     :use_season(name) => @use_season(name)
     :list_seasons => screens.seasons(database.state().seasons.all().to_list())
     :drop_season(name) => {
-      change(state => state.drop_season(name))
+      plan_memory.with_room_to_drop(() => change(state => state.drop_season(name)))
       if @season == name {
         @season = none
         @study = none
@@ -290,14 +297,31 @@ fn Session.make_plan(edit self) -> Text {
   }
 
   season = @current_season()
+  room = Room.to_search(season)
+
+  // There's no telling what a search will take, so running out mustn't end the connection.
+  (plan, pages) = tasks.isolated(() => work_out_plan(season)) catch tasks.StopReport(stop) {
+    match stop.reason {
+      :memory => fail plan_memory.no_room()
+      :canceled | :shutdown => fail could_not_search()
+      :panic | :cpu => panic("PLAN was stopped")
+    }
+  }
+
+  @plan = plan
+  @room = room.to_reply()
+  @pages = pages
+  ""
+}
+
+fn work_out_plan(season: Name) -> (Plan, screens.PlanPages) {
   basis = database.state().season_basis(season)
   if basis.storms.is_empty() { fail Refusal(:missing, "season {season} has no open storm") }
 
   one_by_one = storm_by_storm.work_out(basis) else fail could_not_search()
   plan = improve_on(season, one_by_one) else fail could_not_search()
-  @pages = cores.compute(() => screens.PlanPages(plan)) else fail could_not_search()
-  @plan = plan
-  ""
+  pages = cores.compute(() => screens.PlanPages(plan)) else fail could_not_search()
+  (plan, pages)
 }
 
 fn improve_on(season: Name, one_by_one: StormByStorm) -> Plan? {
@@ -321,8 +345,13 @@ fn Session.book(edit self, season: Name) -> Text {
 
   change(state => state.book(plan))
   reply = screens.booked(plan)
-  @plan = none
+  @end_plan()
   reply
+}
+
+fn Session.end_plan(edit self) {
+  @plan = none
+  @room = none
 }
 
 // Runs `apply` on a draft of the state, and saves all of its edits or none. It can only add rows if
@@ -332,7 +361,7 @@ fn change<T: Copy + Owned>(
   apply: pure fn(edit State) -> T fails Refusal uses nothing,
 ) -> T {
   // The store would go on adding rows until there was too little memory left to remove them.
-  has_room = config.has_memory_for_growth(database.state().memory_to_drop_a_season() + spare_bytes)
+  has_room = plan_memory.has_room_for(spare_bytes)
   database.change(rules.no_caller(), (state, _) => {
     rows_before = state.row_count()
     answer = apply(edit state)

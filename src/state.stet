@@ -216,6 +216,8 @@ spec fn are_two_spellings(one: Name, other: Name) -> Bool {
 
 pub fn State.row_count(self) -> Int { @seasons.size() + @losses.size() + @confirmed.size() }
 
+pub fn State.loss_count(self, season: Name) -> Int { @losses.count_under(season) }
+
 // DROP was measured at 1.4 KB for each loss, with the longest names and a confirmed storm for each.
 const bytes_to_drop_a_loss = 2 << 10
 

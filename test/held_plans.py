@@ -2,8 +2,6 @@
 """Has many analysts hold the largest plans, on a built server that's short of memory."""
 import itertools
 import random
-import time
-from concurrent.futures import ThreadPoolExecutor
 
 from harness import HOURS, MAX_LOSSES, TRILLION, Analyst, add_until_full, run, running_server
 
@@ -44,18 +42,24 @@ def check_plans_on_full_server():
     Analyst().do("DROP s0")
 
 
+def load_hard_season(loader):
+    """Nearly every hour of each storm is worth trying."""
+    rng = random.Random(1)
+    loader.do("NEW hard 67")
+    for i in range(4):
+        loader.do(f"LAYER l{i} {i}k {i + 1}k {10 * (4 - i)}m")
+    loader.submit((f"s{i}", 66 * j, rng.randrange(500, 3_000)) for i in range(375) for j in range(133))
+
+
 def load_costliest_seasons():
     """Big is the costliest to plan, booked to drop, and hard to search."""
-    loader, rng = Analyst(), random.Random(1)
+    loader = Analyst()
     for season in ["big", "booked"]:
         assert load(loader, season, storms=MAX_LOSSES, layers=16).startswith("OK")
     loader.do("PLAN")
     loader.do("BOOK booked")
 
-    loader.do("NEW hard 67")
-    for i in range(4):
-        loader.do(f"LAYER l{i} {i}k {i + 1}k {10 * (4 - i)}m")
-    loader.submit((f"s{i}", 66 * j, rng.randrange(500, 3_000)) for i in range(375) for j in range(133))
+    load_hard_season(loader)
     loader.do("NEW small 72")
     loader.do("LOSS a ida 1 1")
     return loader
@@ -79,25 +83,18 @@ def check_plans_before_filling():
         assert gets_plan(loader)
 
 
-def check_plans_at_once():
-    """Whatever is being planned on a full server, each analyst is answered, and so is a DROP."""
-    loader, crowd = load_costliest_seasons(), [Analyst() for _ in range(12)]
-    fill(loader)
-    with ThreadPoolExecutor(len(crowd)) as pool:
-        assert all(pool.map(gets_plan, crowd, ["small"] * len(crowd)))
-        for seasons in [["big"], ["hard"], ["big", "hard", "s0"]]:
-            list(pool.map(gets_plan, crowd, itertools.cycle(seasons)))
-
-        for analyst in crowd:
-            analyst.do("USE small")
-        planned = pool.map(gets_plan, crowd, ["hard"] * len(crowd))
-        time.sleep(1)
-        loader.do("DROP booked")
-        list(planned)
-    for analyst in crowd:
-        analyst.do("COVER")
+def check_search_runs_out():
+    """There's room to begin this plan, but not for its search."""
+    analyst = Analyst()
+    load_hard_season(analyst)
+    assert not gets_plan(analyst, "hard")
+    analyst.do("COVER")
 
 
-for check in [check_plans_on_full_server, check_plans_before_filling, check_plans_at_once]:
-    with running_server(data=check.__name__, STET_MEMORY="320M"):
-        run(check)
+if __name__ == "__main__":
+    with running_server(data="tiny", STET_MEMORY="90M"):
+        run(check_search_runs_out)
+
+    for check in [check_plans_on_full_server, check_plans_before_filling]:
+        with running_server(data=check.__name__, STET_MEMORY="320M"):
+            run(check)
