@@ -30,6 +30,7 @@ proof fn forecast_limits_goal(
   claim goal.worth(prices) <= paid.worth(prices) + most_from[from]
 
   if from == course.shares.size {
+    // With no stop left, the payments already cover the goal.
     more_is_worth_no_less(prices, full_price, paid, goal)
   } else if course.can_reach(left, paid, from + 1, goal) {
     forecast_limits_goal(course, prices, most_from, left, paid, from + 1, goal)

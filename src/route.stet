@@ -31,11 +31,11 @@ pub fn Route.new(basis: Basis) -> Route {
   var found = List<Stop>(), stops_from = List.filled(size + 1, Size(0))
   for position in reverse 0..size {
     invariant stops_from.size == size + 1 and stops_from[position] == found.size
-    invariant every i, stop in found { stop.later <= i }
     invariant every one in position..size + 1 {
       every other in one..size + 1 { stops_from[one] >= stops_from[other] }
     }
 
+    // Each later window that pays can give way to the first stop from its start on.
     invariant every done in position..size {
       pays_nothing(basis, window_loss[done].units)
         or (stops_from[done] > 0

@@ -47,6 +47,8 @@ pub fn SeasonBasis.preview(self, choices: [Windows]) -> SeasonPreview {
   spec var covers: List<Cover> = [cover]
   for turn, windows in choices {
     invariant settlements.size == turn and covers.size == turn + 1 and covers[turn] == cover
+
+    // The storms so far are settled as the contract says, and the cover has paid for just those.
     invariant contract.are_settled_in_turn(self, starts, settlements, covers)
     invariant has_paid_for(self, starts, turn, cover)
     invariant recovered.units == cover.total_paid().units - @cover.total_paid().units

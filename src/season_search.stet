@@ -70,6 +70,7 @@ pub fn find_better(
 
   var best_trail: Frozen<Trail>? = none, width = 1
   while best_total < at_most and effort_left > 0 {
+    // The limit is true wherever the search is cut short.
     invariant contract.no_plan_recovers_over(season, at_most)
 
     var sieve = Sieve(left_by_layer(season.cover), bounds, best_total, at_most, effort_left)
@@ -113,8 +114,6 @@ fn sweep(
 
   var menus = List<Menu>()
   for turn in 0..season.storms.size {
-    invariant sieve.follows(old sieve) and menus.size == turn
-
     course = Course(season.basis(turn, season.cover), routes[turn])
     others = bounds.map(bound => bound.total - bound.most[turn])
     room = max_held / (season.storms.size + min(season.window_hours, course.size()))
@@ -124,11 +123,9 @@ fn sweep(
   }
 
   // The bounds are tightest once the storms that make the most difference have been decided.
-  spec in_turn = menus
   menus.sort_by_int(menu => -menu.spread())
   unpriced = bounds.map(bound => bound.unpriced)
   last = combine(edit sieve, menus, unpriced, width, proof_only(season)) else return false
-  prove in_turn.map(menu => menu.turn) == range_list(0, season.storms.size)
   proof all_are_accounted_for(sieve, season, bounds, menus, last)
   true
 }

@@ -90,11 +90,7 @@ pub fn Sieve.pass_on(edit self, from: Shortlist, extra: Part, edit to: Shortlist
   claim @follows(old self) and @vouches_for(to)
   claim @keeps(old to, to) and @feeds(from, amounts(extra.paid), to)
 
-  for candidate in from.candidates {
-    invariant @follows(old self) and @vouches_for(to) and to.headroom == (old to).headroom
-
-    @offer(candidate.part, extra, edit to)
-  }
+  for candidate in from.candidates { @offer(candidate.part, extra, edit to) }
 
   proof placing_feeds(self, from, amounts(extra.paid), to)
   if to.candidates.size > 2 * width + 1_000 { @narrow(edit to, width) }

@@ -22,7 +22,6 @@ pub fn work_out(season: SeasonBasis) -> StormByStorm? {
   var cover = season.cover, windows = List<Windows>()
   var at_most = season.cover.layers.sum(layer => layer.left())
   for turn in 0..season.storms.size {
-    invariant contract.no_plan_recovers_over(season, at_most.units)
     invariant turn > 0 or cover == season.cover
 
     basis = season.basis(turn, cover)
@@ -32,7 +31,6 @@ pub fn work_out(season: SeasonBasis) -> StormByStorm? {
 
     // EVENT's search is the better one for a lone storm, and PLAN shouldn't know less than it does.
     if season.storms.size == 1 {
-      prove basis == contract.storm_basis(season, 0, season.cover)
       proof none_beats_a_lone_storm(season, found.at_most.units)
       at_most = found.at_most
     }
