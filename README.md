@@ -168,7 +168,7 @@ The proofs cover any layers, losses and windows, and compare the code with the c
 - A loss that's accepted is saved under its reference. A batch that's accepted has all its losses saved, and changes nothing else.
 - A SPREAD has one loss for each of its hours, under its reference, a dot and that hour. Each is less than a cent from an exact share, and they add up exactly to the figure. If it's accepted, one change has saved them all in the season in use.
 - Sending exactly the same loss, batch or SPREAD again enters nothing more, as long as none of its losses has been removed.
-- Just after a SPREAD is accepted, its own losses are the only pieces of its reference, and no loss has that reference itself. A new loss is never entered while the season has a piece of it.
+- Just after a SPREAD is accepted, its own losses are the only pieces of its reference, and no loss has that reference itself. LOSS and a batch never enter a new loss if the season had a piece of it beforehand.
 - These hold for every change, including any command that's added later:
   - A new settlement has no window that starts before its storm's first loss. It's what the contract gives, to the cent, for windows of the season's length, the storm's saved losses and the cover that was left. Each layer then has that much less. Storms that are booked together are each paid from what the one before left.
   - A season never comes to have two storms that differ only in case, unless it was saved with both.

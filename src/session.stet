@@ -226,7 +226,7 @@ fn Session.enter_spread(self, spread: Spread) -> Text {
   }
 
   claim before State.add_spread(_, season, entered) { season == @season and entered == spread }
-  claim if succeeds { State.add_spread returned _ }
+  claim if succeeds { State.add_spread returned _ and State.add_losses returned _ }
   claim saved_state.Database.change.calls.size <= 1
 
   season = @current_season()

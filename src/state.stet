@@ -285,9 +285,7 @@ pub fn State.add_loss(edit self, season: Name, entry: Entry, is_known_storm: Boo
   claim if succeeds and result { @confirmed.row((season, entry.storm)) is none }
 
   // A figure that has been spread isn't counted again as one loss.
-  claim if succeeds and result {
-    every other: LossKey { (old self).piece_at(other, season, entry.reference) is none }
-  }
+  claim if succeeds and result { not (old self).has_piece(season, entry.reference) }
 
   claim splits_no_storm(old self, self)
   claim @losses.differs_only_at(old @losses, key)
@@ -331,6 +329,11 @@ pub fn State.add_losses(edit self, season: Name, entries: [Entry], are_rows: Boo
         and any entry in entries { key == (season, entry.reference) })
   }
 
+  // None of the new ones had already been spread.
+  claim every key: LossKey {
+    if @losses.row(key) != (old @losses).row(key) { not (old self).has_piece(key.0, key.1) }
+  }
+
   claim identical(@seasons, old @seasons) and identical(@confirmed, old @confirmed)
 
   // Each storm's spelling is checked just once, since that's slow where old data has two.
@@ -341,7 +344,8 @@ pub fn State.add_losses(edit self, season: Name, entries: [Entry], are_rows: Boo
       @losses.row(key) == (old @losses).row(key)
         or ((old @losses).row(key) is none
           and @losses.row(key) is some(new_entry)
-          and @confirmed.row((key.0, new_entry.storm)) is none)
+          and @confirmed.row((key.0, new_entry.storm)) is none
+          and not (old self).has_piece(key.0, key.1))
     }
 
     is_known_storm = not known_storms.add(entry.storm)
@@ -371,6 +375,10 @@ pub fn State.remove_loss(edit self, season: Name, reference: Name) {
 spec fn State.piece_at(self, key: LossKey, season: Name, whole: Name) -> Entry? {
   entry = try @losses.row(key)
   if key.0 == season and key.1 == "{whole}.{entry.loss.hour}" { entry } else { none }
+}
+
+spec fn State.has_piece(self, season: Name, whole: Name) -> Bool {
+  any key: LossKey { @piece_at(key, season, whole) is not none }
 }
 
 // Returns the reference of a piece of `whole` that's at one of the wanted hours.
