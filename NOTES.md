@@ -39,7 +39,7 @@
 - Event mode works on the storm's losses and the cover as they were at EVENT. If either has changed since, CONFIRM is refused as `stale`. Event mode keeps choice 1 and the latest 99 others, until it's left or the connection ends.
 - The `stale` line is there exactly when a change since EVENT would have CONFIRM refused. That includes a storm that a colleague has confirmed, a storm whose losses have all been removed and a dropped season, where CONFIRM gets `final` or `missing`. It goes away if the change is undone. A refused TRY doesn't have it.
 - A plan never recovers less than storm by storm, which is EVENT and `CONFIRM 1` on each open storm in the order of STORMS. If it recovers no more, it has exactly those windows. Otherwise each of its windows pays something and starts at a loss unless the next is in the way, and a storm has no window only if none would pay anything at its turn. The same losses and cover always give the same plan.
-- PLAN takes no more than a few seconds beyond what those EVENTs would, and doesn't hold up other analysts. An ordinary season, of up to twenty storms with 200 hourly losses each on four layers, almost always gets "the best". Months between a storm's losses don't alone make a plan poorer. When PLAN can't find the best in that time, the time wins, and the reply says that the search was cut short.
+- PLAN takes no more than a few seconds beyond what those EVENTs would, and doesn't hold up other analysts, except behind a DROP when memory is short. An ordinary season, of up to twenty storms with 200 hourly losses each on four layers, almost always gets "the best". Months between a storm's losses don't alone make a plan poorer. When PLAN can't find the best in that time, the time wins, and the reply says that the search was cut short.
 - PLAN is refused as `missing` with no season in use, or no open storm. BOOK is refused as `usage` without a season's name, and as `missing` if there's no plan, the plan is for another season, or the season is gone.
 - BOOK is refused as `stale` if the length of window, the cover, which storms are open, or the hours and amounts of their losses aren't as they were at PLAN. The losses' references don't matter, and BOOK works again if the change is undone. It's refused as `full` if memory is short, as CONFIRM is. A refused BOOK keeps the plan.
 - A plan lasts until it's booked, the connection ends, or that connection sends PLAN, NEW or USE, even one that fails. Event mode and a plan don't end each other, and after BOOK event mode is out of date.
@@ -59,8 +59,8 @@
 - Anyone who connects may DROP a season, and it can't be undone.
 - The connection is closed if its first line isn't a command, if a line is over 64 KB, after an hour of silence, and after `ERR down`, which says whether the change may have been saved.
 - A client that stops sending with a line or a batch unfinished gets one `ERR closing` line, which says what wasn't carried out. That includes one that's silent for an hour between a batch's rows, or takes five minutes over a line. Spaces alone aren't an unfinished line.
-- QUIT alone on a line in a batch gets that reply at once, in either case, and even if an earlier row was at fault.
+- QUIT alone on a line in a batch gets that reply at once, in upper or lower case, and even if an earlier row was at fault.
 - The quotas are 1,000 seasons, each with up to 16 layers and 50,000 losses. No single amount can be over a trillion.
 - The seasons are held in memory, at 4 MB or more for 50,000 losses, so it can run out before those quotas do. A change that would add a season, a loss or a settlement is then refused as `full`, while there's still room to DROP a season. The setting `STET_MEMORY`, as in `STET_MEMORY=8G`, is how much the server may use. Near that limit, a batch can also be refused as `full` because of other batches that are arriving, and may fit once they've ended.
 - Plans are held in memory too, at up to 9 MB each, and 20 MB until the reply has been sent. A PLAN that there's no memory for is refused as `full`, and keeps the connection. A full server keeps about 25 MB for plans. What they take beyond that leaves less room for changes, until they end.
-- When memory is short, a DROP waits for any PLANs that are being worked out, and batches, SPREADs and other PLANs wait for the DROP. That's the only way in which a PLAN holds anyone up.
+- When memory is short, a DROP waits for any PLANs that are being worked out, and batches, SPREADs and other PLANs wait for the DROP.
