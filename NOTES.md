@@ -1,27 +1,19 @@
 # Notes
 
-## Open questions about the spec
-- Should a piece be refused when it's sent by LOSS or in a batch? The ticket doesn't list that, so `LOSS a.100 ida 100 20m` is accepted even if the season has a loss `a`, or a SPREAD of `a` over other hours.
-
 ## Rules that must always hold
-1. A storm's windows never overlap.
-2. No loss counts toward two events, even if I send it twice.
-3. What I recover and what I retain add up to the losses that I entered, to the cent, and I never recover more than I lost. That includes a figure that I entered with SPREAD.
-4. No layer pays more for an event than its event limit, or more than it has left for the year.
-5. When the server calls a choice of windows the best, no lawful choice recovers more for that storm.
-6. Confirming a storm books exactly the figures that I was shown, once, and takes them from the cover for later storms. Trying windows changes nothing.
-7. Whatever the server has answered OK to is still there after a crash.
-8. No window that's offered, tried or newly booked starts before its storm's first loss, which is its earliest loss above zero.
-9. A CONFIRM that names a storm never books another.
-10. When the server calls a plan the best, no lawful windows for the open storms recover more in all.
-11. BOOK books all of a plan's storms or none, even after a crash or when a colleague confirms at the same moment.
-12. A plan's figures are exactly what trying and confirming its windows, one storm at a time in its order, would give. Planning changes nothing.
-13. A SPREAD enters all of its losses or none, even after a crash.
-14. Sending the same SPREAD twice in a row enters nothing more.
-15. Just after a SPREAD is accepted, the pieces of its reference add up to exactly its figure, and no loss has that reference itself. A loss is a *piece* of `a` if its reference is `a`, a dot and its own hour, as SPREAD writes it, however it was entered.
-16. Nothing of an unfinished line or batch is carried out.
-17. A loss of 0.00 never changes the order of storms that have losses above zero.
-18. DROP works whatever plans are held.
+1. A storm's windows never overlap. None that's offered, tried or newly booked starts before the storm's first loss, which is its earliest loss above zero.
+2. No loss counts toward two events. Sending the same loss, batch or SPREAD twice in a row enters nothing more.
+3. Just after a SPREAD is accepted, the pieces of its reference add up to exactly its figure, and no loss has that reference itself. A loss is a *piece* of `a` if its reference is `a`, a dot and its own hour, as SPREAD writes it, however it was entered.
+4. What I recover and what I retain add up to the losses that I entered, to the cent, and I never recover more than I lost. That includes a figure that I entered with SPREAD.
+5. No layer pays more for an event than its event limit, or more than it has left for the year.
+6. When the server calls a choice of windows the best, no lawful choice recovers more for that storm. When it calls a plan the best, no lawful windows for the open storms recover more in all.
+7. Confirming a storm books exactly the figures that I was shown, once, and takes them from the cover for later storms. A CONFIRM that names a storm never books another.
+8. A plan's figures are exactly what trying and confirming its windows, one storm at a time in its order, would give.
+9. Trying windows and planning change nothing.
+10. Whatever the server has answered OK to is still there after a crash. A batch, a SPREAD or a BOOK is saved whole or not at all, even after a crash or when a colleague confirms at the same moment.
+11. Nothing of an unfinished line or batch is carried out.
+12. A loss of 0.00 never changes the order of storms that have losses above zero.
+13. DROP works whatever plans are held.
 
 ## Other rules
 - A season is one contract year, and all its storms have the same length of window.
@@ -47,7 +39,7 @@
 - Confirming is final. A confirmed storm can't gain or lose a loss, and only DROP removes it.
 - A loss's reference is unique in its season. Sending exactly the same loss again is accepted and changes nothing.
 - A new loss `a` is refused as `exists` if the season has a piece of `a`, even from an earlier row of its batch. That comes before `final` and `full`.
-- A SPREAD of `a` is refused as `exists` if the season has a loss `a`, or a piece of `a` outside its hours. A season that already has both keeps both, and their losses can be sent again, but by rule 15 that SPREAD can't.
+- A SPREAD of `a` is refused as `exists` if the season has a loss `a`, or a piece of `a` outside its hours. A season that already has both keeps both, and their losses can be sent again, but by rule 3 that SPREAD can't.
 - Otherwise a SPREAD is accepted or refused just as a batch of its losses would be, but a refusal names no row. Like LOSS, it's refused as `usage` before the season is looked at. That includes a last hour before the first, and a reference that would be too long at any of its hours.
 - A SPREAD's odd cents go one each to its earliest hours, as in 33.34, 33.33 and 33.33.
 - A SPREAD enters a loss for every hour, even one of 0.00 when there are fewer cents than hours. The hour in a reference has no leading zeros, however it was typed.

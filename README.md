@@ -120,7 +120,7 @@ QUIT                                                close the connection
 - Names are case-sensitive, but a season that has a storm `zoe` refuses a loss for a new storm `Zoe`.
 - Each line after SUBMIT is `reference storm hour amount`. There's one reply, at END, and the batch is entered whole or not at all. If one row is why it's refused, the reply says `row N:`, counting from 1 and skipping blank lines.
 - `SPREAD flood ida 100 102 100` enters the ordinary losses flood.100, flood.101 and flood.102, of 33.34, 33.33 and 33.33. They always add up to the figure, since any odd cents go one each to the earliest hours. It's answered as a batch of those losses would be, but a refusal names no row. It can't be a row after SUBMIT.
-- Those losses are *pieces* of flood, as is any loss whose reference is `flood`, a dot and its own hour. So that a figure counts once, a new loss `flood` is refused as `exists` while the season has a piece of it. So is a SPREAD of flood, if the season has a loss `flood`, or a piece outside the SPREAD's hours. **A figure that's sent again under another reference can't be noticed,** and counts twice.
+- Those losses are *pieces* of flood, as is any loss whose reference is `flood`, a dot and its own hour. So that a figure counts once, a new loss `flood` is refused as `exists` while the season has a piece of it. So is a SPREAD of flood, if the season has a loss `flood`, or a piece outside the SPREAD's hours. **A figure that's sent again under another reference can't be noticed,** and counts twice. A piece that's sent by LOSS or in a batch isn't noticed either, so `LOSS flood.100 ida 100 20m` is accepted beside a loss `flood`, or beside a SPREAD of flood over other hours.
 - **To correct a SPREAD,** UNLOSS each of its pieces, which `LIST storm` shows, and then send the right one. To spread a figure that was entered by LOSS, UNLOSS that first.
 - `CONFIRM 1 ida` is refused as `missing` if event mode is on another storm. After an `ERR unknown` in event mode, CONFIRM has to name its storm, until the next EVENT.
 - Event mode keeps the figures that it began with. If a change since EVENT means that CONFIRM would be refused, TRY, SCAN and CHOICES add the line `stale: these figures are out of date` before their OK.
