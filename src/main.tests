@@ -146,6 +146,14 @@ test "losses are grouped by storm, and each season has its own" {
   })
 }
 
+test "a loss can have tabs between its words, and a capital letter after its amount" {
+  with_two_layers(() => {
+    expect send("ann", "LOSS\ta\tida\t100\t25000K") == "OK entered loss a"
+    expect send("ann", "LOSS b ida 101 0.005B") == "OK entered loss b"
+    expect send("ann", "LIST ida").ends_with("OK 2 losses of 30,000,000.00 in all")
+  })
+}
+
 test "a loss that's sent twice counts once, and can't be given to two storms" {
   with_server(() => {
     expect send("ann", "NEW gulf 72").starts_with("OK")
@@ -169,6 +177,21 @@ test "a batch gets one reply, and can be sent again" {
     expect send("ann", "end") == "OK entered 1 loss, and already had 1"
     expect send("ann", "STORMS").ends_with(" of 30.00 entered")
     expect send("ann", "END") == "ERR unknown: HELP lists the commands"
+  })
+}
+
+test "a batch with no rows enters nothing, and is accepted even if its season has been dropped" {
+  with_two_layers(() => {
+    expect send("ann", "SUBMIT\nEND") == "OK entered 0 losses, and already had 0"
+    expect send("bo", "DROP gulf").starts_with("OK")
+    expect send("ann", "SUBMIT\nEND") == "OK entered 0 losses, and already had 0"
+  })
+}
+
+test "with no season in use, a batch is refused for that at its END, even if a row is at fault" {
+  with_two_layers(() => {
+    expect send("bo", "SUBMIT\n{each("a ida 1 1", "a ida 1")}") == ""
+    expect send("bo", "END") == "ERR missing: choose a season first, with NEW or USE"
   })
 }
 
@@ -347,6 +370,21 @@ test "an analyst tries windows and compares them, which changes nothing" {
   })
 }
 
+test "CHOICES lists up to eight of a choice's starts" {
+  with_two_layers(() => {
+    eight = "0 72 144 216 288 360 432 504"
+    expect not send("ann", "SPREAD a ida 0 719 720\nEVENT ida\nTRY {eight}\nTRY {eight} 576 648")
+      .contains("ERR")
+    expect send("ann", "CHOICES") == """
+        choice  starts                                   recovered  retained  against 1
+        1       none                                          0.00    720.00       0.00
+        2       0 72 144 216 288 360 432 504                  0.00    720.00       0.00
+        3       0 72 144 216 288 360 432 504 and 2 more       0.00    720.00       0.00
+      OK 3 choices for ida
+      """
+  })
+}
+
 test "a scan charts one window's recovery at each start" {
   with_gulf(() => {
     expect send("ann", "EVENT ida").ends_with("(the best)")
@@ -401,6 +439,12 @@ test "windows that overlap or hold no loss are refused" {
       .ends_with("ERR overlap: 72-hour windows at 100 and 171 overlap")
     expect send("ann", "TRY 100 900") == "ERR missing: the window at 900 holds no loss from ida"
     expect send("ann", "TRY -1") == "ERR usage: an hour is a whole number from 0 to 8783"
+  })
+}
+
+test "LEAVE is refused outside event mode" {
+  with_two_layers(() => {
+    expect send("ann", "LEAVE") == "ERR missing: choose a storm first, with EVENT"
   })
 }
 
@@ -1340,6 +1384,26 @@ test "a loss can't be spread until it's removed, and only a loss at its own hour
   })
 }
 
+test "a loss is refused for a piece in its way before it's refused for a confirmed storm" {
+  with_two_layers(() => {
+    expect not send("ann", "SPREAD a ida 100 103 20m\nEVENT ida\nCONFIRM 1").contains("ERR")
+    expect send("ann", "LOSS a ida 100 20m")
+      == "ERR exists: there's already a loss a.100, which is a piece of a"
+    expect send("ann", "LOSS b ida 100 20m") == "ERR final: storm ida has been confirmed"
+  })
+}
+
+test "a piece that's sent by LOSS is accepted, and stops a repeat of the spread until it's removed" {
+  with_two_layers(() => {
+    spread = "SPREAD a ida 100 103 20m"
+    expect send("ann", spread).starts_with("OK")
+    expect send("ann", "LOSS a.200 ida 200 1m") == "OK entered loss a.200"
+    expect send("ann", spread) == stray_piece("a.200")
+    expect send("ann", "UNLOSS a.200") == "OK removed loss a.200"
+    expect send("ann", spread) == "OK entered 0 losses, and already had 4"
+  })
+}
+
 test "of a loss and a spread that are sent at once with one reference, one is entered" {
   with_two_layers(() => {
     expect send("bo", "USE gulf").starts_with("OK")
@@ -1381,6 +1445,23 @@ test "a dropped season leaves nothing behind, and takes nothing else with it" {
 
     expect send("bo", "NEW gulf 72\nLOSS a ida 1 7\nSTORMS").ends_with("7.00 open, of 7.00 entered")
     expect send("bo", "DROP gulf\nCOVER").ends_with("with NEW or USE")
+  })
+}
+
+test "DROP ends event mode only if it drops the season in use, and never ends a plan" {
+  with_two_layers(() => {
+    expect send("bo", "NEW coast 72").starts_with("OK")
+    expect not send("ann", "LOSS a ida 100 30m\nEVENT ida\nPLAN\nDROP coast").contains("ERR")
+    expect send("ann", "CHOICES").ends_with("OK 1 choice for ida")
+
+    expect send("ann", "DROP gulf") == "OK dropped season gulf"
+    expect send("ann", "CHOICES") == "ERR missing: choose a storm first, with EVENT"
+    expect send("ann", "BOOK gulf") == "ERR missing: there's no season gulf"
+
+    expect not send("bo", "{two_layers}\nLOSS a ida 100 30m").contains("ERR")
+    expect send("ann", "BOOK gulf")
+      == "OK booked 1 storm: the plan recovers 20,000,000.00 and retains 10,000,000.00"
+    expect send("ann", "COVER") == "ERR missing: choose a season first, with NEW or USE"
   })
 }
 
