@@ -1,18 +1,14 @@
 // The losses that arrive between SUBMIT and END. They're entered together or not at all, so a
 // fault is kept until END, and the lines after it aren't taken for commands, apart from a lone
 // QUIT.
-import ./batch_memory { Block, rows_in_block }
+import ./memory { Room }
 import ./protocol
 import ./refusal { Refusal }
 import ./state { Entry, max_losses_per_season }
 
-pub type Batch {
-  entries: List<Entry> = [],
-  fault: Refusal? = none,
-  pub readonly blocks: List<Block> = [],
-}
+pub type Batch { entries: List<Entry> = [], fault: Refusal? = none, pub readonly room: Room }
 
-pub fn Batch.new() -> Batch { Batch {} }
+pub fn Batch.new() -> Batch { Batch { room: Room.for_batch() } }
 
 pub fn is_end(words: [Str]) -> Bool { words is [word] and word.equals_no_case_ascii("END") }
 
@@ -32,7 +28,7 @@ fn Batch.add_entry(edit self, words: [Str]) {
 
   [reference, storm, hour, amount] = words else fail Refusal(:usage, protocol.Verb.loss.arguments)
   @entries.push(protocol.parse_entry(reference, storm, hour, amount))
-  if @entries.size % rows_in_block == 0 { @blocks.push(Block()) }
+  @room.count_rows(@entries.size)
 }
 
 pub fn Batch.finish(self) -> [Entry] {

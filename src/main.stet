@@ -9,7 +9,7 @@ import system
 import tasks
 import server/listener
 import server/saved_state
-import ./batch_memory
+import ./memory
 import ./state { database }
 import ./talk
 
@@ -35,8 +35,7 @@ fn main() {
   system.private_file_modes()  // so that this machine's other users can't read what it saves
   options = cli.read<Options>("storm-console")
   folder: Path = options.data?.path() else "data"
-  with saved_state.Store = database.open_in(folder),
-      batch_memory.Turn = semaphore.Semaphore.new(1) {
+  with saved_state.Store = database.open_in(folder), memory.Turn = semaphore.Semaphore.new(1) {
     database.upkeep().run(() => listen(options.port))
   }
 }

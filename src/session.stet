@@ -4,9 +4,8 @@ import tasks
 import server/rules
 import server/saved_state
 import ./batch { Batch }
-import ./batch_memory
+import ./memory { Room }
 import ./plan { Plan }
-import ./plan_memory { Room }
 import ./protocol { Command }
 import ./refusal { Refusal }
 import ./scan
@@ -84,7 +83,7 @@ pub fn Session.next_page(edit self) -> Text? {
   page = pages.next_page(plan)
   if page is none {
     @pages = none
-    @room = Room.to_keep(plan)
+    @room = Room.for_keeping(plan)
   }
 
   page
@@ -121,7 +120,7 @@ fn Session.run(edit self, command: Command) -> Text {
     :use_season(name) => @use_season(name)
     :list_seasons => screens.seasons(database.state().seasons.all().to_list())
     :drop_season(name) => {
-      plan_memory.with_room_to_drop(() => change(state => state.drop_season(name)))
+      memory.with_room_to_drop(() => change(state => state.drop_season(name)))
       if @season == name {
         @season = none
         @study = none
@@ -211,9 +210,8 @@ fn Session.submit(self, take finished: Batch) -> Text {
 
   season = @current_season()
   entries = finished.finish()
-  added = batch_memory.in_turn(() => {
-    other_batches = batch_memory.bytes_besides(finished.blocks)
-    change(spare_bytes: other_batches, state => state.add_losses(season, entries))
+  added = memory.with_room_for_batch(finished.room, allowance => {
+    change_within(allowance, state => state.add_losses(season, entries))
   })
 
   screens.losses_entered(added, entries.size)
@@ -230,11 +228,11 @@ fn Session.enter_spread(self, spread: Spread) -> Text {
   claim saved_state.Database.change.calls.size <= 1
 
   season = @current_season()
-  batch_memory.in_turn(() => {
-    batches = batch_memory.bytes_besides([])
-    added = change(spare_bytes: batches, state => state.add_spread(season, spread))
-    screens.losses_entered(added, spread.last - spread.first + 1)
+  added = memory.with_room_for_spread(allowance => {
+    change_within(allowance, state => state.add_spread(season, spread))
   })
+
+  screens.losses_entered(added, spread.last - spread.first + 1)
 }
 
 fn Session.enter_event(edit self, storm: Name) -> Text {
@@ -297,19 +295,19 @@ fn Session.make_plan(edit self) -> Text {
   }
 
   season = @current_season()
-  room = Room.to_search(season)
+  room = Room.for_search(season)
 
   // There's no telling what a search will take, so running out mustn't end the connection.
   (plan, pages) = tasks.isolated(() => work_out_plan(season)) catch tasks.StopReport(stop) {
     match stop.reason {
-      :memory => fail plan_memory.no_room()
+      :memory => fail memory.no_room_for_plan()
       :canceled | :shutdown => fail could_not_search()
       :panic | :cpu => panic("PLAN was stopped")
     }
   }
 
   @plan = plan
-  @room = room.to_reply()
+  @room = room.for_reply()
   @pages = pages
   ""
 }
@@ -354,21 +352,19 @@ fn Session.end_plan(edit self) {
   @room = none
 }
 
-// Runs `apply` on a draft of the state, and saves all of its edits or none. It can only add rows if
-// `spare_bytes` more would fit.
-fn change<T: Copy + Owned>(
-  spare_bytes: Int = 0,
+// Runs `apply` on a draft of the state, and saves all of its edits or none.
+fn change<T: Copy + Owned>(apply: pure fn(edit State) -> T fails Refusal uses nothing) -> T {
+  change_within(memory.usual_allowance(), apply)
+}
+
+fn change_within<T: Copy + Owned>(
+  allowance: memory.Allowance,
   apply: pure fn(edit State) -> T fails Refusal uses nothing,
 ) -> T {
-  // The store would go on adding rows until there was too little memory left to remove them.
-  has_room = plan_memory.has_room_for(spare_bytes)
   database.change(rules.no_caller(), (state, _) => {
     rows_before = state.row_count()
     answer = apply(edit state)
-    if state.row_count() > rows_before and not has_room {
-      fail Refusal(:full, "the server is short of memory, so DROP a season first")
-    }
-
+    allowance.check(rows_added: state.row_count() - rows_before)
     answer
   })
 }

@@ -212,19 +212,13 @@ spec fn are_two_spellings(one: Name, other: Name) -> Bool {
   one != other and one.lower_ascii() == other.lower_ascii()
 }
 
-// ## Memory
+// ## Sizes
 
 pub fn State.row_count(self) -> Int { @seasons.size() + @losses.size() + @confirmed.size() }
 
+pub fn State.total_loss_count(self) -> Int { @losses.size() }
+
 pub fn State.loss_count(self, season: Name) -> Int { @losses.count_under(season) }
-
-// DROP was measured at 1.4 KB for each loss, with the longest names and a confirmed storm for each.
-const bytes_to_drop_a_loss = 2 << 10
-
-// Enough to drop any one season, in bytes.
-pub fn State.memory_to_drop_a_season(self) -> Int {
-  min(@losses.size(), max_losses_per_season) * bytes_to_drop_a_loss
-}
 
 // ## Seasons
 

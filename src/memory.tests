@@ -1,4 +1,4 @@
-import semaphore
+import ./batch { Batch }
 
 fn batch_of(rows: Int) -> Batch {
   var made = Batch()
@@ -8,12 +8,12 @@ fn batch_of(rows: Int) -> Batch {
 }
 
 test "a batch's memory is counted for the others, until it's dropped"
-    with batch_memory.Turn = semaphore.Semaphore.new(1) {
+    with Turn = semaphore.Semaphore.new(1) {
   own = batch_of(1_000)
   other = batch_of(2_500)
-  expect batch_memory.bytes_besides(own.blocks) == 400_000
-  expect batch_memory.bytes_besides(other.blocks) == 200_000
+  expect other_batch_bytes(own.room) == 400_000
+  expect other_batch_bytes(other.room) == 200_000
 
   _ = take other
-  expect batch_memory.bytes_besides(own.blocks) == 0
+  expect other_batch_bytes(own.room) == 0
 }
