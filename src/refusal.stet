@@ -18,3 +18,5 @@ pub fn Refusal.new(reason: Reason, take message: Text) -> Refusal { Refusal { re
 
 // Says which row of a batch was at fault, counting from 1.
 pub fn Refusal.in_row(self, row: Int) -> Refusal { Refusal(@reason, "row {row}: {@message}") }
+
+pub fn could_not_search() -> Refusal { Refusal(:busy, "the search couldn't run, so try again") }

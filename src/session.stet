@@ -1,29 +1,25 @@
 // Carries out one analyst's commands. A change is answered only once it's on disk.
 import cores
-import tasks
 import server/rules
 import server/saved_state
 import ./batch { Batch }
-import ./memory { Room }
-import ./plan { Plan }
+import ./held_plan { HeldPlan }
+import ./memory
 import ./protocol { Command }
-import ./refusal { Refusal }
+import ./refusal { Refusal, could_not_search }
 import ./scan
 import ./screens
 import ./search
 import ./spread { Spread }
 import ./state { State, database }
-import ./storm_by_storm { StormByStorm }
 import ./study { Study }
 import ./units { Name }
 
 pub type Session {
   season: Name? = none,
-  batch: Batch? = none,              // between SUBMIT and END
-  study: Study? = none,              // in event mode
-  plan: Plan? = none,                // from PLAN until BOOK
-  room: Room? = none,                // for as long as there's a plan
-  pages: screens.PlanPages? = none,  // while a plan is being shown
+  batch: Batch? = none,         // between SUBMIT and END
+  study: Study? = none,         // in event mode
+  held_plan: HeldPlan? = none,  // from PLAN until BOOK
   has_sent_command: Bool = false,
   has_mistyped: Bool = false,  // since the last EVENT
   pub readonly is_over: Bool = false,
@@ -69,7 +65,7 @@ pub fn Session.respond(edit self, line: Str) -> Text {
   // change the one that it meant to leave.
   if verb is :new | :use { @season = none }
   if verb is :new | :use | :event { @study = none }
-  if verb is :new | :use | :plan { @end_plan() }
+  if verb is :new | :use | :plan { @held_plan = none }
   if verb is :event { @has_mistyped = false }
   @run(protocol.parse_command(verb, words[1..]))
 }
@@ -78,15 +74,8 @@ pub fn Session.is_in_batch(self) -> Bool { @batch is not none }
 
 // Returns the next part of the reply to PLAN, or none if there's no more to send.
 pub fn Session.next_page(edit self) -> Text? {
-  edit pages = @pages else return none
-  plan = @plan else panic("a plan outlasts its reply")
-  page = pages.next_page(plan)
-  if page is none {
-    @pages = none
-    @room = Room.for_keeping(plan)
-  }
-
-  page
+  edit held = @held_plan else return none
+  held.next_page()
 }
 
 // The commands that change what's saved. SUBMIT does that later, at END.
@@ -197,8 +186,6 @@ fn Session.is_stale(self) -> Bool {
 
 fn not_in_event_mode() -> Refusal { Refusal(:missing, "choose a storm first, with EVENT") }
 
-fn could_not_search() -> Refusal { Refusal(:busy, "the search couldn't run, so try again") }
-
 fn Session.use_season(edit self, name: Name) -> Text {
   season = database.state().season(name)
   @season = name
@@ -287,69 +274,36 @@ fn Session.confirm(edit self, number: Int, named: Name?) -> Text {
 
 fn Session.make_plan(edit self) -> Text {
   claim if succeeds {
-    @plan is some(made)
-      and made.season == @season
+    @held_plan is some(held)
+      and held.plan.season == @season
       and any State.season_basis(_, named) returned basis {
-        named == made.season and basis == made.basis
+        named == held.plan.season and basis == held.plan.basis
       }
   }
 
-  season = @current_season()
-  room = Room.for_search(season)
-
-  // There's no telling what a search will take, so running out mustn't end the connection.
-  (plan, pages) = tasks.isolated(() => work_out_plan(season)) catch tasks.StopReport(stop) {
-    match stop.reason {
-      :memory => fail memory.no_room_for_plan()
-      :canceled | :shutdown => fail could_not_search()
-      :panic | :cpu => panic("PLAN was stopped")
-    }
-  }
-
-  @plan = plan
-  @room = room.for_reply()
-  @pages = pages
+  @held_plan = HeldPlan(@current_season())
   ""
-}
-
-fn work_out_plan(season: Name) -> (Plan, screens.PlanPages) {
-  basis = database.state().season_basis(season)
-  if basis.storms.is_empty() { fail Refusal(:missing, "season {season} has no open storm") }
-
-  one_by_one = storm_by_storm.work_out(basis) else fail could_not_search()
-  plan = improve_on(season, one_by_one) else fail could_not_search()
-  pages = cores.compute(() => screens.PlanPages(plan)) else fail could_not_search()
-  (plan, pages)
-}
-
-fn improve_on(season: Name, one_by_one: StormByStorm) -> Plan? {
-  claim if succeeds and result is some(made) {
-    made.season == season and made.basis == one_by_one.basis
-  }
-
-  cores.compute(() => Plan(season, one_by_one))
 }
 
 fn Session.book(edit self, season: Name) -> Text {
   // It's the plan that was shown that's booked, and only in the season that's named.
-  claim before State.book(_, booked) { old @plan == booked and booked.season == season }
-  claim if succeeds { State.book returned _ and @plan is none }
-  claim if fails { identical(@plan, old @plan) }
+  claim before State.book(_, booked) {
+    old @held_plan is some(held) and held.plan == booked and booked.season == season
+  }
 
-  plan = @plan else fail Refusal(:missing, "make a plan first, with PLAN")
+  claim if succeeds { State.book returned _ and @held_plan is none }
+  claim if fails { identical(@held_plan, old @held_plan) }
+
+  held = @held_plan else fail Refusal(:missing, "make a plan first, with PLAN")
+  plan = held.plan
   if season != plan.season {
     fail Refusal(:missing, "the plan is for {plan.season}, and not for {season}")
   }
 
   change(state => state.book(plan))
   reply = screens.booked(plan)
-  @end_plan()
+  @held_plan = none
   reply
-}
-
-fn Session.end_plan(edit self) {
-  @plan = none
-  @room = none
 }
 
 // Runs `apply` on a draft of the state, and saves all of its edits or none.
