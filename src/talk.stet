@@ -5,7 +5,7 @@ import tasks
 import server/listener
 import ./refusal { Refusal }
 import ./screens
-import ./session { Session }
+import ./session { Reply, Session }
 
 const max_line_size = 64 << 10
 const too_idle = "the connection was idle for too long"
@@ -37,16 +37,23 @@ pub fn handle_connection(edit connection: listener.Connection) {
 
     reply = session.respond(line.utf8_lossy()) catch e {
       match e {
-        Refusal(refusal) => screens.refused(refusal)
+        Refusal(refusal) => Reply.whole(screens.refused(refusal))
         error.Error(failure) => return connection.send(report_failed_save(failure))
       }
     }
 
-    if not reply.is_empty() { connection.send(reply) }
-    while session.next_page() is some(page) {
-      connection.send(page)
-      _ = tasks.yield_now()  // A fast reader wouldn't otherwise let anyone else be answered.
+    match reply {
+      :nothing => {}
+      :whole(text) => connection.send(text)
+      :in_pages => send_pages(edit connection, edit session)
     }
+  }
+}
+
+fn send_pages(edit connection: listener.Connection, edit session: Session) {
+  while session.next_page() is some(page) {
+    connection.send(page)
+    _ = tasks.yield_now()  // A fast reader wouldn't otherwise let anyone else be answered.
   }
 }
 
