@@ -1,15 +1,15 @@
 // What each start would be worth to a storm, and limits on what all the later starts could add.
-// The search works in cents, and numbers the useful starts from 0, as positions.
-part choice_proof, limit_proof, outlook_meaning
+part choice_proof, limit_proof
 
 import ./contract
 import ./cover { max_layers }
 import ./gains { Gains, sooner_is_no_worse }
+import ./search/per_layer {
+  PerLayer, left_by_layer, left_in, payment_in, share_in, shares_of, slots_add_up,
+}
+import ./search/positions { are_losses_by_start, loss_by_start }
 import ./settlement { Basis }
-import ./units { Hour, Loss, Money, WindowHours, hours_in_season }
-
-// An amount for each layer. The slots past the last layer hold 0.
-pub type PerLayer = [Int; max_layers]
+import ./units { Hour, Money, WindowHours }
 
 // For each position, the most that the `counted` layers could pay together for the windows from
 // there on, if they had no yearly limits.
@@ -48,12 +48,8 @@ pub fn Outlook.new(basis: Basis) -> Outlook {
 
   layers = basis.cover.layers
   (first_start, window_loss) = loss_by_start(basis)
-  var left: PerLayer = [0; max_layers], shares = List.filled(window_loss.size, left)
-  for i, layer in layers {
-    left[i] = layer.left().units
-    for at, loss in window_loss { shares[at][i] = min(layer.share_of(loss).units, left[i]) }
-  }
-
+  left = left_by_layer(basis.cover)
+  shares = window_loss.map(loss => shares_of(basis, loss))
   window_hours = basis.window_hours
   alone = List.filled_by(layers.size, i => {
     Forecast(shares, window_hours, List.filled_by(layers.size, other => other == i))
@@ -72,53 +68,6 @@ pub fn Outlook.new(basis: Basis) -> Outlook {
 
   outlook.consider(List.filled(layers.size, true))
   outlook
-}
-
-// Returns the earliest lawful start, and the loss in the window at each start from there to the
-// last loss.
-pub fn loss_by_start(basis: Basis) -> (Int, List<Money>) {
-  claim are_losses_by_start(basis, result.0, result.1)
-
-  first_start = basis.first_loss_hour() else return (0, [])
-  last_loss = basis.losses.map(loss => loss.hour).max() else return (0, [])
-  starts = last_loss - first_start + 1
-
-  var before = List.filled(starts + 1, Money(0))
-  for done, loss in basis.losses {
-    invariant before.size == starts + 1
-    invariant every at, total in before {
-      total.units == loss_between(basis.losses[..done], first_start + at - 1, first_start + at)
-    }
-
-    if loss.amount > 0 { before[loss.hour - first_start + 1] += loss.amount }
-  }
-
-  prove every loss in basis.losses { loss.amount == 0 or first_start <= loss.hour <= last_loss }
-  for at in 1..starts + 1 {
-    invariant before.size == starts + 1
-    invariant every i in 0..at {
-      before[i].units == loss_between(basis.losses, 0, first_start + i)
-    }
-
-    invariant every i in at..starts + 1 {
-      before[i].units == loss_between(basis.losses, first_start + i - 1, first_start + i)
-    }
-
-    proof hours_add_up(basis.losses, first_start + at - 1, first_start + at)
-    before[at] += before[at - 1]
-  }
-
-  prove every at in 0..starts {
-    before[min(at + basis.window_hours, starts)].units - before[at].units
-      == contract.loss_from(basis, first_start + at)
-  } by {
-    hours_add_up(basis.losses, first_start + at, first_start + min(at + basis.window_hours, starts))
-  }
-
-  (
-    first_start,
-    List.filled_by(starts, at => before[min(at + basis.window_hours, starts)] - before[at]),
-  )
 }
 
 pub fn Outlook.size(self) -> Size { @window_loss.size }
@@ -189,4 +138,18 @@ pub fn Outlook.at_most(self, paid: PerLayer, from: Size) -> Int {
   }
 
   least
+}
+
+// Whether each position has the contract's figures for the window that starts there.
+pub spec fn Outlook.describes(self, basis: Basis) -> Bool {
+  @window_hours == basis.window_hours
+    and @layer_count == basis.cover.layers.size
+    and @layer_count <= max_layers
+    and are_losses_by_start(basis, @first_start, @window_loss)
+    and @shares.size == @window_loss.size
+    and every slot in 0..max_layers {
+      @left[slot] == left_in(basis, slot) and every at, loss in @window_loss {
+        @shares[at][slot] == share_in(basis, slot, loss.units)
+      }
+    }
 }

@@ -1,8 +1,7 @@
 // Windows for all of a season's open storms. Nothing here is saved.
 import ./contract
-import ./course { left_by_layer }
-import ./outlook { PerLayer, loss_by_start }
-import ./search
+import ./search/per_layer { PerLayer, left_by_layer }
+import ./search/positions { loss_by_start, tidy_starts }
 import ./season_basis { SeasonBasis, starts_of }
 import ./season_search
 import ./settlement { Basis }
@@ -89,9 +88,9 @@ fn tidy_windows(season: SeasonBasis, positions: [List<Size>]) -> List<Windows> {
   for turn, found in positions {
     basis = season.basis(turn, cover)
     (first_start, window_loss) = loss_by_start(basis)
-    var starts = search.tidy_starts(basis, first_start, window_loss, found)
+    var starts = tidy_starts(basis, first_start, window_loss, found)
     if starts.is_empty() and window_loss.find_max_by(loss => loss) is some(richest) {
-      starts = search.tidy_starts(basis, first_start, window_loss, [richest])
+      starts = tidy_starts(basis, first_start, window_loss, [richest])
     }
 
     windows = Windows(basis.window_hours, starts)

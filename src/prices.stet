@@ -11,9 +11,9 @@ import ./amounts {
   worth_adds_up,
 }
 import ./contract
-import ./course { Course, choice_is_reached, left_amounts, left_by_layer, paid_amounts }
+import ./course { Course, choice_is_reached, left_amounts, paid_amounts }
 import ./cover { max_layers }
-import ./outlook { PerLayer }
+import ./search/per_layer { PerLayer, left_by_layer }
 import ./route { Route, are_routes_of }
 import ./season_basis { SeasonBasis }
 import ./settlement { Basis }

@@ -8,10 +8,11 @@
 part sweep_proof
 
 import ./contract
-import ./course { left_by_layer, shares_of }
 import ./cover { max_layers }
 import ./gains { Gains, more_is_no_worse, sooner_is_no_worse, totals_compare }
-import ./outlook { Outlook, PerLayer, no_choice_beats_the_best }
+import ./outlook { Outlook, no_choice_beats_the_best }
+import ./search/per_layer { PerLayer }
+import ./search/positions { tidy_starts }
 import ./settlement { Basis }
 import ./units { Hour, Money }
 
@@ -215,53 +216,4 @@ fn Search.best_starts(self, basis: Basis) -> List<Hour> {
 
   positions.reverse()
   tidy_starts(basis, @outlook.first_start, @outlook.window_loss, positions)
-}
-
-// Returns starts that every layer pays no less for than it does for these positions. Each adds
-// something, and is at a loss unless the next is in the way.
-pub fn tidy_starts(
-  basis: Basis,
-  first_start: Int,
-  window_loss: [Money],
-  take positions: List<Size>,
-) -> List<Hour> {
-  // Sliding one window can leave another idle, and dropping that one makes room to slide.
-  loop {
-    count = positions.size
-    slide_to_losses(basis, window_loss, edit positions)
-    drop_idle_windows(basis, window_loss, edit positions)
-    if positions.size == count { break }
-  }
-
-  positions.map(position => Hour(first_start + position))
-}
-
-// A sweep starts each window as early as it can, but an analyst expects one to start with a loss.
-// So this moves each window later, for as long as it holds no less and has room.
-fn slide_to_losses(basis: Basis, window_loss: [Money], edit positions: List<Size>) {
-  var latest = window_loss.size - 1
-  for i in reverse 0..positions.size {
-    var at = positions[i]
-    while at < latest and window_loss[at + 1] >= window_loss[at] { at += 1 }
-
-    positions[i] = at
-    latest = at - basis.window_hours
-  }
-}
-
-// Removes each window whose payouts the others would make up, as they can once a layer runs out.
-fn drop_idle_windows(basis: Basis, window_loss: [Money], edit positions: List<Size>) {
-  owed = positions.map(at => shares_of(basis, window_loss[at]))
-  left = left_by_layer(basis.cover)
-  var spare =
-    List.filled_by(max_layers, layer => { max(owed.sum(shares => shares[layer]) - left[layer], 0) })
-
-  for i in reverse 0..positions.size {
-    shares = owed[i]
-    if every layer in 0..max_layers { shares[layer] <= spare[layer] } {
-      for layer in 0..max_layers { spare[layer] -= shares[layer] }
-
-      _ = positions.remove(i)
-    }
-  }
 }

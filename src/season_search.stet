@@ -9,9 +9,9 @@ part menu_proof
 
 import ./amounts { Amounts, amounts, more_is_worth_no_less, no_amounts, total_is_limited }
 import ./contract
-import ./course { Course, choice_is_reached, left_by_layer }
+import ./course { Course, choice_is_reached }
 import ./cover { max_layers }
-import ./outlook { PerLayer }
+import ./search/per_layer { PerLayer, left_by_layer }
 import ./prices {
   Bound, Prices, alone, any_order_adds_up, bound_is_a_limit, bound_limits_choices, cover_left,
   forecast, full_price, is_forecast, one_more_is_paid, paid_alone, paid_together, prices_around,
