@@ -160,7 +160,7 @@ fn Session.enter_event(edit self, storm: Name) -> Text {
   }
 
   basis = database.state().basis(@current_season(), storm)
-  found = cores.compute(() => search.find_best(basis)) else fail could_not_search()
+  found = cores.compute(() => storm_search.find_best(basis)) else fail could_not_search()
   @study = Study(storm, basis, found)
   screens.best(@current_study())
 }

@@ -3,7 +3,7 @@ import ./contract
 import ./search/per_layer { PerLayer, left_by_layer }
 import ./search/positions { loss_by_start, tidy_starts }
 import ./season_basis { SeasonBasis, starts_of }
-import ./season_search
+import ./search/plan/season_search
 import ./settlement { Basis }
 import ./storm_by_storm { StormByStorm }
 import ./units { Money, Name }

@@ -1,6 +1,6 @@
 // How much a single window recovers, at each hour at which it may start.
 import ./contract
-import ./outlook { Outlook }
+import ./search/event/outlook { Outlook }
 import ./search/per_layer { slots_add_up }
 import ./settlement { Basis }
 import ./units { Hour, Money }

@@ -11,7 +11,7 @@ import ./protocol { Command, Verb }
 import ./refusal { Refusal, could_not_search }
 import ./scan
 import ./screens
-import ./search
+import ./search/event/storm_search
 import ./spread { Spread }
 import ./state { State, database }
 import ./study { Study }

@@ -1,7 +1,7 @@
 // The windows that EVENT would offer for each open storm, once the earlier ones had been confirmed.
 import cores
 import ./contract
-import ./search
+import ./search/event/storm_search
 import ./season_basis { SeasonBasis }
 import ./settlement { Basis }
 import ./units { Money }
@@ -39,10 +39,10 @@ pub fn work_out(season: SeasonBasis) -> StormByStorm? {
   StormByStorm { basis: season, windows, at_most }
 }
 
-fn find_best(basis: Basis) -> search.Found? {
+fn find_best(basis: Basis) -> storm_search.Found? {
   claim if result is some(found) { contract.none_recovers_over(basis, found.at_most.units) }
 
-  cores.compute(() => search.find_best(basis))
+  cores.compute(() => storm_search.find_best(basis))
 }
 
 proof fn none_beats_a_lone_storm(season: SeasonBasis, total: Int) {

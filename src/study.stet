@@ -1,7 +1,7 @@
 // Event mode, in which an analyst compares choices of windows for one storm. Nothing here is saved.
 import ./contract
 import ./refusal { Refusal }
-import ./search
+import ./search/event/storm_search
 import ./settlement { Basis }
 import ./units { Hour, Money, Name }
 import ./windows { Windows }
@@ -34,7 +34,7 @@ pub type Study {
   }
 
 // The first choice is the one that the search found.
-pub fn Study.new(storm: Name, take basis: Basis, found: search.Found) -> Study {
+pub fn Study.new(storm: Name, take basis: Basis, found: storm_search.Found) -> Study {
   proved require contract.none_recovers_over(basis, found.at_most.units)
   claim result.storm == storm and result.basis == old basis and result.at_most == found.at_most
 

@@ -1,6 +1,6 @@
 import random
-import ./seasons { plain_best, small_season_of, with_lulls }
-import ./windows { Windows }
+import ../../seasons { plain_best, small_season_of, with_lulls }
+import ../../windows { Windows }
 
 fn recovery(season: SeasonBasis, found: Found) -> Money {
   positions = found.positions else return 0

@@ -1,7 +1,7 @@
 import random
-import ./cover { Cover, Layer }
-import ./units { Loss, WindowHours, hours_in_season }
-import ./windows { Windows }
+import ../../cover { Cover, Layer }
+import ../../units { Loss, WindowHours, hours_in_season }
+import ../../windows { Windows }
 
 // ## A plain version, written from the spec
 

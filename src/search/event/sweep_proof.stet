@@ -8,7 +8,7 @@
 // needed that one. If so, it took the sooner window, and became a plan with a higher total that can
 // win too. So the proof keeps a *floor*, which is the highest total that was reached in that way,
 // and follows just the plans at or above it. None of those skips a window that it needs.
-part of search
+part of storm_search
 
 spec fn Plan.is_sound(self, gains: Gains, best_total: Int) -> Bool {
   gains.allows(@paid) and @total == @paid.sum() and @total <= best_total

@@ -1,15 +1,15 @@
 // What each start would be worth to a storm, and limits on what all the later starts could add.
 part choice_proof, limit_proof
 
-import ./contract
-import ./cover { max_layers }
+import ../../contract
+import ../../cover { max_layers }
 import ./gains { Gains, sooner_is_no_worse }
-import ./search/per_layer {
+import ../per_layer {
   PerLayer, left_by_layer, left_in, payment_in, share_in, shares_of, slots_add_up,
 }
-import ./search/positions { are_losses_by_start, loss_by_start }
-import ./settlement { Basis }
-import ./units { Hour, Money, WindowHours }
+import ../positions { are_losses_by_start, loss_by_start }
+import ../../settlement { Basis }
+import ../../units { Hour, Money, WindowHours }
 
 // For each position, the most that the `counted` layers could pay together for the windows from
 // there on, if they had no yearly limits.

@@ -1,8 +1,8 @@
-import ./cover { Cover, Layer }
+import ../../cover { Cover, Layer }
 import ./route { routes_of }
-import ./season_basis { Storm }
-import ./seasons { plain_best, small_season_of }
-import ./units { Loss }
+import ../../season_basis { Storm }
+import ../../seasons { plain_best, small_season_of }
+import ../../units { Loss }
 
 test "no prices give a limit that some lawful windows beat" {
   var rng = random.new(1)

@@ -1,7 +1,7 @@
 // A set of payments, which can quickly tell whether one of them is as high as another in every
 // layer. It's a k-d tree, in which each node knows the most that any below it has been paid.
-import ./cover { max_layers }
-import ./search/per_layer { PerLayer }
+import ../../cover { max_layers }
+import ../per_layer { PerLayer }
 
 // The nodes after `higher` were paid more than this one by the layer for its depth.
 data Node { most: PerLayer, lower: Size? = none, higher: Size? = none }

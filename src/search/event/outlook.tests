@@ -1,5 +1,5 @@
-import ./cover { Cover, Layer }
-import ./units { Loss }
+import ../../cover { Cover, Layer }
+import ../../units { Loss }
 
 fn two_strikes(yearly_limit: units.Amount) -> Outlook {
   var layers = Cover()

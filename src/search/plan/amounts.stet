@@ -1,5 +1,5 @@
 // An amount for each layer, with no limit on its size. Only claims use this.
-import ./cover { max_layers }
+import ../../cover { max_layers }
 
 pub spec data Amounts { slots: List<Int> }
 

@@ -3,7 +3,7 @@
 import random
 import ./prices { Bound, Prices, full_price }
 import ./route { Route, are_routes_of }
-import ./season_basis { SeasonBasis }
+import ../../season_basis { SeasonBasis }
 
 // The prices that suit the whole season don't suit a partial plan that has leaned on one layer. So
 // the search also gets the first prices that were tried, and some that are scattered near the best.

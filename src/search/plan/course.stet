@@ -3,12 +3,12 @@
 part course_proof
 
 import ./amounts { Amounts, amounts, no_amounts }
-import ./contract
-import ./cover { max_layers }
-import ./search/per_layer { PerLayer, left_in, payment_in, share_in, shares_of }
+import ../../contract
+import ../../cover { max_layers }
+import ../per_layer { PerLayer, left_in, payment_in, share_in, shares_of }
 import ./route { Route, pays_nothing }
-import ./settlement { Basis }
-import ./units { Hour }
+import ../../settlement { Basis }
+import ../../units { Hour }
 
 pub type Course { pub readonly route: Route, pub readonly shares: List<PerLayer> }
   claim @shares.size == @route.stops.size

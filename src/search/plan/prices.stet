@@ -10,14 +10,14 @@ import ./amounts {
   Amounts, amounts, more_is_worth_no_less, no_amounts, nothing_is_worth_nothing, total_is_limited,
   worth_adds_up,
 }
-import ./contract
+import ../../contract
 import ./course { Course, choice_is_reached, left_amounts, paid_amounts }
-import ./cover { max_layers }
-import ./search/per_layer { PerLayer, left_by_layer }
+import ../../cover { max_layers }
+import ../per_layer { PerLayer, left_by_layer }
 import ./route { Route, are_routes_of }
-import ./season_basis { SeasonBasis }
-import ./settlement { Basis }
-import ./units { Hour }
+import ../../season_basis { SeasonBasis }
+import ../../settlement { Basis }
+import ../../units { Hour }
 
 // Prices are fractions of this, so that the limits are exact.
 pub const full_price = 1 << 20

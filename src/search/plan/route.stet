@@ -3,11 +3,11 @@
 //
 // A start is left out if its window pays nothing. It's also left out if the next stop's window
 // holds as much, and is in the way of no more stops.
-import ./contract
-import ./search/positions { loss_by_start }
-import ./season_basis { SeasonBasis }
-import ./settlement { Basis }
-import ./units { Hour, Money, hours_in_season }
+import ../../contract
+import ../positions { loss_by_start }
+import ../../season_basis { SeasonBasis }
+import ../../settlement { Basis }
+import ../../units { Hour, Money, hours_in_season }
 
 // `position` counts hours from the storm's first loss, as in positions.stet. `later` is how many
 // stops are still free after a window here.

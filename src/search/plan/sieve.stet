@@ -2,9 +2,9 @@
 part sieve_proof
 
 import ./amounts { Amounts, amounts, more_is_worth_no_less, no_amounts, worth_adds_up }
-import ./cover { max_layers }
+import ../../cover { max_layers }
 import ./front { Front }
-import ./search/per_layer { PerLayer }
+import ../per_layer { PerLayer }
 import ./prices { Bound, Prices, full_price, value }
 
 // Partial plans share the windows that they have in common.

@@ -2,16 +2,16 @@
 //
 // The total doesn't depend on the order of the storms, since a layer pays all that it owes until it
 // runs out. So a sweep first makes a *menu* for each storm, of the ways in which it could be paid
-// that might be part of a better plan, and then combines the menus. As in search.stet, it keeps
-// only its `width` most promising partial plans, and wider sweeps follow until nothing that was
-// left out could have won. prices.stet has the limits that show which plans can't.
+// that might be part of a better plan, and then combines the menus. Like EVENT's search, it
+// keeps only its `width` most promising partial plans, and wider sweeps follow until nothing that
+// was left out could have won. prices.stet has the limits that show which plans can't.
 part menu_proof
 
 import ./amounts { Amounts, amounts, more_is_worth_no_less, no_amounts, total_is_limited }
-import ./contract
+import ../../contract
 import ./course { Course, choice_is_reached }
-import ./cover { max_layers }
-import ./search/per_layer { PerLayer, left_by_layer }
+import ../../cover { max_layers }
+import ../per_layer { PerLayer, left_by_layer }
 import ./prices {
   Bound, Prices, alone, any_order_adds_up, bound_is_a_limit, bound_limits_choices, cover_left,
   forecast, full_price, is_forecast, one_more_is_paid, paid_alone, paid_together, prices_around,
@@ -19,11 +19,11 @@ import ./prices {
 }
 import ./pricing
 import ./route { Route, are_routes_of, routes_of }
-import ./season_basis { SeasonBasis }
+import ../../season_basis { SeasonBasis }
 import ./sieve {
   Part, Shortlist, Sieve, Trail, has_cover, is_limit, leaves_room, less_is_served, max_width,
 }
-import ./units { Hour, Money }
+import ../../units { Hour, Money }
 
 // The search's quota, in steps that each take about a nanosecond. It isn't a time, so that answers
 // repeat.

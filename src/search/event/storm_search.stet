@@ -7,14 +7,14 @@
 // `width` most promising, and wider sweeps follow until nothing that was left out could have won.
 part sweep_proof
 
-import ./contract
-import ./cover { max_layers }
+import ../../contract
+import ../../cover { max_layers }
 import ./gains { Gains, more_is_no_worse, sooner_is_no_worse, totals_compare }
 import ./outlook { Outlook, no_choice_beats_the_best }
-import ./search/per_layer { PerLayer }
-import ./search/positions { tidy_starts }
-import ./settlement { Basis }
-import ./units { Hour, Money }
+import ../per_layer { PerLayer }
+import ../positions { tidy_starts }
+import ../../settlement { Basis }
+import ../../units { Hour, Money }
 
 // The search's quota, in comparisons of two plans. It isn't a time, so that answers repeat.
 const usual_effort = 300_000_000

@@ -1,7 +1,7 @@
 // The problem that the search solves, and a slow solution that tries every choice. Only claims use
 // this. Starts are positions, and a list of payments has a slot for each layer.
-import ./cover { max_layers }
-import ./search/per_layer { PerLayer }
+import ../../cover { max_layers }
+import ../per_layer { PerLayer }
 
 // What a window at each position is worth to each layer, and what each layer has left.
 pub spec data Gains { shares: List<PerLayer>, left: PerLayer, window_hours: Int }
