@@ -1,4 +1,4 @@
-// Why no plan can exceed `Outlook.at_most`.
+// Why no choice can exceed `Outlook.at_most`.
 part of outlook
 
 spec fn counted_total(counted: [Bool], shares: [Int]) -> Int {

@@ -105,12 +105,12 @@ fn Outlook.consider(edit self, counted: List<Bool>) {
   }
 }
 
-// Tightens `at_most` around a good plan, by forecasting just the layers that it doesn't exhaust.
+// Tightens `at_most` around a good choice, by forecasting just the layers that it doesn't exhaust.
 pub fn Outlook.learn_from(edit self, paid: PerLayer) {
   @consider(List.filled_by(@layer_count, i => paid[i] < @left[i]))
 }
 
-// Returns a total that no plan can exceed, if it has been `paid` so much and its other windows
+// Returns a total that no choice can exceed, if it has been `paid` so much and its other windows
 // start at position `from` or later. Every forecast gives such a limit, since its counted layers
 // can't beat it together, and none of the others can beat its own forecast or what it has left.
 pub fn Outlook.at_most(self, paid: PerLayer, from: Size) -> Int {
