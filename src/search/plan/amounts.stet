@@ -35,8 +35,6 @@ pub spec fn are_prices(prices: [Int], full: Int) -> Bool {
   prices.size <= max_layers and every price in prices { 0 <= price <= full }
 }
 
-pub proof fn nothing_is_worth_nothing(prices: [Int]) { claim no_amounts().worth(prices) == 0 }
-
 pub proof fn more_is_worth_no_less(prices: [Int], full: Int, more: Amounts, less: Amounts) {
   require are_prices(prices, full), more.covers(less)
   claim more.worth(prices) >= less.worth(prices)

@@ -7,8 +7,7 @@
 part bound_proof
 
 import ./amounts {
-  Amounts, amounts, more_is_worth_no_less, no_amounts, nothing_is_worth_nothing, total_is_limited,
-  worth_adds_up,
+  Amounts, amounts, more_is_worth_no_less, no_amounts, total_is_limited, worth_adds_up,
 }
 import ../../contract
 import ./course { Course, choice_is_reached, left_amounts, paid_amounts }
