@@ -4,7 +4,8 @@
 import ./memory { Room }
 import ./protocol
 import ./refusal { Refusal }
-import ./state { Entry, max_losses_per_season }
+import ./state { max_losses_per_season }
+import ./units { Entry }
 
 pub type Batch { entries: List<Entry> = [], fault: Refusal? = none, pub readonly room: Room }
 

@@ -2,9 +2,8 @@
 import ./cover { Layer }
 import ./refusal { Refusal }
 import ./spread { Spread }
-import ./state { Entry }
 import ./units {
-  Amount, Hour, Loss, Money, Name, WindowHours, hours_in_season, max_amount, max_name_size,
+  Amount, Entry, Hour, Loss, Money, Name, WindowHours, hours_in_season, max_amount, max_name_size,
 }
 
 // The first word of a command. None may be an HTTP method, since a web page can send those.

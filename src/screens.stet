@@ -8,9 +8,9 @@ import ./refusal { Refusal }
 import ./scan { Stretch }
 import ./season_basis { SeasonPreview }
 import ./settlement { Settlement }
-import ./state { Entry, Season, StormSummary }
+import ./state { Season, StormSummary }
 import ./study { Choice, Study }
-import ./units { Money, Name, WindowHours, show }
+import ./units { Entry, Money, Name, WindowHours, show }
 
 pub fn ok(summary: Str) -> Text { "OK {summary}\n" }
 

@@ -1,7 +1,6 @@
 // One figure for a run of hours, and the hourly losses that it stands for.
 import ./refusal { Refusal }
-import ./state { Entry }
-import ./units { Amount, Hour, Loss, Name, max_name_size }
+import ./units { Amount, Entry, Hour, Loss, Name, max_name_size }
 
 pub type Spread {
   pub readonly reference: Name,

@@ -9,7 +9,7 @@ import ./refusal { Refusal }
 import ./season_basis { SeasonBasis, SeasonPreview, Storm, starts_of }
 import ./settlement { Basis, Preview, Settlement }
 import ./spread { Spread }
-import ./units { Hour, Loss, Money, Name, WindowHours, hours_in_season }
+import ./units { Entry, Hour, Loss, Money, Name, WindowHours, hours_in_season }
 import ./windows { Windows }
 
 const max_seasons = 1_000
@@ -23,9 +23,6 @@ pub data Season { window_hours: WindowHours, cover: Cover }
 fn Season.has_terms_of(self, other: Season) -> Bool {
   @window_hours == other.window_hours and @cover.has_terms_of(other.cover)
 }
-
-// A loss as the analyst entered it.
-pub data Entry { reference: Name, storm: Name, loss: Loss }
 
 type LossKey = (Name, Name)  // the season and the reference
 

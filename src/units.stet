@@ -27,3 +27,6 @@ fn is_name(text: Str) -> Bool {
   1 <= text.size <= max_name_size
     and text.bytes.all(c => c is 'a'..='z' | 'A'..='Z' | '0'..='9' | '-' | '_' | '.')
 }
+
+// A loss as the analyst entered it.
+pub data Entry { reference: Name, storm: Name, loss: Loss }
