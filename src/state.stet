@@ -23,10 +23,6 @@ pub const max_losses_per_season = 50_000
 // One contract year.
 pub data Season { window_hours: WindowHours, cover: Cover }
 
-fn Season.has_terms_of(self, other: Season) -> Bool {
-  @window_hours == other.window_hours and @cover.has_terms_of(other.cover)
-}
-
 type LossKey = (Name, Name)  // the season and the reference
 
 // A storm's losses are indexed without regard to case. Old data may have two spellings under one

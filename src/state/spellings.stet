@@ -34,20 +34,6 @@ spec fn State.has_other_spelling(self, season: Name, storm: Name) -> Bool {
   }
 }
 
-// Two storms of a season differ only in case just if it already had both, as old data may.
-spec fn splits_no_storm(before: State, after: State) -> Bool {
-  every key: LossKey {
-    every other_key: LossKey {
-      if key.0 == other_key.0
-          and after.losses.row(key) is some(entry)
-          and after.losses.row(other_key) is some(other)
-          and are_two_spellings(entry.storm, other.storm) {
-        before.has_storm(key.0, entry.storm)
-      }
-    }
-  }
-}
-
 spec fn are_two_spellings(one: Name, other: Name) -> Bool {
   one != other and one.lower_ascii() == other.lower_ascii()
 }
