@@ -126,7 +126,11 @@ fn Session.submit(self, take finished: Batch) -> Text {
   season = @current_season()
   entries = finished.finish()
   added = memory.with_room_for_batch(finished.room, allowance => {
-    change_within(allowance, state => state.add_losses(season, entries))
+    change_within(allowance, state => {
+      state.add_losses(season, entries) catch RefusedLoss(refused) {
+        fail refused.refusal.in_row(refused.index + 1)
+      }
+    })
   })
 
   screens.losses_entered(added, entries.size)
@@ -134,7 +138,7 @@ fn Session.submit(self, take finished: Batch) -> Text {
 
 fn Session.enter_spread(self, spread: Spread) -> Text {
   // All of its losses are entered, in the season in use, by a single change.
-  claim before State.add_losses(_, season, entries, _) {
+  claim before State.add_losses(_, season, entries) {
     season == @season and entries == spread.entries()
   }
 

@@ -13,7 +13,7 @@ import ./scan
 import ./screens
 import ./search/event/storm_search
 import ./spread { Spread }
-import ./state { State, database }
+import ./state { RefusedLoss, State, database }
 import ./study { Study }
 import ./units { Name }
 

@@ -2,9 +2,7 @@
 part of state
 
 // Returns false if exactly this loss was there already, so that it's safe to send one again.
-pub fn State.add_loss(edit self, season: Name, entry: Entry, is_known_storm: Bool = false) -> Bool {
-  proved require if is_known_storm { @has_storm(season, entry.storm) }
-
+pub fn State.add_loss(edit self, season: Name, entry: Entry) -> Bool {
   // The loss is saved under its reference, where there was nothing or just the same loss.
   spec key = (season, entry.reference)
   claim if succeeds {
@@ -22,7 +20,14 @@ pub fn State.add_loss(edit self, season: Name, entry: Entry, is_known_storm: Boo
   claim identical(@seasons, old @seasons) and identical(@confirmed, old @confirmed)
 
   @check_season_exists(season)
-  if not is_known_storm { @check_spelling(season, entry.storm) }
+  @check_spelling(season, entry.storm)
+  @add_well_spelled_loss(season, entry)
+}
+
+// The rest of `add_loss`, once the season and the storm's spelling have been checked.
+fn State.add_well_spelled_loss(edit self, season: Name, entry: Entry) -> Bool {
+  proved require @has_storm(season, entry.storm) or not @has_other_spelling(season, entry.storm)
+
   if @losses.get((season, entry.reference)) is some(earlier) {
     if earlier == entry { return false }
     fail Refusal(:exists, "there's already a different loss {entry.reference}")
@@ -41,8 +46,11 @@ pub fn State.add_loss(edit self, season: Name, entry: Entry, is_known_storm: Boo
   true
 }
 
-// Returns how many of them were new. If the analyst sent them as rows, a refusal says which.
-pub fn State.add_losses(edit self, season: Name, entries: [Entry], are_rows: Bool = true) -> Int {
+// Why one of several losses was refused, and its index among them.
+pub data RefusedLoss { index: Size, refusal: Refusal }
+
+// Returns how many of them were new. If one of them is at fault, it fails with a RefusedLoss.
+pub fn State.add_losses(edit self, season: Name, entries: [Entry]) -> Int {
   claim if succeeds {
     every entry in entries { @losses.row((season, entry.reference)) == some(entry) }
   }
@@ -66,9 +74,12 @@ pub fn State.add_losses(edit self, season: Name, entries: [Entry], are_rows: Boo
 
   claim identical(@seasons, old @seasons) and identical(@confirmed, old @confirmed)
 
+  // A batch with no rows is accepted even if its season has been dropped.
+  if not entries.is_empty() { @check_season_exists(season) }
+
   // Each storm's spelling is checked just once, since that's slow where old data has two.
   var added = 0, known_storms = Set<Name>()
-  for at, entry in entries {
+  for index, entry in entries {
     invariant every storm in known_storms { @has_storm(season, storm) }
     invariant every key: LossKey {
       @losses.row(key) == (old @losses).row(key)
@@ -78,10 +89,11 @@ pub fn State.add_losses(edit self, season: Name, entries: [Entry], are_rows: Boo
           and not (old self).has_piece(key.0, key.1))
     }
 
-    is_known_storm = not known_storms.add(entry.storm)
-    is_new = @add_loss(season, entry, is_known_storm) catch refusal {
-      // A season that has been dropped is no fault of the row's.
-      fail if are_rows and @seasons.has(season) { refusal.in_row(at + 1) } else { refusal }
+    is_new = {
+      if known_storms.add(entry.storm) { @check_spelling(season, entry.storm) }
+      @add_well_spelled_loss(season, entry)
+    } catch refusal {
+      fail RefusedLoss { index, refusal }
     }
 
     if is_new { added += 1 }

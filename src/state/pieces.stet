@@ -62,5 +62,5 @@ pub fn State.add_spread(edit self, season: Name, spread: Spread) -> Int {
     fail Refusal(:exists, "there's already a loss {piece}, a piece of {whole} outside those hours")
   }
 
-  @add_losses(season, spread.entries(), are_rows: false)
+  @add_losses(season, spread.entries()) catch RefusedLoss(refused) { fail refused.refusal }
 }
