@@ -91,7 +91,7 @@ pub fn storms(summaries: [StormSummary]) -> Text {
   for storm in summaries {
     var row: List<Text> = [
       storm.name,
-      "{storm.first}-{storm.last}",
+      "{storm.earliest_hour}-{storm.latest_hour}",
       "{storm.losses}",
       show(storm.total),
     ]

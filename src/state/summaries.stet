@@ -6,9 +6,10 @@ pub data Split { recovered: Money, retained: Money }
 pub data StormSummary {
   name: Name,
   losses: Int = 0,
-  first: Int,
-  last: Int,
-  struck: Hour? = none,  // at its first loss above zero
+  // These two count losses of 0.00, and are the hours that STORMS prints.
+  earliest_hour: Int,
+  latest_hour: Int,
+  first_loss_hour: Hour? = none,  // of its earliest loss above zero
   total: Money = 0,
   split: Split? = none,  // once it's confirmed
 }
@@ -54,7 +55,7 @@ pub fn State.storms(self, season: Name) -> List<StormSummary> {
   for row in @losses.all().under(season) {
     invariant every name, storm in storms { storm.name == name and @has_storm(season, name) }
     invariant every name, storm in storms {
-      if storm.struck is some(hour) { @has_struck_by(season, name, hour) }
+      if storm.first_loss_hour is some(hour) { @has_struck_by(season, name, hour) }
     }
 
     invariant every key: LossKey {
@@ -62,17 +63,24 @@ pub fn State.storms(self, season: Name) -> List<StormSummary> {
         _rest.rows_left().has(key)
           or (storms.get(entry.storm) is some(storm)
             and (entry.loss.amount == 0
-              or (storm.struck is some(hour) and hour <= entry.loss.hour)))
+              or (storm.first_loss_hour is some(hour) and hour <= entry.loss.hour)))
       }
     }
 
     Entry { storm: name, loss, .. } = row.value()
-    edit storm =
-      storms.get_or_insert(name, StormSummary { name, first: loss.hour, last: loss.hour })
+    edit storm = storms.get_or_insert(name, StormSummary {
+      name,
+      earliest_hour: loss.hour,
+      latest_hour: loss.hour,
+    })
+
     storm.losses += 1
-    storm.first = min(storm.first, loss.hour)
-    storm.last = max(storm.last, loss.hour)
-    if loss.amount > 0 { storm.struck = min(storm.struck else loss.hour, loss.hour) }
+    storm.earliest_hour = min(storm.earliest_hour, loss.hour)
+    storm.latest_hour = max(storm.latest_hour, loss.hour)
+    if loss.amount > 0 {
+      storm.first_loss_hour = min(storm.first_loss_hour else loss.hour, loss.hour)
+    }
+
     storm.total += loss.amount
   }
 
@@ -82,5 +90,6 @@ pub fn State.storms(self, season: Name) -> List<StormSummary> {
     storm.split = Split { recovered: settled.recovered(), retained: settled.retained() }
   }
 
-  storms.values().sorted_by(storm => (storm.struck else storm.first, storm.name[..]))
+  storms.values()
+    .sorted_by(storm => (storm.first_loss_hour else storm.earliest_hour, storm.name[..]))
 }
