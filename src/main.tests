@@ -10,17 +10,76 @@ with scenarios
 
 fn with_server(scenario: fn()) { scenarios.run(main, settings: ["--port", "8090"], scenario) }
 
+// ## Seasons to begin with
+// Each of these scripts starts the season gulf, with 72-hour events.
+
+// Ann has sent the script, and so has that season in use.
+fn with_season(script: Str, scenario: fn()) {
+  with_server(() => {
+    expect not send("ann", script).contains("ERR")
+    scenario()
+  })
+}
+
+// These two have no losses.
+const one_layer = "NEW gulf 72\nLAYER low 10m 30m 100m"
+const two_layers = "NEW gulf 72\nLAYER low 10m 30m 40m\nLAYER top 30m 60m 30m"
+
+// The layer has enough for both storms.
+const one_loss_per_storm = "{one_layer}\nLOSS a ida 100 30m\nLOSS b zoe 900 25m"
+
+// One window can take in either of ida's strikes, or the two losses in the middle.
+const storm_that_strikes_twice = """
+  NEW gulf 72
+  LAYER low 100 300 400
+  LAYER top 300 600 300
+  SUBMIT
+  a ida 100 150
+  b ida 150 200
+  c ida 200 250
+  d ida 260 80
+  e zoe 900 500
+  END
+  """
+
+// Storm by storm, ida's two windows use up the low layer, so zoe gets nothing.
+const storms_that_compete = """
+  {two_layers}
+  LOSS a ida 100 15m
+  LOSS b ida 150 15m
+  LOSS c ida 200 30m
+  LOSS d zoe 900 30m
+  """
+
+// ## Sending
+
 // Sends lines on the named connection, which stays open, and returns all that comes back.
 fn send(client: Str, lines: Str) -> Text {
   write_bytes(client, "{lines}\n", 10s).bytes().utf8_lossy().trim_end()
 }
 
-fn with_low_layer(scenario: fn()) {
-  with_server(() => {
-    expect not send("ann", "NEW gulf 72\nLAYER low 10m 30m 100m").contains("ERR")
-    scenario()
-  })
+// Each request is a client and its lines. The test is run again for other orders of them.
+fn send_at_once(requests: [(Text, Text)]) -> List<Text> {
+  simulate(only: [], () => tasks.map(requests, ((client, lines)) => send(client, lines)))
 }
+
+fn make_plan(client: Str) {
+  expect send(client, "PLAN").contains("\nOK the plan recovers ")
+}
+
+// ## Reading replies
+
+const stale_line = "  stale: these figures are out of date"
+
+const no_plan = "ERR missing: make a plan first, with PLAN"
+
+// The words of each of a reply's rows, without its heading.
+fn cells(reply: Str) -> List<List<Text>> {
+  lines = reply.lines()
+  lines[1..lines.size - 1].map(line => line.words().map(word => Text(word)))
+}
+
+fn row_labels(reply: Str) -> List<Text> { cells(reply).map(row => row[0]) }
 
 // ## Connections and seasons
 
@@ -43,7 +102,7 @@ test "analysts share the seasons, which survive a power failure" {
 
 test "of analysts who start the same season at once, one succeeds" {
   with_server(() => {
-    replies = simulate(only: [], () => tasks.map_index(3, i => send("client-{i}", "NEW gulf 72")))
+    replies = send_at_once(["ann", "bo", "cy"].map(who => (who, "NEW gulf 72")))
     expect replies.count(reply => reply.starts_with("OK")) == 1
   })
 }
@@ -147,7 +206,7 @@ test "losses are grouped by storm, and each season has its own" {
 }
 
 test "a loss can have tabs between its words, and a capital letter after its amount" {
-  with_two_layers(() => {
+  with_season(two_layers, () => {
     expect send("ann", "LOSS\ta\tida\t100\t25000K") == "OK entered loss a"
     expect send("ann", "LOSS b ida 101 0.005B") == "OK entered loss b"
     expect send("ann", "LIST ida").ends_with("OK 2 losses of 30,000,000.00 in all")
@@ -158,8 +217,7 @@ test "a loss that's sent twice counts once, and can't be given to two storms" {
   with_server(() => {
     expect send("ann", "NEW gulf 72").starts_with("OK")
     expect send("bo", "USE gulf").starts_with("OK")
-    replies =
-      simulate(only: [], () => tasks.map(["ann", "bo"], who => send(who, "LOSS a ida 5 10")))
+    replies = send_at_once(["ann", "bo"].map(who => (who, "LOSS a ida 5 10")))
     expect replies.sorted() == ["OK already had loss a", "OK entered loss a"]
 
     for other in ["zoe 5 10", "ida 6 10", "ida 5 11"] {
@@ -181,7 +239,7 @@ test "a batch gets one reply, and can be sent again" {
 }
 
 test "a batch with no rows enters nothing, and is accepted even if its season has been dropped" {
-  with_two_layers(() => {
+  with_season(two_layers, () => {
     expect send("ann", "SUBMIT\nEND") == "OK entered 0 losses, and already had 0"
     expect send("bo", "DROP gulf").starts_with("OK")
     expect send("ann", "SUBMIT\nEND") == "OK entered 0 losses, and already had 0"
@@ -189,7 +247,7 @@ test "a batch with no rows enters nothing, and is accepted even if its season ha
 }
 
 test "with no season in use, a batch is refused for that at its END, even if a row is at fault" {
-  with_two_layers(() => {
+  with_season(two_layers, () => {
     expect send("bo", "SUBMIT\n{each("a ida 1 1", "a ida 1")}") == ""
     expect send("bo", "END") == "ERR missing: choose a season first, with NEW or USE"
   })
@@ -210,7 +268,7 @@ test "a batch with a fault enters nothing" {
 }
 
 test "QUIT in a batch enters none of it, says so and closes the connection" {
-  with_low_layer(() => {
+  with_season(one_layer, () => {
     rows = each("", "a ida 1 10\n", "a ida 1\n")
     farewell = write_bytes("ann", "SUBMIT\n{rows}{each("QUIT", " quit \r")}\nEND\nDROP gulf\n", 1s)
     expect farewell.bytes()
@@ -221,7 +279,7 @@ test "QUIT in a batch enters none of it, says so and closes the connection" {
 }
 
 test "a client that falls silent in a line or a batch is told what wasn't carried out" {
-  with_low_layer(() => {
+  with_season(one_layer, () => {
     (sent, dropped) = each(
       ("LOSS a ida 1 1", "the last line had no line ending, so it wasn't carried out"),
       ("SUBMIT\na ida 1 1\n", "the batch had no complete END line, so none of it was entered"),
@@ -236,7 +294,7 @@ test "a client that falls silent in a line or a batch is told what wasn't carrie
 }
 
 test "a batch's refusal names a row just when that row is at fault" {
-  with_low_layer(() => {
+  with_season(one_layer, () => {
     expect send("ann", "LOSS p zoe 900 30m\nEVENT zoe\nCONFIRM 1").contains("OK confirmed")
     expect send("ann", "SUBMIT\nx max 1 1\ny zoe 1 1\nEND")
       == "ERR final: row 2: storm zoe has been confirmed"
@@ -267,7 +325,7 @@ test "whatever fails, a batch is saved whole or not at all, and a retry counts i
 // ## A storm's spelling
 
 test "a slip of case can't split a storm, and a spelling is free once its last loss is gone" {
-  with_low_layer(() => {
+  with_season(one_layer, () => {
     expect send("ann", "LOSS p zoe 900 30m\nLOSS q Zoe 900 30m")
       == "OK entered loss p\nERR exists: there's already a storm zoe, which differs from Zoe only in case"
     expect send("ann", "LOSS P max 5 1m") == "OK entered loss P"
@@ -285,7 +343,7 @@ test "a slip of case can't split a storm, and a spelling is free once its last l
 }
 
 test "two rows of a batch can't spell a storm differently" {
-  with_low_layer(() => {
+  with_season(one_layer, () => {
     expect send("ann", "SUBMIT\na ida 100 1m\nb max 200 1m\nc IDA 101 1m\nEND")
       == "ERR exists: row 3: there's already a storm ida, which differs from IDA only in case"
     expect send("ann", "STORMS").ends_with(" of 0.00 entered")
@@ -293,14 +351,11 @@ test "two rows of a batch can't spell a storm differently" {
 }
 
 test "of analysts who spell a new storm differently at once, one succeeds" {
-  with_low_layer(() => {
+  with_season(one_layer, () => {
     spellings = ["zoe", "Zoe", "ZOE"]
     for storm in spellings { expect send(storm, "USE gulf").starts_with("OK") }
 
-    replies = simulate(only: [], () => {
-      tasks.map(spellings, storm => send(storm, "LOSS {storm}-1 {storm} 900 30m"))
-    })
-
+    replies = send_at_once(spellings.map(storm => (storm, "LOSS {storm}-1 {storm} 900 30m")))
     expect replies.count(reply => reply.starts_with("OK")) == 1
     expect replies.count(reply => reply.starts_with("ERR exists")) == 2
   })
@@ -308,29 +363,8 @@ test "of analysts who spell a new storm differently at once, one succeeds" {
 
 // ## Event mode
 
-// Ida strikes twice. One window can take in either strike, or the two losses in the middle.
-const gulf = """
-  NEW gulf 72
-  LAYER low 100 300 400
-  LAYER top 300 600 300
-  SUBMIT
-  a ida 100 150
-  b ida 150 200
-  c ida 200 250
-  d ida 260 80
-  e zoe 900 500
-  END
-  """
-
-fn with_gulf(scenario: fn()) {
-  with_server(() => {
-    expect not send("ann", gulf).contains("ERR")
-    scenario()
-  })
-}
-
 test "event mode begins with the best windows" {
-  with_gulf(() => {
+  with_season(storm_that_strikes_twice, () => {
     expect send("ann", "EVENT ida") == """
         hours         loss     low     top  recovered  retained
         100-171     350.00  200.00   50.00     250.00    100.00
@@ -346,7 +380,7 @@ test "event mode begins with the best windows" {
 }
 
 test "an analyst tries windows and compares them, which changes nothing" {
-  with_gulf(() => {
+  with_season(storm_that_strikes_twice, () => {
     cover = send("ann", "COVER")
     expect send("ann", "EVENT ida").contains("OK choice 1 recovers 480.00")
     expect send("ann", "TRY 150") == """
@@ -371,7 +405,7 @@ test "an analyst tries windows and compares them, which changes nothing" {
 }
 
 test "CHOICES lists up to eight of a choice's starts" {
-  with_two_layers(() => {
+  with_season(two_layers, () => {
     eight = "0 72 144 216 288 360 432 504"
     expect not send("ann", "SPREAD a ida 0 719 720\nEVENT ida\nTRY {eight}\nTRY {eight} 576 648")
       .contains("ERR")
@@ -386,7 +420,7 @@ test "CHOICES lists up to eight of a choice's starts" {
 }
 
 test "a scan charts one window's recovery at each start" {
-  with_gulf(() => {
+  with_season(storm_that_strikes_twice, () => {
     expect send("ann", "EVENT ida").ends_with("(the best)")
     expect send("ann", "SCAN") == """
         start      loss  recovered
@@ -403,13 +437,13 @@ test "a scan charts one window's recovery at each start" {
 }
 
 test "a scan allows for the cover that has been used" {
-  with_gulf(() => {
+  with_season(storm_that_strikes_twice, () => {
     expect send("ann", "EVENT ida\nCONFIRM 1\nEVENT zoe\nSCAN").ends_with("recovers up to 200.00")
   })
 }
 
 test "each row of a scan is what TRY gives at both of its ends" {
-  with_gulf(() => {
+  with_season(storm_that_strikes_twice, () => {
     expect not send("ann", "EVENT ida\nTRY 150\nCONFIRM 2").contains("ERR")
     expect not send("ann", "LOSS f zoe 0 120\nLOSS g zoe 71 260\nLOSS h zoe 8783 700")
       .contains("ERR")
@@ -433,7 +467,7 @@ test "each row of a scan is what TRY gives at both of its ends" {
 }
 
 test "windows that overlap or hold no loss are refused" {
-  with_gulf(() => {
+  with_season(storm_that_strikes_twice, () => {
     expect send("ann", "TRY 100") == "ERR missing: choose a storm first, with EVENT"
     expect send("ann", "EVENT ida\nTRY 171 100")
       .ends_with("ERR overlap: 72-hour windows at 100 and 171 overlap")
@@ -443,13 +477,13 @@ test "windows that overlap or hold no loss are refused" {
 }
 
 test "LEAVE is refused outside event mode" {
-  with_two_layers(() => {
+  with_season(two_layers, () => {
     expect send("ann", "LEAVE") == "ERR missing: choose a storm first, with EVENT"
   })
 }
 
 test "switching season or storm ends event mode, even if the switch fails" {
-  with_gulf(() => {
+  with_season(storm_that_strikes_twice, () => {
     switch = each("EVENT nobody", "EVENT", "USE gulf", "NEW coast 24")
     expect send("ann", "EVENT ida\n{switch}\nCHOICES").ends_with("with EVENT")
   })
@@ -457,14 +491,8 @@ test "switching season or storm ends event mode, even if the switch fails" {
 
 // ## The storm's first loss
 
-// The first column of a reply's rows, without its heading.
-fn row_labels(reply: Str) -> List<Text> {
-  lines = reply.lines()
-  lines[1..lines.size - 1].map(line => Text(line.trim().cut(' ').0))
-}
-
 test "losses an hour apart can't be split by a window that starts before them" {
-  with_low_layer(() => {
+  with_season(one_layer, () => {
     expect not send("ann", "LOSS a ida 100 30m\nLOSS b ida 101 30m").contains("ERR")
     best = send("ann", "EVENT ida")
     expect best.ends_with("recovers 20,000,000.00 and retains 40,000,000.00 (the best)")
@@ -489,7 +517,7 @@ test "losses an hour apart can't be split by a window that starts before them" {
 }
 
 test "a loss of nothing doesn't begin a storm" {
-  with_low_layer(() => {
+  with_season(one_layer, () => {
     rows = "a ida 20 0\nb ida 100 30m\nc ida 150 30m\nd ida 200 30m\ne ida 260 30m"
     expect send("ann", "SUBMIT\n{rows}\nEND\nEVENT ida")
       .ends_with("recovers 60,000,000.00 and retains 60,000,000.00 (the best)")
@@ -502,7 +530,7 @@ test "a loss of nothing doesn't begin a storm" {
 }
 
 test "a storm with no loss above zero has no start, and can still be confirmed" {
-  with_low_layer(() => {
+  with_season(one_layer, () => {
     expect send("ann", "LOSS a ida 100 0\nEVENT ida")
       .ends_with("OK choice 1 recovers 0.00 and retains 0.00 (the best)")
     expect send("ann", "SCAN") == """
@@ -517,7 +545,7 @@ test "a storm with no loss above zero has no start, and can still be confirmed" 
 // ## Confirming
 
 test "confirming a storm leaves less cover for the next" {
-  with_gulf(() => {
+  with_season(storm_that_strikes_twice, () => {
     expect send("ann", "EVENT zoe").ends_with("recovers 400.00 and retains 100.00 (the best)")
     expect send("ann", "EVENT ida\nCONFIRM 2").ends_with("ERR missing: there's no choice 2")
     expect send("ann", "CONFIRM") == "ERR usage: CONFIRM choice [storm]"
@@ -533,15 +561,8 @@ test "confirming a storm leaves less cover for the next" {
   })
 }
 
-fn with_ida_and_zoe(scenario: fn()) {
-  with_low_layer(() => {
-    expect not send("ann", "LOSS a ida 100 30m\nLOSS b zoe 900 25m").contains("ERR")
-    scenario()
-  })
-}
-
 test "a typo can't book the storm that a script meant to leave" {
-  with_ida_and_zoe(() => {
+  with_season(one_loss_per_storm, () => {
     expect send("ann", "EVENT ida\nTRY\nEVNT zoe").ends_with("ERR unknown: HELP lists the commands")
     expect send("ann", "CONFIRM 1")
       == "ERR usage: CONFIRM choice storm, since a command was mistyped in event mode on ida"
@@ -559,7 +580,7 @@ const script_lines: List<Text> = [
   "LEAVE",
 ]
 
-// How the reply to CONFIRM 1 begins after these lines, written from the ticket's rules.
+// How the reply to CONFIRM 1 begins after these lines, written from the rules in NOTES.md.
 fn plain_confirm_reply(lines: [Text], named: Str) -> Text {
   var storm = "", has_typo = false
   for line in lines {
@@ -581,7 +602,7 @@ fn plain_confirm_reply(lines: [Text], named: Str) -> Text {
 
 test "whatever a script has sent, CONFIRM books only the storm that it means" {
   named = each("", "ida", "zoe", "IDA")
-  with_ida_and_zoe(() => {
+  with_season(one_loss_per_storm, () => {
     var rng = random.new(9)
     for round in 0..150 {
       lines = ["EVENT ida"]
@@ -600,7 +621,7 @@ test "whatever a script has sent, CONFIRM books only the storm that it means" {
 }
 
 test "a confirmed storm is final, and so are the layers that paid for it" {
-  with_gulf(() => {
+  with_season(storm_that_strikes_twice, () => {
     expect send("ann", "EVENT ida\nCONFIRM 1").contains("OK confirmed")
     for line in ["EVENT ida", "LOSS f ida 1 1", "UNLOSS a", "LAYER new 600 700 1", "UNLAYER top"] {
       expect send("ann", line).starts_with("ERR final")
@@ -612,7 +633,7 @@ test "a confirmed storm is final, and so are the layers that paid for it" {
 }
 
 test "figures that are out of date can't be confirmed" {
-  with_gulf(() => {
+  with_season(storm_that_strikes_twice, () => {
     expect send("ann", "EVENT ida").ends_with("(the best)")
     meanwhile = each("LOSS f ida 101 0.01", "UNLOSS d", "UNLAYER top", "EVENT zoe\nCONFIRM 1")
     expect not send("bo", "USE gulf\n{meanwhile}").contains("ERR")
@@ -623,10 +644,8 @@ test "figures that are out of date can't be confirmed" {
 
 const looks: List<Text> = ["TRY 100", "SCAN", "CHOICES"]
 
-const stale_line = "  stale: these figures are out of date"
-
 test "figures that are out of date say so, until the next EVENT" {
-  with_ida_and_zoe(() => {
+  with_season(one_loss_per_storm, () => {
     expect send("ann", "EVENT ida").ends_with("(the best)")
     expect send("bo", "USE gulf\nLOSS c zoe 901 1m").ends_with("OK entered loss c")
     expect not send("ann", "TRY 100").contains("stale")
@@ -689,18 +708,19 @@ test "after any two changes, the figures are kept, and marked just when CONFIRM 
 }
 
 test "another storm's losses don't put figures out of date" {
-  with_gulf(() => {
+  with_season(storm_that_strikes_twice, () => {
     expect send("ann", "EVENT ida\nLOSS f zoe 901 1\nCONFIRM 1").contains("OK confirmed")
   })
 }
 
 test "analysts who confirm at once can't both use the same cover" {
-  with_gulf(() => {
-    for client, storm in ["ida", "ida", "zoe"] {
-      expect send("client-{client}", "USE gulf\nEVENT {storm}").ends_with("(the best)")
+  with_season(storm_that_strikes_twice, () => {
+    storms = [("bo", "ida"), ("cy", "ida"), ("di", "zoe")]
+    for (who, storm) in storms {
+      expect send(who, "USE gulf\nEVENT {storm}").ends_with("(the best)")
     }
 
-    replies = simulate(only: [], () => tasks.map_index(3, i => send("client-{i}", "CONFIRM 1")))
+    replies = send_at_once(storms.map(((who, _)) => (who, "CONFIRM 1")))
     expect replies.count(reply => reply.starts_with("OK")) == 1
     left = if replies[2].starts_with("OK") { "300.00" } else { "220.00" }
     expect send("ann", "COVER").ends_with("OK {left} of cover is left")
@@ -708,7 +728,7 @@ test "analysts who confirm at once can't both use the same cover" {
 }
 
 test "whatever fails, a storm is confirmed and paid for together, and only once" {
-  with_gulf(() => {
+  with_season(storm_that_strikes_twice, () => {
     expect send("ann", "EVENT ida").ends_with("(the best)")
     reply = simulate(() => send("ann", "CONFIRM 1"))
 
@@ -721,7 +741,7 @@ test "whatever fails, a storm is confirmed and paid for together, and only once"
 }
 
 test "the season's totals, and a confirmed storm's report" {
-  with_gulf(() => {
+  with_season(storm_that_strikes_twice, () => {
     expect send("ann", "REPORT ida") == "ERR missing: no storm ida has been confirmed"
     expect send("ann", "EVENT ida\nTRY 150\nCONFIRM 2").contains("OK confirmed")
     expect send("ann", "STORMS") == """
@@ -742,20 +762,8 @@ test "the season's totals, and a confirmed storm's report" {
 
 // ## Planning a season
 
-const two_layers = "NEW gulf 72\nLAYER low 10m 30m 40m\nLAYER top 30m 60m 30m"
-
-const two_storms = "LOSS a ida 100 15m\nLOSS b ida 150 15m\nLOSS c ida 200 30m\nLOSS d zoe 900 30m"
-
-// Storm by storm, ida's two windows use up the low layer, so zoe gets nothing.
-fn with_two_storms(scenario: fn()) {
-  with_server(() => {
-    expect not send("ann", "{two_layers}\n{two_storms}").contains("ERR")
-    scenario()
-  })
-}
-
 test "a plan saves cover for a later storm, and planning changes nothing" {
-  with_two_storms(() => {
+  with_season(storms_that_compete, () => {
     before = send("ann", "COVER\nSTORMS")
     expect send("ann", "PLAN") == """
         storm       hours             loss            low            top      recovered       retained
@@ -772,7 +780,7 @@ test "a plan saves cover for a later storm, and planning changes nothing" {
 }
 
 test "a plan passes over no storm, though the total would be the same without it" {
-  with_two_storms(() => {
+  with_season(storms_that_compete, () => {
     expect send("ann", "LOSS e abe 10 12m").starts_with("OK")
     expect send("ann", "PLAN") == """
         storm       hours              loss            low            top      recovered       retained
@@ -790,7 +798,7 @@ test "a plan passes over no storm, though the total would be the same without it
 }
 
 test "a plan that gains nothing has the windows of storm by storm" {
-  with_two_storms(() => {
+  with_season(storms_that_compete, () => {
     expect send("ann", "UNLAYER top").starts_with("OK")
     expect send("ann", "PLAN") == """
         storm       hours             loss            low      recovered       retained
@@ -827,7 +835,7 @@ test "a plan lists the storms as STORMS does, and keeps EVENT's windows where ot
 }
 
 test "a loss of nothing doesn't change which storm is paid" {
-  with_two_layers(() => {
+  with_season(two_layers, () => {
     losses = "LOSS a ida 100 30m\nLOSS b zoe 500 30m\nLOSS c max 900 30m"
     expect not send("ann", "{losses}\nLOSS z max 0 0\nLOSS n nil 300 0").contains("ERR")
     expect cells(send("ann", "STORMS")).map(row => row[..2].join(" "))
@@ -861,16 +869,10 @@ test "a plan needs a season with an open storm" {
 
 // ## Booking a plan
 
-const no_plan = "ERR missing: make a plan first, with PLAN"
-
 const stale_plan = "ERR stale: the cover or the open storms have changed, so begin again with PLAN"
 
-fn make_plan(client: Str) {
-  expect send(client, "PLAN").contains("\nOK the plan recovers ")
-}
-
 test "a booked plan's storms are confirmed like any others" {
-  with_two_storms(() => {
+  with_season(storms_that_compete, () => {
     make_plan("ann")
     expect send("ann", "BOOK gulf")
       == "OK booked 2 storms: the plan recovers 55,000,000.00 and retains 35,000,000.00"
@@ -885,12 +887,6 @@ test "a booked plan's storms are confirmed like any others" {
     expect send("bo", "COVER").ends_with("OK 15,000,000.00 of cover is left")
     expect send("bo", "LOSS e zoe 901 1").starts_with("ERR final")
   })
-}
-
-// The words of each of a reply's rows, without its heading.
-fn cells(reply: Str) -> List<List<Text>> {
-  lines = reply.lines()
-  lines[1..lines.size - 1].map(line => line.words().map(word => Text(word)))
 }
 
 // The total in a line such as "OK 5.00 recovered, …" or "…, 5.00 more than …".
@@ -933,7 +929,7 @@ test "a plan's figures are what confirming one storm at a time gives, and so is 
 }
 
 test "BOOK needs a plan for the season that it names, and a refusal keeps the plan" {
-  with_two_storms(() => {
+  with_season(storms_that_compete, () => {
     expect send("ann", "BOOK gulf") == no_plan
     make_plan("ann")
     expect send("ann", "BOOK") == "ERR usage: BOOK season"
@@ -950,7 +946,7 @@ test "BOOK needs a plan for the season that it names, and a refusal keeps the pl
 }
 
 test "PLAN, NEW and USE end a plan, even if they fail" {
-  with_two_storms(() => {
+  with_season(storms_that_compete, () => {
     make_plan("ann")
     line = each("PLAN now", "NEW gulf 72", "NEW coast 72", "NEW", "USE coast", "USE")
     expect send("ann", "{line}\nBOOK gulf").ends_with(no_plan)
@@ -958,7 +954,7 @@ test "PLAN, NEW and USE end a plan, even if they fail" {
 }
 
 test "a plan can't be booked while what it rests on is changed, and can once that's undone" {
-  with_two_storms(() => {
+  with_season(storms_that_compete, () => {
     make_plan("ann")
     (change, undo, refusal) = each(
       ("LOSS n ned 2000 0", "UNLOSS n", stale_plan),
@@ -968,10 +964,10 @@ test "a plan can't be booked while what it rests on is changed, and can once tha
       ("UNLOSS d\nLOSS d zoe 900 31m", "UNLOSS d\nLOSS d zoe 900 30m", stale_plan),
       ("UNLOSS d\nLOSS d Zoe 900 30m", "UNLOSS d\nLOSS d zoe 900 30m", stale_plan),
       ("UNLAYER top", "LAYER top 30m 60m 30m", stale_plan),
-      ("DROP gulf", "{two_layers}\n{two_storms}", "ERR missing: there's no season gulf"),
+      ("DROP gulf", storms_that_compete, "ERR missing: there's no season gulf"),
       (
-        "DROP gulf\n{two_layers.replace("72", "73")}\n{two_storms}",
-        "DROP gulf\n{two_layers}\n{two_storms}",
+        "DROP gulf\n{storms_that_compete.replace("72", "73")}",
+        "DROP gulf\n{storms_that_compete}",
         stale_plan,
       ),
     )
@@ -983,7 +979,7 @@ test "a plan can't be booked while what it rests on is changed, and can once tha
 }
 
 test "a plan is out of date once a colleague has confirmed a storm, even for nothing" {
-  with_two_storms(() => {
+  with_season(storms_that_compete, () => {
     make_plan("ann")
     lines = each("EVENT zoe\nTRY\nCONFIRM 2", "PLAN\nBOOK gulf")
     expect not send("bo", "USE gulf\n{lines}").contains("ERR")
@@ -992,7 +988,7 @@ test "a plan is out of date once a colleague has confirmed a storm, even for not
 }
 
 test "after a colleague's changes, a new plan has just the storms that are still open" {
-  with_two_storms(() => {
+  with_season(storms_that_compete, () => {
     make_plan("ann")
     expect send("bo", "USE gulf\nLOSS n ned 2000 1m").ends_with("OK entered loss n")
     expect send("ann", "BOOK gulf") == stale_plan
@@ -1014,7 +1010,7 @@ test "after a colleague's changes, a new plan has just the storms that are still
 }
 
 test "a plan doesn't rest on the losses' references" {
-  with_two_storms(() => {
+  with_season(storms_that_compete, () => {
     expect send("ann", "LOSS e zoe 900 1m").starts_with("OK")
     make_plan("ann")
     expect not send("bo", "USE gulf\nUNLOSS d\nLOSS f zoe 900 30m").contains("ERR")
@@ -1023,7 +1019,7 @@ test "a plan doesn't rest on the losses' references" {
 }
 
 test "event mode and a plan don't end each other" {
-  with_two_storms(() => {
+  with_season(storms_that_compete, () => {
     expect send("ann", "EVENT ida").ends_with("(the best)")
     make_plan("ann")
     tried = send("ann", "TRY 150")
@@ -1036,14 +1032,13 @@ test "event mode and a plan don't end each other" {
 }
 
 test "of analysts who book and confirm at once, one succeeds, and a plan is booked whole or not at all" {
-  with_two_storms(() => {
+  with_season(storms_that_compete, () => {
     expect send("bo", "USE gulf\nEVENT zoe").ends_with("(the best)")
     expect send("cy", "USE gulf").starts_with("OK")
     make_plan("ann")
     make_plan("cy")
 
-    requests = [("ann", "BOOK gulf"), ("bo", "CONFIRM 1"), ("cy", "BOOK gulf")]
-    replies = simulate(only: [], () => tasks.map(requests, ((who, line)) => send(who, line)))
+    replies = send_at_once([("ann", "BOOK gulf"), ("bo", "CONFIRM 1"), ("cy", "BOOK gulf")])
     expect replies.count(reply => reply.starts_with("OK")) == 1
     open = if replies[1].starts_with("OK") { "60,000,000.00" } else { "0.00" }
     expect send("ann", "STORMS").ends_with(" and {open} open, of 90,000,000.00 entered")
@@ -1051,11 +1046,11 @@ test "of analysts who book and confirm at once, one succeeds, and a plan is book
 }
 
 test "whatever fails, a plan is booked whole or not at all" {
-  with_two_storms(() => {
+  with_season(storms_that_compete, () => {
     books = "USE gulf\nCOVER\nSTORMS\nREPORT ida\nREPORT zoe"
     expect send("bo", "USE gulf\nPLAN\nBOOK gulf").contains("OK booked")
     booked = send("bo", books)
-    expect not send("bo", "DROP gulf\n{two_layers}\n{two_storms}").contains("ERR")
+    expect not send("bo", "DROP gulf\n{storms_that_compete}").contains("ERR")
     open = send("bo", books)
 
     make_plan("ann")
@@ -1066,7 +1061,7 @@ test "whatever fails, a plan is booked whole or not at all" {
 }
 
 test "when memory is short, a PLAN is refused until another plan has ended" {
-  with_two_storms(() => {
+  with_season(storms_that_compete, () => {
     expect send("bo", "USE gulf\nEVENT ida").ends_with("(the best)")
     expect send("cy", "USE gulf").starts_with("OK")
     runtime.simulate_memory_shortage(true)
@@ -1084,12 +1079,11 @@ test "when memory is short, a PLAN is refused until another plan has ended" {
 }
 
 test "a DROP that races PLANs succeeds, and each of those gets a whole plan or a refusal" {
-  with_two_storms(() => {
+  with_season(storms_that_compete, () => {
     for who in ["bo", "cy"] { expect send(who, "USE gulf").starts_with("OK") }
 
     plan = send("ann", "PLAN")
-    requests = [("ann", "PLAN"), ("bo", "DROP gulf"), ("cy", "PLAN")]
-    replies = simulate(only: [], () => tasks.map(requests, ((who, line)) => send(who, line)))
+    replies = send_at_once([("ann", "PLAN"), ("bo", "DROP gulf"), ("cy", "PLAN")])
     expect replies[1] == "OK dropped season gulf"
     for i in [0, 2] {
       expect replies[i] == plan or replies[i] == "ERR missing: there's no season gulf"
@@ -1099,15 +1093,8 @@ test "a DROP that races PLANs succeeds, and each of those gets a whole plan or a
 
 // ## Spreading a figure
 
-fn with_two_layers(scenario: fn()) {
-  with_server(() => {
-    expect not send("ann", two_layers).contains("ERR")
-    scenario()
-  })
-}
-
 test "a spread enters a loss for each hour, and they survive a crash" {
-  with_two_layers(() => {
+  with_season(two_layers, () => {
     expect send("ann", "HELP").contains("  SPREAD reference storm first-hour last-hour amount  ")
     expect send("ann", "SPREAD a ida 100 103 10m") == "OK entered 4 losses, and already had 0"
 
@@ -1126,7 +1113,7 @@ test "a spread enters a loss for each hour, and they survive a crash" {
 }
 
 test "a spread figure falls in more than one window" {
-  with_two_layers(() => {
+  with_season(two_layers, () => {
     expect send("ann", "SPREAD flood ida 100 219 60m") == "OK entered 120 losses, and already had 0"
     expect send("ann", "LIST ida").count(" 500,000.00\n") == 120
 
@@ -1149,7 +1136,7 @@ test "what's recovered and retained adds up to a spread figure that doesn't divi
 }
 
 test "a spread that's sent again enters only what's missing" {
-  with_two_layers(() => {
+  with_season(two_layers, () => {
     spread = "SPREAD a ida 100 103 10m"
     expect send("ann", spread) == "OK entered 4 losses, and already had 0"
     expect send("ann", spread) == "OK entered 0 losses, and already had 4"
@@ -1165,7 +1152,7 @@ test "a spread that's sent again enters only what's missing" {
 }
 
 test "a spread that clashes enters nothing, and its refusal names no row" {
-  with_two_layers(() => {
+  with_season(two_layers, () => {
     expect send("ann", "LOSS b.202 ida 5 1m").starts_with("OK")
     expect send("ann", "SPREAD b ida 200 203 4m")
       == "ERR exists: there's already a different loss b.202"
@@ -1176,7 +1163,7 @@ test "a spread that clashes enters nothing, and its refusal names no row" {
 }
 
 test "a spread needs a season, hours in order and references that fit" {
-  with_two_layers(() => {
+  with_season(two_layers, () => {
     long = "r".repeat(36)
     for (arguments, why) in [
       ("a ida 103 100 10m", "the last hour can't be before the first"),
@@ -1208,7 +1195,7 @@ test "a spread needs a season, hours in order and references that fit" {
 }
 
 test "a spread can't be a row of a batch, but a row's reference can still be SPREAD" {
-  with_two_layers(() => {
+  with_season(two_layers, () => {
     expect send("ann", "SUBMIT\nSPREAD a ida 100 103 10m\nEND")
       == "ERR usage: row 1: reference storm hour amount"
     expect send("ann", "SUBMIT\nSPREAD ida 100 1\nEND") == "OK entered 1 loss, and already had 0"
@@ -1217,7 +1204,7 @@ test "a spread can't be a row of a batch, but a row's reference can still be SPR
 }
 
 test "a spread puts figures and plans out of date, and can't add to a confirmed storm" {
-  with_two_layers(() => {
+  with_season(two_layers, () => {
     expect not send("ann", "SPREAD a ida 100 103 40m\nEVENT ida").contains("ERR")
     make_plan("ann")
     expect send("ann", "SPREAD b ida 104 105 2m").starts_with("OK")
@@ -1294,7 +1281,7 @@ test "a spread is accepted or refused just as a batch of its losses is, unless i
 }
 
 test "whatever fails, a spread is saved whole or not at all, and a retry counts it once" {
-  with_two_layers(() => {
+  with_season(two_layers, () => {
     spread = "SPREAD a ida 100 102 100"
     reply = simulate(() => send("ann", spread))
 
@@ -1306,17 +1293,12 @@ test "whatever fails, a spread is saved whole or not at all, and a retry counts 
   })
 }
 
-fn stray_piece(reference: Str) -> Text {
-  "ERR exists: there's already a loss {reference}, a piece of a outside those hours"
-}
-
 test "of spreads that are sent at once, the same one counts once, and clashing ones don't mix" {
-  with_two_layers(() => {
+  with_season(two_layers, () => {
     for who in ["bo", "cy"] { expect send(who, "USE gulf").starts_with("OK") }
 
     same = "SPREAD a ida 100 102 100"
-    requests = [("ann", same), ("bo", same), ("cy", "SPREAD a ida 99 100 8")]
-    replies = simulate(only: [], () => tasks.map(requests, ((who, line)) => send(who, line)))
+    replies = send_at_once([("ann", same), ("bo", same), ("cy", "SPREAD a ida 99 100 8")])
 
     if replies[2] == stray_piece("a.101") {
       expect replies[..2].sorted()
@@ -1332,6 +1314,10 @@ test "of spreads that are sent at once, the same one counts once, and clashing o
 
 // ## A figure that's sent again
 
+fn stray_piece(reference: Str) -> Text {
+  "ERR exists: there's already a loss {reference}, a piece of a outside those hours"
+}
+
 fn expect_in_the_way(line: Str, reference: Str) {
   reply = send("ann", line)
   expect (line, reply.starts_with("ERR exists: "), reply.contains(" loss {reference},"))
@@ -1339,7 +1325,7 @@ fn expect_in_the_way(line: Str, reference: Str) {
 }
 
 test "a spread figure can't be entered again with other hours, another storm or as one loss" {
-  with_two_layers(() => {
+  with_season(two_layers, () => {
     expect send("ann", "SPREAD a ida 100 103 20m").starts_with("OK")
     expect_in_the_way("SPREAD a ida 200 203 20m", "a.100")
     expect_in_the_way("SPREAD a ida 102 105 20m", "a.100")
@@ -1354,7 +1340,7 @@ test "a spread figure can't be entered again with other hours, another storm or 
 }
 
 test "a spread can be repeated, lengthened, or moved once its pieces are removed" {
-  with_two_layers(() => {
+  with_season(two_layers, () => {
     spread = "SPREAD a ida 100 103 20m"
     expect send("ann", "{spread}\n{spread}").ends_with("OK entered 0 losses, and already had 4")
     expect send("ann", "UNLOSS a.101\n{spread}").ends_with("OK entered 1 loss, and already had 3")
@@ -1368,7 +1354,7 @@ test "a spread can be repeated, lengthened, or moved once its pieces are removed
 }
 
 test "a loss can't be spread until it's removed, and only a loss at its own hour is a piece" {
-  with_two_layers(() => {
+  with_season(two_layers, () => {
     spread = "SPREAD flood ida 100 103 20m"
     expect send("ann", "LOSS flood ida 100 20m").starts_with("OK")
     expect_in_the_way(spread, "flood")
@@ -1385,7 +1371,7 @@ test "a loss can't be spread until it's removed, and only a loss at its own hour
 }
 
 test "a loss is refused for a piece in its way before it's refused for a confirmed storm" {
-  with_two_layers(() => {
+  with_season(two_layers, () => {
     expect not send("ann", "SPREAD a ida 100 103 20m\nEVENT ida\nCONFIRM 1").contains("ERR")
     expect send("ann", "LOSS a ida 100 20m")
       == "ERR exists: there's already a loss a.100, which is a piece of a"
@@ -1394,7 +1380,7 @@ test "a loss is refused for a piece in its way before it's refused for a confirm
 }
 
 test "a piece that's sent by LOSS is accepted, and stops a repeat of the spread until it's removed" {
-  with_two_layers(() => {
+  with_season(two_layers, () => {
     spread = "SPREAD a ida 100 103 20m"
     expect send("ann", spread).starts_with("OK")
     expect send("ann", "LOSS a.200 ida 200 1m") == "OK entered loss a.200"
@@ -1405,17 +1391,16 @@ test "a piece that's sent by LOSS is accepted, and stops a repeat of the spread 
 }
 
 test "of a loss and a spread that are sent at once with one reference, one is entered" {
-  with_two_layers(() => {
+  with_season(two_layers, () => {
     expect send("bo", "USE gulf").starts_with("OK")
-    requests = [("ann", "LOSS a ida 100 20m"), ("bo", "SPREAD a ida 100 103 20m")]
-    replies = simulate(only: [], () => tasks.map(requests, ((who, line)) => send(who, line)))
+    replies = send_at_once([("ann", "LOSS a ida 100 20m"), ("bo", "SPREAD a ida 100 103 20m")])
     expect replies.map(reply => reply.first_bytes(10)).sorted() == ["ERR exists", "OK entered"]
     expect send("ann", "STORMS").ends_with(" of 20,000,000.00 entered")
   })
 }
 
 test "a season that has both a loss and its pieces keeps both, and takes repeats of each loss" {
-  with_two_layers(() => {
+  with_season(two_layers, () => {
     both = "SUBMIT\na ida 100 20m\na.100 ida 100 20m\nEND"
     expect send("ann", both) == "OK entered 2 losses, and already had 0"
 
@@ -1434,7 +1419,7 @@ test "a season that has both a loss and its pieces keeps both, and takes repeats
 // ## Dropping a season
 
 test "a dropped season leaves nothing behind, and takes nothing else with it" {
-  with_gulf(() => {
+  with_season(storm_that_strikes_twice, () => {
     expect send("ann", "EVENT ida\nCONFIRM 1\nEVENT zoe").ends_with("(the best)")
     expect send("bo", "NEW gulf-2 72\nLOSS a ida 1 5\nDROP gulf")
       .ends_with("OK dropped season gulf")
@@ -1449,7 +1434,7 @@ test "a dropped season leaves nothing behind, and takes nothing else with it" {
 }
 
 test "DROP ends event mode only if it drops the season in use, and never ends a plan" {
-  with_two_layers(() => {
+  with_season(two_layers, () => {
     expect send("bo", "NEW coast 72").starts_with("OK")
     expect not send("ann", "LOSS a ida 100 30m\nEVENT ida\nPLAN\nDROP coast").contains("ERR")
     expect send("ann", "CHOICES").ends_with("OK 1 choice for ida")
@@ -1470,7 +1455,7 @@ test "DROP ends event mode only if it drops the season in use, and never ends a 
 const whole_season = "SEASONS\nUSE gulf\nCOVER\nSTORMS\nLIST ida\nREPORT ida"
 
 test "each kind of change is still there after a power failure that follows its OK" {
-  with_gulf(() => {
+  with_season(storm_that_strikes_twice, () => {
     lines = each(
       "NEW coast 24",
       "LAYER new 600 700 1",
@@ -1495,11 +1480,10 @@ test "each kind of change is still there after a power failure that follows its 
 }
 
 test "a loss that races a confirmation is either refused or stops it" {
-  with_gulf(() => {
+  with_season(storm_that_strikes_twice, () => {
     expect send("ann", "EVENT ida").ends_with("(the best)")
     expect send("bo", "USE gulf").starts_with("OK")
-    requests = [("ann", "CONFIRM 1"), ("bo", each("LOSS f ida 101 1", "UNLOSS d"))]
-    replies = simulate(only: [], () => tasks.map(requests, ((who, line)) => send(who, line)))
+    replies = send_at_once([("ann", "CONFIRM 1"), ("bo", each("LOSS f ida 101 1", "UNLOSS d"))])
     if replies[0].starts_with("OK") {
       expect replies[1].starts_with("ERR final")
       expect send("ann", "STORMS")

@@ -1,4 +1,4 @@
-// Seasons to plan, and a plain version of planning them, written from the ticket.
+// Seasons to plan, and a plain version of planning them that tries every lawful choice.
 import random
 import ./cover { Cover, Layer }
 import ./season_basis { SeasonBasis, Storm }
