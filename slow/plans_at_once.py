@@ -11,8 +11,8 @@ from pathlib import Path
 from tempfile import TemporaryDirectory
 
 sys.path.append(str(Path(__file__).parent.parent / "test"))
+from costly_plans import big_season, gets_plan, load_costliest_seasons
 from harness import Analyst, run, running_server
-from held_plans import fill, gets_plan, load_costliest_seasons
 
 
 def check_plans_at_once():
@@ -22,7 +22,7 @@ def check_plans_at_once():
         # There's room to begin several of these, but perhaps not to finish them all.
         list(pool.map(gets_plan, crowd, ["hard"] * len(crowd)))
 
-        fill(loader)
+        loader.fill_server(big_season(storms=1))
         assert all(pool.map(gets_plan, crowd, ["small"] * len(crowd)))
         for seasons in [["big"], ["hard"], ["big", "hard", "s0"]]:
             list(pool.map(gets_plan, crowd, itertools.cycle(seasons)))

@@ -6,7 +6,8 @@ import random
 from concurrent.futures import ThreadPoolExecutor
 from contextlib import suppress
 
-from harness import HOURS, MAX_LOSSES, NO_ROOM, TRILLION, Analyst, add_until_full, run, running_server
+from harness import HOURS, MAX_LOSSES, NO_ROOM, TRILLION, Analyst, Season
+from harness import batch_of, longest_name, many_losses, run, running_server
 
 
 def check_largest_storm():
@@ -17,7 +18,7 @@ def check_largest_storm():
         analyst.do(f"LAYER {i:040} {i * 60}b {(i + 1) * 60}b {TRILLION}")
     assert analyst.send("LAYER extra 990b 999b 1")[-1].startswith("ERR full")
 
-    analyst.submit(("ida", i % HOURS, TRILLION) for i in range(MAX_LOSSES))
+    analyst.submit(many_losses(["ida"], TRILLION))
     assert analyst.send("LOSS extra ida 0 1")[-1].startswith("ERR full")
     again_and_extra = f"SUBMIT\n{0:040} ida 0 {TRILLION}\nextra ida 0 1\nEND"
     assert analyst.send(again_and_extra) == [f"ERR full: row 2: a season can have {MAX_LOSSES} losses"]
@@ -42,10 +43,9 @@ def check_largest_storm():
 def check_most_storms():
     analyst = Analyst()
     analyst.do("NEW scattered 72")
-    too_many = "".join(f"r{i} ida 0 1\n" for i in range(MAX_LOSSES + 1))
-    assert analyst.send(f"SUBMIT\n{too_many}END")[-1].startswith("ERR full")
+    assert analyst.send(batch_of(many_losses(["ida"], 1, count=MAX_LOSSES + 1)))[-1].startswith("ERR full")
 
-    analyst.submit((f"{i:040}", i % HOURS, 1) for i in range(MAX_LOSSES))
+    analyst.submit(many_losses([longest_name(i) for i in range(MAX_LOSSES)], 1))
     assert len(analyst.do("STORMS")) == MAX_LOSSES + 2
     analyst.do("DROP scattered")
 
@@ -133,16 +133,14 @@ def check_after_kill():
 def check_drop_when_full():
     """Once the server takes no more losses, dropping a season makes room."""
     analyst = Analyst()
-    batch = "SUBMIT\n" + "".join(f"{i:040} ida {i % HOURS} 1\n" for i in range(MAX_LOSSES)) + "END"
-    commands = (command for i in itertools.count() for command in [f"NEW s{i} 72", batch])
-    add_until_full(analyst.send(command)[-1] for command in commands)
+    analyst.fill_server(Season(72, [], many_losses(["ida"], 1)))
     analyst.do("DROP s0")
 
 
 def check_loading_at_once():
     """Six analysts each send a batch at once, again and again, until they're told that there's no room."""
     analysts, losses = 6, MAX_LOSSES
-    batch = "SUBMIT\n" + "".join(f"{i:040} {0:040} {i % HOURS} 1\n" for i in range(losses)) + "END"
+    batch = batch_of(many_losses([longest_name(0)], 1))
     crowd = [Analyst() for _ in range(analysts)]
     seasons, entered = itertools.count(), 0
     with ThreadPoolExecutor(analysts) as pool:

@@ -3,42 +3,33 @@
 import itertools
 from concurrent.futures import ThreadPoolExecutor
 
-from harness import HOURS, MAX_LOSSES, TRILLION, Analyst, add_until_full, run, running_server
+from harness import MAX_LOSSES, Analyst, add_until_full, largest_season, longest_name, run, running_server
 
 
 def check_full_server_still_works():
     """However it was filled, the server says so, and can still do all that adds nothing."""
-
-    def load_season(name, storms):
-        analyst = Analyst()
-        reply = analyst.send(f"NEW {name:040} 1")[-1]
-        if not reply.startswith("OK"):
-            return reply
-        for i in range(16):
-            analyst.do(f"LAYER {i:040} {i}m {i + 1}m {TRILLION}")
-        rows = "".join(f"{i:040} {i % storms:040} {i % HOURS} 20m\n" for i in range(MAX_LOSSES))
-        return analyst.send(f"SUBMIT\n{rows}END")[-1]
 
     def confirm(storm):
         analyst.do(f"EVENT {storm:040}")
         return analyst.send("CONFIRM 1")[-1]
 
     # Season 0 is the costliest to drop, and season 1 to look at.
-    assert load_season(0, storms=MAX_LOSSES).startswith("OK")
-    assert load_season(1, storms=1).startswith("OK")
-    analyst = Analyst()
+    analyst, one_storm = Analyst(), largest_season(storms=1)
+    analyst.load(longest_name(0), largest_season(storms=MAX_LOSSES))
+    analyst.load(longest_name(1), one_storm)
     analyst.do(f"USE {0:040}")
     for storm in range(MAX_LOSSES // 2):
         assert confirm(storm).startswith("OK")
 
-    def more_seasons(loader):
-        return (load_season(name, storms=1) for name in itertools.count(2 + loader, 5))
+    def names_for(loader):
+        return map(longest_name, itertools.count(2 + loader, 5))
 
     # Four analysts load seasons at once. Any room that they leave goes to settlements first.
     with ThreadPoolExecutor(4) as pool:
-        list(pool.map(add_until_full, map(more_seasons, range(4))))
+        list(pool.map(lambda loader: Analyst().fill_server(one_storm, names_for(loader)), range(4)))
     settlements = map(confirm, range(MAX_LOSSES // 2, MAX_LOSSES))
-    add_until_full(itertools.chain(settlements, more_seasons(4)))
+    more_seasons = (Analyst().try_load(name, one_storm) for name in names_for(4))
+    add_until_full(itertools.chain(settlements, more_seasons))
 
     analyst.do("STORMS")
     analyst.do(f"USE {1:040}")
@@ -48,7 +39,7 @@ def check_full_server_still_works():
 
     for row in analyst.do("SEASONS")[1:-1]:
         analyst.do(f"DROP {row.split()[0]}")
-    assert load_season(0, storms=1).startswith("OK")
+    analyst.load(longest_name(0), one_storm)
 
 
 with running_server(data="crowded", STET_MEMORY="320M"):

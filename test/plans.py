@@ -6,15 +6,8 @@ import random
 import time
 from concurrent.futures import ThreadPoolExecutor
 
-from harness import HOURS, MAX_LOSSES, NO_ROOM, TRILLION, Analyst, add_until_full, run, running_server
-
-
-def load(analyst, season, hours, layers, losses):
-    """Each layer is a threshold, a ceiling and a yearly limit."""
-    analyst.do(f"NEW {season} {hours}")
-    for i, (threshold, ceiling, yearly_limit) in enumerate(layers):
-        analyst.do(f"LAYER {i:040} {threshold} {ceiling} {yearly_limit}")
-    analyst.submit(losses)
+from harness import HOURS, MAX_LOSSES, NO_ROOM, TRILLION, Analyst, Season
+from harness import largest_season, many_losses, run, running_server, season_names
 
 
 def ordinary_storm(rng, shape):
@@ -40,7 +33,7 @@ def check_ordinary_seasons():
         ]
         step = int(hours * rng.uniform(15_000, 50_000))
         bands = list(itertools.pairwise(step * n for n in [1, 2, 4, 7, 11]))
-        load(analyst, "ordinary", hours, [(*band, TRILLION) for band in bands], losses)
+        analyst.load("ordinary", Season(hours, [(*band, TRILLION) for band in bands], losses))
         payments = analyst.do("PLAN")[-3].replace(",", "").split()[2:6]
         for i, (threshold, ceiling) in enumerate(bands):
             analyst.do(f"UNLAYER {i:040}")
@@ -61,7 +54,7 @@ def check_late_losses():
         layers = [("10m", "30m", f"{25 * storms}m"), ("30m", "60m", f"{10 * storms}m")]
         layers += [(f"{60 + 10 * i}m", f"{70 + 10 * i}m", "10m") for i in range(further_layers)]
         losses = [(100, "15m"), (150, "15m"), (200, "30m"), (8000, late)]
-        load(analyst, "late", 72, layers, [(f"s{i}", *loss) for i in range(storms) for loss in losses])
+        analyst.load("late", Season(72, layers, [(f"s{i}", *loss) for i in range(storms) for loss in losses]))
         outcome = f"recovers {storms * 35_000_000:,}.00 and retains {storms * (25_000_000 + late):,}.00"
         verdict = analyst.do("PLAN")[-1]
         assert verdict.startswith(f"OK the plan {outcome}, ") and verdict.endswith("(the best)"), verdict
@@ -69,18 +62,12 @@ def check_late_losses():
         analyst.do("DROP late")
 
 
-def load_most_storms(analyst):
-    """The most storms, each with a window that all of the most layers pay for."""
-    layers = [(f"{i}m", f"{i + 1}m", TRILLION) for i in range(16)]
-    load(analyst, "most", 72, layers, ((f"{i:040}", i % HOURS, "20m") for i in range(MAX_LOSSES)))
-
-
 MOST_OUTCOME = "the plan recovers 800,000,000,000.00 and retains 200,000,000,000.00"
 
 
 def check_most_storms():
     analyst = Analyst()
-    load_most_storms(analyst)
+    analyst.load("most", largest_season(storms=MAX_LOSSES, hours=72))
     plan = analyst.do("PLAN")
     assert len(plan) == 2 * MAX_LOSSES + 4
     assert plan[-1] == f"OK {MOST_OUTCOME}, 0.00 more than storm by storm (the best)"
@@ -99,7 +86,7 @@ def check_longest_search():
     analyst = Analyst()
     layers = [(0, 1, "1m"), ("10m", "30m", "40m"), ("30m", "60m", "30m")]
     losses = [("ida", 0, "15m"), ("ida", 2, "15m"), ("ida", 4, "30m"), ("zoe", 9, "30m")]
-    load(analyst, "longest", 3, layers, losses + [(f"s{i}", 99, 1) for i in range(MAX_LOSSES - 4)])
+    analyst.load("longest", Season(3, layers, losses + [(f"s{i}", 99, 1) for i in range(MAX_LOSSES - 4)]))
     assert analyst.do("PLAN")[-1].endswith(", 14,999,999.00 more than storm by storm (the best)")
 
 
@@ -109,7 +96,7 @@ def check_largest_amounts():
     layers = [("1b", "3b", "400b"), ("3b", "6b", TRILLION), ("990b", "1000b", TRILLION)]
     losses = [(f"s{i}", hour, amount) for i in range(200) for hour, amount in [(0, "1.5b"), (2, "1.5b"), (4, "3b")]]
     losses += [("vast", 9, TRILLION)] * (MAX_LOSSES - len(losses))
-    load(analyst, "largest", 3, layers, losses)
+    analyst.load("largest", Season(3, layers, losses))
     verdict = analyst.do("PLAN")[-1]
     assert verdict.startswith("OK the plan recovers 713,000,000,000.00 ") and verdict.endswith("(the best)"), verdict
 
@@ -121,8 +108,8 @@ def check_hard_season():
     losses = [(storm, rng.randrange(HOURS), int(rng.lognormvariate(10, 1.2))) for storm in storms for _ in range(5_000)]
     step = sum(amount for _, _, amount in losses) // len(storms) * 168 // HOURS // 8
     layers = [(i * step, (i + 1) * step, int(step * len(storms) * HOURS / 168 * 0.85 * (1 - i / 16))) for i in range(16)]
-    load(analyst, "hard", 168, layers, losses)
-    load(colleague, "easy", 72, [(0, 10, 10)], [("ida", 0, 5)])
+    analyst.load("hard", Season(168, layers, losses))
+    colleague.load("easy", Season(72, [(0, 10, 10)], [("ida", 0, 5)]))
 
     began, answers = time.monotonic(), 0
     with ThreadPoolExecutor(1) as pool:
@@ -141,7 +128,7 @@ def check_lone_storm():
     """EVENT finishes on this storm, where the search for a whole season wouldn't."""
     analyst = Analyst()
     layers = [(i * 2_000_000, (i + 1) * 2_000_000, 617_625 * (16 - i)) for i in range(16)]
-    load(analyst, "lone", 1600, layers, (("ida", h, int(10_000 * (1.05 + math.sin(h / 600)))) for h in range(HOURS)))
+    analyst.load("lone", Season(1600, layers, (("ida", h, int(10_000 * (1.05 + math.sin(h / 600)))) for h in range(HOURS))))
     verdict = analyst.do("PLAN")[-1]
     assert verdict.startswith("OK the plan recovers 82,606,567.00 ") and verdict.endswith("(the best)"), verdict
 
@@ -149,16 +136,11 @@ def check_lone_storm():
 def check_full_server():
     """A full server can still plan the largest season, and books it once there's room."""
     analyst, loader = Analyst(), Analyst()
-    load_most_storms(analyst)
-    seasons = itertools.count()
-
-    def fill(losses):
-        batch = "SUBMIT\n" + "".join(f"{i:040} ida {i % HOURS} 1\n" for i in range(losses)) + "END"
-        add_until_full(loader.send(command)[-1] for i in seasons for command in [f"NEW s{i} 72", batch])
-
-    fill(MAX_LOSSES)
+    analyst.load("most", largest_season(storms=MAX_LOSSES, hours=72))
+    names = season_names()
+    loader.fill_server(Season(72, [], many_losses(["ida"], 1)), names)
     analyst.do("PLAN")
-    fill(1_000)
+    loader.fill_server(Season(72, [], many_losses(["ida"], 1, count=1_000)), names)
     assert analyst.send("BOOK most") == [NO_ROOM]
 
     for row in loader.do("SEASONS")[2:-1]:
