@@ -5,7 +5,7 @@ import ./memory { Room }
 import ./plan { Plan }
 import ./refusal { Refusal, could_not_search }
 import ./screens { PlanPages }
-import ./state { State, database }
+import ./state { database }
 import ./storm_by_storm { StormByStorm }
 import ./units { Name }
 

@@ -12,7 +12,7 @@ import ./refusal { Refusal }
 import ./season_basis { SeasonBasis, SeasonPreview, Storm, starts_of }
 import ./settlement { Basis, Preview, Settlement }
 import ./spread { Spread }
-import ./units { Entry, Hour, Loss, Money, Name, WindowHours, hours_in_season }
+import ./units { Entry, Hour, Money, Name, WindowHours, hours_in_season }
 import ./windows { Windows }
 
 const max_seasons = 1_000

@@ -1,4 +1,5 @@
 import random
+import ./units { Loss }
 
 fn entry(reference: Name, storm: Name) -> Entry {
   Entry { reference, storm, loss: Loss { hour: 5, amount: 150 } }

@@ -1,4 +1,5 @@
 import random
+import ../units { Loss }
 
 // Some of these begin as others do, or could be a piece of another.
 const references: List<Name> = ["a", "a.", "a.1", "a.2", "a.01", "a.1.1", "a.10", "a1", "A", "b"]

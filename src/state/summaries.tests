@@ -1,4 +1,5 @@
 import random
+import ../units { Loss }
 
 test "storms go by their first loss above zero, or else their earliest, and then by name" {
   var rng = random.new(4)

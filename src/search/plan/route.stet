@@ -7,7 +7,7 @@ import ../../contract
 import ../positions { loss_by_start }
 import ../../season_basis { SeasonBasis }
 import ../../settlement { Basis }
-import ../../units { Hour, Money, hours_in_season }
+import ../../units { Money, hours_in_season }
 
 // `position` counts hours from the storm's first loss, as in positions.stet. `later` is how many
 // stops are still free after a window here.

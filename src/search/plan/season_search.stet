@@ -7,15 +7,14 @@
 // was left out could have won. prices.stet has the limits that show which plans can't.
 part menu_proof
 
-import ./amounts { Amounts, amounts, more_is_worth_no_less, no_amounts, total_is_limited }
+import ./amounts { Amounts, amounts, no_amounts, total_is_limited }
 import ../../contract
 import ./course { Course, choice_is_reached }
 import ../../cover { max_layers }
 import ../per_layer { PerLayer, left_by_layer }
 import ./prices {
   Bound, Prices, alone, any_order_adds_up, bound_is_a_limit, bound_limits_choices, cover_left,
-  forecast, full_price, is_forecast, one_more_is_paid, paid_alone, paid_together, prices_around,
-  value,
+  forecast, full_price, one_more_is_paid, paid_alone, paid_together, prices_around, value,
 }
 import ./pricing
 import ./route { Route, are_routes_of, routes_of }

@@ -1,7 +1,7 @@
 // Keeps the partial plans that are worth going on with, and accounts for those that it drops.
 part sieve_proof
 
-import ./amounts { Amounts, amounts, more_is_worth_no_less, no_amounts, worth_adds_up }
+import ./amounts { Amounts, amounts, no_amounts, worth_adds_up }
 import ../../cover { max_layers }
 import ./front { Front }
 import ../per_layer { PerLayer }
